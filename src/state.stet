@@ -1,0 +1,27 @@
+// The stored data. Each change is synced to disk before its response is sent.
+import server/saved_state { Tx }
+import server/store
+import ./globe { Point }
+
+pub type Name = Text where 1 <= it.char_count() <= 200
+
+// Only what the viewer sent is stored. Pieces, boxes and tiles are worked out from it when needed.
+pub data Region { name: Name, corners: List<Point> }
+
+pub type State { pub regions: store.Table<Text, Region> = store.Table() }  // by id
+pub State is store.Tables
+
+pub const database = saved_state.Database<State>.new()
+
+pub State is saved_state.Stored {
+  fn rules(before: State, after: State, edit tx: Tx) {
+    State { regions } = after
+
+    // A viewer that's paging through a region's tiles relies on this.
+    none_edited = regions.all_changes(before.regions, (_, old_region, new_region) => {
+      old_region is none or new_region is none
+    })
+
+    tx.guard_rule("a saved region never changes", none_edited)
+  }
+}
