@@ -1,4 +1,5 @@
 // These tests run the real server on a simulated network, disk and clock.
+import tasks
 import server/scenarios { Reply, anonymous, power_loss, start, stored_rows }
 
 with scenarios
@@ -14,10 +15,10 @@ fn add_region(polygon: Str) -> Reply { anonymous().post("/regions", region_json(
 
 test "a saved region outlasts a power failure" {
   with_server(() => {
-    expect add_region(lane).status() == 201
+    id = add_region(lane).text_at("id")
     power_loss()
     start([])
-    expect stored_rows("regions").size == 1
+    expect anonymous().get("/regions/{id}").json_at("polygon") == lane.replace(" ", "")
   })
 }
 
@@ -28,5 +29,35 @@ test "a polygon that can't be read is refused, and isn't saved" {
     expect add_region("[[0, 0], [1], [2, 0]]").status() == 400
     expect add_region("[{"[0, 0], [1, 1], ".repeat(5000)}[2, 0]]").contains("too_many_corners")
     expect stored_rows("regions").is_empty()
+  })
+}
+
+test "regions are listed in pages, oldest first" {
+  with_server(() => {
+    ids = List.filled_by(3, _ => add_region(lane).text_at("id"))
+    first = anonymous().get("/regions?limit=2")
+    expect first.text_at("regions.0.id") == ids[0] and first.text_at("regions.1.id") == ids[1]
+
+    last = anonymous().get("/regions?limit=2&from={first.text_at("next")}")
+    expect last.text_at("regions.0.id") == ids[2] and last.json_at("next") == "null"
+  })
+}
+
+test "when two viewers delete a region at once, only one of them does" {
+  with_server(() => {
+    path = "/regions/{add_region(lane).text_at("id")}"
+    statuses = simulate(only: [], () => tasks.map_index(2, _ => anonymous().delete(path).status()))
+    expect statuses.sorted() == [204, 404]
+    expect anonymous().get(path).status() == 404
+  })
+}
+
+test "whatever fails, a region that's sent again with the same key is saved once" {
+  with_server(() => {
+    viewer = anonymous().with_header("idempotency-key", "key")
+    first = simulate(() => viewer.post("/regions", region_json(lane)))
+    id = viewer.post("/regions", region_json(lane)).text_at("id")
+    if first.end is :status(201) { expect first.text_at("id") == id }
+    expect anonymous().get("/regions").int_at("regions.size") == 1
   })
 }

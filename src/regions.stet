@@ -5,12 +5,17 @@ import server/http { Anyone, Created, Reply, Request, Response }
 import server/rate
 import server/rules
 import server/verbs { Verbs }
-import ./globe { Point }
+import ./globe { Point, to_degrees }
 import ./state { database, Name, Region }
 
 const max_corners = 10_000
 
-pub fn add_routes(edit router: http.Router<()>) { router.write("POST /regions", add) }
+pub fn add_routes(edit router: http.Router<()>) {
+  router.write("POST /regions", add)
+  router.read("GET /regions", list)
+  router.read("GET /regions/:id", show)
+  router.write("DELETE /regions/:id", remove)
+}
 
 // How often one address may change the regions.
 type Writes {}
@@ -42,5 +47,42 @@ fn read_corners(positions: [Position]) -> List<Point> {
   positions.map(((lon, lat)) => {
     Point.from_degrees(lon, lat)
       else fail error.bad_request("a position isn't on the globe", code: "off_the_globe")
+  })
+}
+
+type PageSize = Int where 1 <= it <= 200
+data Wanted is http.Query { from: Text = "", limit: PageSize = 50 }
+
+data Listing { regions: List<Summary>, next: Text? }
+Listing is Json { writes_null = true }
+
+fn list(_: Anyone, request: Request, wanted: Wanted) -> Listing {
+  database.read(request, state => {
+    page = state.regions.all()
+      .page(wanted.from, wanted.limit, (id, region) => { some(Summary { id, name: region.name }) })
+
+    Listing { regions: page.items, next: page.next }
+  })
+}
+
+data RegionView is Json { id: Text, name: Text, polygon: List<Position> }
+
+fn show(_: Anyone, request: Request, id: Str) -> RegionView {
+  region = find(request, id)
+  RegionView { id, name: region.name, polygon: region.corners.map(position_of) }
+}
+
+fn position_of(point: Point) -> Position { (to_degrees(point.lon), to_degrees(point.lat)) }
+
+// Fails with 404 if there's no such region.
+pub fn find(request: Request, id: Str) -> Region {
+  error.found(database.read(request, state => state.regions.get(id)))
+}
+
+fn remove(_: Anyone<Writes>, request: Request, id: Str) -> Response {
+  database.write(request, rules.no_caller(), (state, _) => {
+    if not state.regions.has(id) { fail error.not_found() }
+    state.regions.remove(id)
+    http.empty(204)
   })
 }
