@@ -19,6 +19,8 @@ pub fn Point.from_degrees(lon: F64, lat: F64) -> Point? {
   Point { lon: wrapped(to_ticks(lon.floor_mod(360.0))), lat: to_ticks(lat) }
 }
 
+pub fn Point.is_pole(self) -> Bool { @lat.abs() == quarter_turn }
+
 // Returns the same meridian, from -180 degrees up to but not including 180.
 pub fn wrapped(lon: Int) -> Longitude {
   claim result < half_turn and (lon - result).floor_mod(full_turn) == 0

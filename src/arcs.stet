@@ -1,0 +1,88 @@
+// Great-circle arcs. An arc runs the short way round between two points.
+import ./globe { Latitude, Point, half_turn, quarter_turn, ticks_per_degree, to_degrees }
+
+// Returns the southernmost and northernmost latitudes on the arc, rounded outward.
+pub fn latitude_range(from: Point, to: Point) -> (Latitude, Latitude) {
+  claim result.0 <= min(from.lat, to.lat) and max(from.lat, to.lat) <= result.1
+
+  south = min(from.lat, to.lat)
+  north = max(from.lat, to.lat)
+
+  // An arc along a meridian has no bulge, and every arc that ends at a pole is along one.
+  if from.lon == to.lon or from.is_pole() or to.is_pole() { return (south, north) }
+
+  // It turns back only if it heads toward the same pole from both of its ends.
+  leaving = northward(from, to)
+  returning = northward(to, from)
+  if leaving > 0.0 and returning > 0.0 { return (south, max(north, apex(from, to))) }
+  if leaving < 0.0 and returning < 0.0 { return (min(south, -apex(from, to)), north) }
+  (south, north)
+}
+
+// Returns the latitude at which the arc crosses a meridian that lies between its ends.
+pub fn latitude_at(from: Point, to: Point, lon: Int) -> Latitude {
+  // Always starting from the same end gives the same rounding in both directions.
+  (start, end) = if from.lon < to.lon { (from, to) } else { (to, from) }
+  (x, y, z) = normal(start, end)
+  offset = lon - start.lon
+  rise = -(x * cos(offset) + y * sin(offset))
+  latitude_of(ticks_of((rise * z.sign()).atan2(z.abs())).round())
+}
+
+// Returns the area between the arc and the equator, on a globe of radius 1. It's positive for an
+// arc that runs east in the northern hemisphere, or west in the southern one.
+pub fn area_from_equator(from: Point, to: Point) -> F64 {
+  half_sweep = radians_of(globe.wrapped(to.lon - from.lon)) / 2.0
+  rise = half_sweep.sin() * (radians_of(from.lat + to.lat) / 2.0).sin()
+  run = half_sweep.cos() * (radians_of(from.lat - to.lat) / 2.0).cos()
+  2.0 * rise.atan2(run)
+}
+
+// Returns the highest latitude on the arc's whole great circle, rounded up.
+fn apex(from: Point, to: Point) -> Latitude {
+  float_error = 0.01  // in ticks, and thousands of times what the formula can lose
+  (x, y, z) = normal(from, to)
+  ticks = (ticks_of(x.hypot(y).atan2(z.abs())) + float_error).ceil()
+  latitude_of(min(ticks, F64(quarter_turn)))
+}
+
+// Returns a vector at right angles to the arc's plane, with the globe turned so that `from` is at
+// longitude 0. Its z axis points at the north pole.
+fn normal(from: Point, to: Point) -> (F64, F64, F64) {
+  across = cos(to.lat) * sin(to.lon - from.lon)
+  (-sin(from.lat) * across, -northward(from, to), cos(from.lat) * across)
+}
+
+// Returns the northward part of the arc's heading as it leaves `from`, times the sine of its
+// length.
+//
+// That's cos a sin b - sin a cos b cos sweep, for latitudes a and b. But those terms cancel if the
+// ends are close or nearly opposite, so each of those cases has a form that keeps its digits.
+fn northward(from: Point, to: Point) -> F64 {
+  sweep = globe.wrapped(to.lon - from.lon).abs()
+  scale = 2.0 * sin(from.lat) * cos(to.lat)
+  if sweep <= quarter_turn {
+    sin(to.lat - from.lat) + scale * half_sine_squared(sweep)
+  } else {
+    sin(to.lat + from.lat) - scale * half_sine_squared(half_turn - sweep)
+  }
+}
+
+fn half_sine_squared(ticks: Int) -> F64 { (radians_of(ticks) / 2.0).sin().powi(2) }
+
+// The angle is folded into a quarter turn while it's still exact, so that a result near 0 keeps
+// its digits.
+fn sin(ticks: Int) -> F64 {
+  angle = globe.wrapped(ticks)
+  radians_of(angle.sign() * min(angle.abs(), half_turn - angle.abs())).sin()
+}
+
+fn cos(ticks: Int) -> F64 { sin(quarter_turn - ticks) }
+
+fn radians_of(ticks: Int) -> F64 { to_degrees(ticks).to_radians() }
+
+fn ticks_of(radians: F64) -> F64 { radians.to_degrees() * F64(ticks_per_degree) }
+
+fn latitude_of(ticks: F64) -> Latitude {
+  ticks.to_int(-quarter_turn, quarter_turn) else panic("an angle from the equator is a latitude")
+}
