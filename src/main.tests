@@ -25,6 +25,8 @@ test "a saved region outlasts a power failure" {
 test "a polygon that can't be read is refused, and isn't saved" {
   with_server(() => {
     expect add_region("[[0, 0], [1, 91], [2, 0]]").contains("off_the_globe")
+    expect add_region("[[0, 0], [1, 1], [0, 0]]").contains("too_few_corners")
+    expect add_region("[[0, 0], [180, 0], [90, 45]]").contains("opposite_corners")
     expect add_region(`[[0, 0], ["NaN", 1], [2, 0]]`).status() == 400
     expect add_region("[[0, 0], [1], [2, 0]]").status() == 400
     expect add_region("[{"[0, 0], [1, 1], ".repeat(5000)}[2, 0]]").contains("too_many_corners")

@@ -49,3 +49,5 @@ pub fn walk(from: Point, to: Point, steps: Int) -> List<Vector> {
     Vector { x: u * a.x + v * b.x, y: u * a.y + v * b.y, z: u * a.z + v * b.z }
   })
 }
+
+pub fn ring(positions: [(F64, F64)]) -> List<Point> { positions.map(((lon, lat)) => at(lon, lat)) }

@@ -6,6 +6,7 @@ import server/rate
 import server/rules
 import server/verbs { Verbs }
 import ./globe { Point, to_degrees }
+import ./polygons { Polygon }
 import ./state { database, Name, Region }
 
 const max_corners = 10_000
@@ -28,7 +29,7 @@ data NewRegion is Json { name: Name, polygon: List<Position> }
 data Summary is Json { id: Text, name: Text }
 
 fn add(_: Anyone<Writes>, request: Request, new: NewRegion) -> Response {
-  region = Region { name: new.name, corners: read_corners(new.polygon) }
+  region = Region { name: new.name, polygon: read_polygon(new.polygon) }
   database.write(request, rules.no_caller(), (state, tx) => {
     id = tx.new_id()
     state.regions.insert(id, region)
@@ -36,7 +37,7 @@ fn add(_: Anyone<Writes>, request: Request, new: NewRegion) -> Response {
   })
 }
 
-fn read_corners(positions: [Position]) -> List<Point> {
+fn read_polygon(positions: [Position]) -> Polygon {
   if positions.size > max_corners {
     fail error.bad_request(
       "a polygon has at most {max_corners} positions",
@@ -44,10 +45,19 @@ fn read_corners(positions: [Position]) -> List<Point> {
     )
   }
 
-  positions.map(((lon, lat)) => {
+  points = positions.map(((lon, lat)) => {
     Point.from_degrees(lon, lat)
       else fail error.bad_request("a position isn't on the globe", code: "off_the_globe")
   })
+
+  Polygon.of(points) catch flaw {
+    fail match flaw {
+      :too_few_corners =>
+        error.bad_request("a polygon needs three different corners", code: "{flaw}")
+      :opposite_corners =>
+        error.bad_request("an edge joins opposite points of the globe", code: "{flaw}")
+    }
+  }
 }
 
 type PageSize = Int where 1 <= it <= 200
@@ -69,7 +79,7 @@ data RegionView is Json { id: Text, name: Text, polygon: List<Position> }
 
 fn show(_: Anyone, request: Request, id: Str) -> RegionView {
   region = find(request, id)
-  RegionView { id, name: region.name, polygon: region.corners.map(position_of) }
+  RegionView { id, name: region.name, polygon: region.polygon.corners.map(position_of) }
 }
 
 fn position_of(point: Point) -> Position { (to_degrees(point.lon), to_degrees(point.lat)) }

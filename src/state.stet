@@ -1,12 +1,12 @@
 // The stored data. Each change is synced to disk before its response is sent.
 import server/saved_state { Tx }
 import server/store
-import ./globe { Point }
+import ./polygons { Polygon }
 
 pub type Name = Text where 1 <= it.char_count() <= 200
 
 // Only what the viewer sent is stored. Pieces, boxes and tiles are worked out from it when needed.
-pub data Region { name: Name, corners: List<Point> }
+pub data Region { name: Name, polygon: Polygon }
 
 pub type State { pub regions: store.Table<Text, Region> = store.Table() }  // by id
 pub State is store.Tables

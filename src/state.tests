@@ -1,4 +1,8 @@
-fn region_named(name: Name) -> Region { Region { name, corners: [] } }
+import ./model { ring }
+
+fn region_named(name: Name) -> Region {
+  Region { name, polygon: Polygon.of(ring([(0.0, 0.0), (1.0, 0.0), (0.0, 1.0)])) }
+}
 
 fn is_allowed(change: fn(edit State)) -> Bool {
   var before = State {}
