@@ -1,6 +1,6 @@
 import math { pi }
 import random
-import ./model { at, are_nearly_opposite, vector_of, walk }
+import ./model { at, are_nearly_opposite, random_point, vector_of, walk }
 
 fn range_in_degrees(from: Point, to: Point) -> (F64, F64) {
   (south, north) = latitude_range(from, to)
@@ -35,10 +35,6 @@ fn check_range(from: Point, to: Point) {
 
   // The range is tight too, since every point is within 0.18 degrees of a step.
   expect latitudes.any(lat => lat < south + 0.2) and latitudes.any(lat => lat > north - 0.2)
-}
-
-fn random_point(edit rng: random.Rng) -> Point {
-  at(rng.float() * 360.0 - 180.0, rng.float() * 180.0 - 90.0)
 }
 
 test "the range holds every point of the arc" (from: Point, to: Point, seed: u64) {

@@ -1,5 +1,6 @@
 // A plain model of the globe for tests. It works on vectors in space, and calls none of the code
 // that it checks.
+import random
 import ./globe { Point }
 
 pub data Vector { x: F64, y: F64, z: F64 }
@@ -51,3 +52,55 @@ pub fn walk(from: Point, to: Point, steps: Int) -> List<Vector> {
 }
 
 pub fn ring(positions: [(F64, F64)]) -> List<Point> { positions.map(((lon, lat)) => at(lon, lat)) }
+
+pub fn random_point(edit rng: random.Rng) -> Point {
+  at(rng.float() * 360.0 - 180.0, rng.float() * 180.0 - 90.0)
+}
+
+// A ring that may cross itself and wind round the globe. Half of them have their corners on a
+// coarse grid, so that they meet the seam, the prime meridian, the poles and each other exactly.
+pub fn random_ring(edit rng: random.Rng) -> List<Point> {
+  is_on_grid = rng.below(2) == 0
+  west = rng.below(12) * 30 - 180
+  width = 30 * (1 + rng.below(12))
+  List.filled_by(3 + rng.below(8), _ => {
+    (lon, lat) = if is_on_grid {
+      (F64(west + 30 * rng.below(width / 30 + 1)), F64(rng.below(13) * 15 - 90))
+    } else {
+      (F64(west) + rng.float() * F64(width), rng.float() * 180.0 - 90.0)
+    }
+
+    at(if lon > 180.0 { lon - 360.0 } else { lon }, lat)
+  })
+}
+
+pub fn edges_of(corners: [Point]) -> List<(Point, Point)> {
+  List.filled_by(corners.size, i => (corners[i], corners[(i + 1) % corners.size]))
+}
+
+// Counts the times that a ring runs anticlockwise round a point, on a flat map that the ring
+// doesn't leave. That's its edges that pass north of the point going west, less those going east.
+pub fn winding(corners: [Point], point: Point) -> Int {
+  edges_of(corners).sum(((from, to)) => {
+    if (from.lon <= point.lon) == (to.lon <= point.lon) { return 0 }
+    (west, east) = if from.lon < to.lon { (from, to) } else { (to, from) }
+    is_north = if from.lat == to.lat and from.lat.abs() == 900_000_000 {
+      from.lat > 0
+    } else {
+      vector_of(west).cross(vector_of(east)).dot(vector_of(point)) < 0.0
+    }
+
+    if not is_north { 0 } else if from.lon > to.lon { 1 } else { -1 }
+  })
+}
+
+// Counts the ring's edges that a walk between two points crosses from their right to their left,
+// less those that it crosses the other way. This knows nothing of meridians.
+pub fn crossings(corners: [Point], start: Point, end: Point) -> Int {
+  (p, q) = (vector_of(start), vector_of(end))
+  edges_of(corners).sum(((from, to)) => {
+    (a, b) = (vector_of(from), vector_of(to))
+    turns = [a.cross(b).dot(q), -a.cross(b).dot(p), p.cross(q).dot(a), -p.cross(q).dot(b)]
+    if turns.all(turn => turn > 0.0) { 1 } else if turns.all(turn => turn < 0.0) { -1 } else { 0 }
+  })
+}

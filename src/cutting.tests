@@ -1,0 +1,135 @@
+import random
+import ./globe { to_degrees }
+import ./model { at, crossings, edges_of, random_point, random_ring, ring, walk, winding }
+
+fn pieces_of(positions: [(F64, F64)]) -> List<Piece> { cut(Polygon.of(ring(positions))) }
+
+// Each box as "west south east north", to a tenth of a degree.
+fn boxes_of(positions: [(F64, F64)]) -> List<Text> {
+  pieces_of(positions)
+    .map(piece => {
+      box = piece.bounds
+      [box.west, box.south, box.east, box.north]
+        .map(side => "{to_degrees(side).round_to(1)}")
+        .join(" ")
+    })
+    .sorted()
+}
+
+test "a polygon that doesn't cross the seam is left whole, even if it touches it" {
+  for positions in [
+    [(-5.0, 50.0), (5.0, 50.0), (0.0, 55.0)],
+    [(170.0, 0.0), (180.0, 0.0), (180.0, 10.0)],
+    [(-170.0, 0.0), (-180.0, 10.0), (-180.0, 0.0)],
+    [(-90.0, 0.0), (0.0, -10.0), (90.0, 5.0), (0.0, 10.0)],
+  ] {
+    expect pieces_of(positions).map(piece => copy piece.corners) == [ring(positions)]
+  }
+}
+
+test "a polygon is cut where its great circles cross the seam" {
+  pieces = pieces_of([(135.0, 0.0), (-135.0, 0.0), (-135.0, 45.0), (135.0, 45.0)])
+  expect pieces.map(piece => copy piece.corners) == [
+    ring([(-180.0, 0.0), (-135.0, 0.0), (-135.0, 45.0), (-180.0, 54.7356103)]),
+    ring([(180.0, 54.7356103), (135.0, 45.0), (135.0, 0.0), (180.0, 0.0)]),
+  ]
+}
+
+test "each prong that crosses the seam is a piece of its own" {
+  var fork: List<(F64, F64)> = [
+    (170.0, 0.0),
+    (-175.0, 0.0),
+    (-175.0, 1.0),
+    (175.0, 1.0),
+    (175.0, 4.0),
+    (-178.0, 4.0),
+    (-178.0, 5.0),
+    (170.0, 5.0),
+  ]
+
+  if each(false, true) { fork.reverse() }
+  expect boxes_of(fork) == ["-180 0 -175 1", "-180 4 -178 5", "170 0 180 5"]
+}
+
+test "a notch that reaches the seam splits its side in two" {
+  notched = [(175.0, 0.0), (-175.0, 0.0), (-175.0, 4.0), (175.0, 4.0), (180.0, 2.0)]
+  expect boxes_of(notched) == ["-180 0 -175 4", "175 0 180 2", "175 2 180 4"]
+}
+
+test "an edge along the seam belongs only to the piece beside it" {
+  step = [(175.0, 0.0), (-175.0, 0.0), (-175.0, 4.0), (180.0, 4.0), (180.0, 1.0), (175.0, 1.0)]
+  expect boxes_of(step) == ["-180 0 -175 4", "175 0 180 1"]
+}
+
+test "a polygon that's over half a turn wide is cut at the prime meridian too" {
+  wide = [(-100.0, 0.0), (0.0, -10.0), (100.0, 0.0), (10.0, 0.0)]
+  expect boxes_of(wide) == ["-100 -10.2 0 0", "0 -10.2 100 0"]
+}
+
+test "the pieces of a ring round a pole reach that pole" {
+  step = each(120.0, -120.0)
+  expect boxes_of([(0.0, 70.0), (step, 70.0), (-step, 70.0)]) == ["-180 70 0 90", "0 70 180 90"]
+  expect boxes_of([(0.0, -70.0), (step, -70.0), (-step, -70.0)])
+    == ["-180 -90 0 -70", "0 -90 180 -70"]
+}
+
+test "Antarctica may be drawn as on a flat map, with corners on the pole" {
+  coast = [
+    (-180.0, -70.0),
+    (-60.0, -70.0),
+    (60.0, -70.0),
+    (180.0, -70.0),
+    (180.0, -90.0),
+    (-180.0, -90.0),
+  ]
+  expect boxes_of(coast) == ["-180 -90 0 -70", "0 -90 180 -70"]
+}
+
+test "a time zone from pole to pole is cut along the seam" {
+  zone = [(0.0, 90.0), (172.5, 0.0), (0.0, -90.0), (-172.5, 0.0)]
+  expect boxes_of(zone) == ["-180 -90 -172.5 90", "172.5 -90 180 90"]
+}
+
+test "the pieces hold the same points as the polygon" (seed: u64) {
+  var rng = random.new(seed)
+  corners = random_ring(edit rng)
+  pieces = cut(Polygon.of(corners) catch _ { return })
+  start = random_point(edit rng)
+  for _ in 0..40 {
+    end = random_point(edit rng)
+    expect depth(pieces, end) - depth(pieces, start) == crossings(corners, start, end)
+  }
+
+  // That leaves only which side is the inside. Unless the ring visits both poles, one is outside.
+  if corners.count(corner => corner.is_pole()) == 0
+      and edges_of(corners).all(((a, b)) => (a.lon - b.lon).abs() != half_turn) {
+    expect [89.9999999, -89.9999999].any(lat => depth(pieces, at(1.0, lat)) == 0)
+  }
+}
+
+fn depth(pieces: [Piece], point: Point) -> Int {
+  pieces.sum(piece => winding(piece.corners, point))
+}
+
+test "a box holds every point of its piece's edges, and of its inside" (seed: u64) {
+  var rng = random.new(seed)
+  for piece in cut(Polygon.of(random_ring(edit rng)) catch _ { return }) {
+    box = piece.bounds
+    for (from, to) in edges_of(piece.corners) {
+      if model.are_nearly_opposite(from, to) { continue }  // The model can't walk these.
+      for place in walk(from, to, 30) {
+        expect to_degrees(box.south) - 1e-9 <= place.lat() <= to_degrees(box.north) + 1e-9
+      }
+    }
+
+    for _ in 0..40 {
+      point = random_point(edit rng)
+      if winding(piece.corners, point) == 0 { continue }
+      expect box.west <= point.lon <= box.east and box.south <= point.lat <= box.north
+    }
+  }
+}
+
+test "any corners at all are either refused or cut into pieces" (corners: List<Point>) {
+  expect not cut(Polygon.of(corners) catch _ { return }).is_empty()
+}
