@@ -1,6 +1,8 @@
 // These tests run the real server on a simulated network, disk and clock.
+import json
 import tasks
 import server/scenarios { Reply, anonymous, power_loss, start, stored_rows }
+import ./views
 
 with scenarios
 
@@ -61,5 +63,21 @@ test "whatever fails, a region that's sent again with the same key is saved once
     id = viewer.post("/regions", region_json(lane)).text_at("id")
     if first.end is :status(201) { expect first.text_at("id") == id }
     expect anonymous().get("/regions").int_at("regions.size") == 1
+  })
+}
+
+test "a region is shown in pieces, with boxes in degrees and in metres" {
+  with_server(() => {
+    region = anonymous().get("/regions/{add_region(lane).text_at("id")}")
+    expect region.int_at("pieces.size") == 2
+    expect region.json_at("pieces.0.geographic.bbox") == "[-180,37,-122,48.9842027]"
+    expect region.json_at("pieces.1.geographic.bbox") == "[140,35,180,48.4758368]"
+    expect region.json_at("pieces.1.geographic.corners")
+      == "[[180,48.4758368],[140,36],[140,35],[180,47.4338151]]"
+
+    projected = json.decode<views.Shape>(region.json_at("pieces.1.projected"))
+    expect projected.bbox.map(side => side.round())
+      == [15_584_729.0, 4_163_881.0, 20_037_508.0, 6_186_385.0]
+    expect projected.corners[2] == (projected.bbox[0], projected.bbox[1])
   })
 }

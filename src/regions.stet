@@ -5,9 +5,10 @@ import server/http { Anyone, Created, Reply, Request, Response }
 import server/rate
 import server/rules
 import server/verbs { Verbs }
-import ./globe { Point, to_degrees }
+import ./globe { Point }
 import ./polygons { Polygon }
 import ./state { database, Name, Region }
+import ./views { Position, RegionView }
 
 const max_corners = 10_000
 
@@ -21,9 +22,6 @@ pub fn add_routes(edit router: http.Router<()>) {
 // How often one address may change the regions.
 type Writes {}
 Writes is http.Limit { rate = rate.Rate { name: "writes", n: 600, per: 1m } }
-
-// A longitude and a latitude, in degrees.
-type Position = (F64, F64)
 
 data NewRegion is Json { name: Name, polygon: List<Position> }
 data Summary is Json { id: Text, name: Text }
@@ -75,14 +73,7 @@ fn list(_: Anyone, request: Request, wanted: Wanted) -> Listing {
   })
 }
 
-data RegionView is Json { id: Text, name: Text, polygon: List<Position> }
-
-fn show(_: Anyone, request: Request, id: Str) -> RegionView {
-  region = find(request, id)
-  RegionView { id, name: region.name, polygon: region.polygon.corners.map(position_of) }
-}
-
-fn position_of(point: Point) -> Position { (to_degrees(point.lon), to_degrees(point.lat)) }
+fn show(_: Anyone, request: Request, id: Str) -> RegionView { RegionView.of(id, find(request, id)) }
 
 // Fails with 404 if there's no such region.
 pub fn find(request: Request, id: Str) -> Region {

@@ -1,0 +1,17 @@
+// The Web Mercator projection (EPSG:3857), which is the one that map tiles use.
+import math { pi }
+import ./globe { Latitude, Point, half_turn, to_degrees }
+
+// In metres, on the projection's sphere.
+const half_equator = pi * 6_378_137.0
+
+// Returns metres east and north of where the prime meridian meets the equator.
+pub fn project(point: Point) -> (F64, F64) {
+  (F64(point.lon) / F64(half_turn) * half_equator, height(point.lat) * half_equator)
+}
+
+// Returns -1 at the map's bottom edge and 1 at its top. The map ends at about 85.05 degrees, where
+// it's square, and whatever is nearer a pole is drawn on that edge.
+pub fn height(lat: Latitude) -> F64 {
+  (to_degrees(lat).to_radians().sin().atanh() / pi).clamp(-1.0, 1.0)
+}
