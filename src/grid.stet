@@ -1,0 +1,100 @@
+// The grid of map tiles. Column 0 begins at the seam, and row 0 is the northernmost.
+import ./globe { Latitude, full_turn, half_turn }
+import ./mercator
+
+// At zoom 30 a tile is about three ticks wide.
+pub type Zoom = Int where 0 <= it <= 30
+
+pub fn tiles_across(zoom: Zoom) -> Int { 1 << zoom }
+
+// Columns or rows, including both ends. A span of columns may run past either side of the map.
+pub data Span { first: Int, last: Int } where first <= last
+
+// The columns that cover a span, from west to east. There can be a billion, so they aren't listed.
+pub type Columns { pub readonly zoom: Zoom, pub readonly first: Int, pub readonly count: Int }
+  claim 0 <= @first < 1 << @zoom and 1 <= @count <= 1 << @zoom
+
+pub fn Columns.covering(zoom: Zoom, span: Span) -> Columns {
+  across = tiles_across(zoom)
+  count = min(i128(span.last) - i128(span.first) + 1, i128(across))
+  Columns { zoom, first: span.first.floor_mod(across), count: Int(count) }
+}
+
+pub fn Columns.at(self, position: Int) -> Int {
+  require 0 <= position < @count
+
+  before_seam = tiles_across(@zoom) - @first
+  if position < before_seam { @first + position } else { position - before_seam }
+}
+
+// Returns where a column comes in the list, or none if it isn't there.
+pub fn Columns.position_of(self, column: Int) -> Int? {
+  claim if result is some(position) { 0 <= position < @count and @at(position) == column }
+  claim if result is none {
+    every position in 0..@count { @at(position) != column }
+  }
+
+  across = tiles_across(@zoom)
+  if not 0 <= column < across { return none }
+  position = if column >= @first { column - @first } else { column - @first + across }
+  if position < @count { position } else { none }
+}
+
+pub proof fn columns_are_on_the_map_and_distinct(columns: Columns) {
+  claim every i in 0..columns.count { 0 <= columns.at(i) < 1 << columns.zoom }
+  claim every i in 0..columns.count {
+    every j in 0..i { columns.at(i) != columns.at(j) }
+  }
+}
+
+pub proof fn columns_are_as_many_as_the_span(zoom: Zoom, span: Span) {
+  claim Columns.covering(zoom, span).count == min(span.last - span.first + 1, 1 << zoom)
+}
+
+// A column of the span is never missed, however many worlds away it is.
+pub proof fn columns_miss_nothing(zoom: Zoom, span: Span, column: Int) {
+  require span.first <= column <= span.last
+  claim Columns.covering(zoom, span).position_of(column.floor_mod(1 << zoom)) is not none
+}
+
+// A span that's narrower than the world crosses the seam if its last column wraps to before its
+// first.
+pub proof fn columns_across_the_seam_are_at_both_ends(zoom: Zoom, span: Span, column: Int) {
+  spec across = 1 << zoom
+  spec west = span.first.floor_mod(across)
+  spec east = span.last.floor_mod(across)
+
+  require span.last - span.first < across and east < west
+
+  claim (Columns.covering(zoom, span).position_of(column) is not none)
+    == (0 <= column <= east or west <= column < across)
+}
+
+// Returns the columns between two longitudes, which needn't be wrapped. A box that ends exactly on
+// a tile's border doesn't take the tile beyond it, and the same goes for rows.
+pub fn column_span(zoom: Zoom, west: Int, east: Int) -> Span {
+  require west <= east
+
+  first = column_border(zoom, west, :floor)
+  Span { first, last: max(first, column_border(zoom, east, :ceiling) - 1) }
+}
+
+fn column_border(zoom: Zoom, lon: Int, rounding: Round) -> Int {
+  (lon + half_turn).mul_div(tiles_across(zoom), full_turn, rounding)
+    else panic("a column is wider than a tick")
+}
+
+pub fn row_span(zoom: Zoom, south: Latitude, north: Latitude) -> Span {
+  require south <= north
+
+  // A box that's wholly past the map's bottom edge is drawn on that edge, in the last row.
+  first = min(row_border(zoom, north, rows => rows.floor()), tiles_across(zoom) - 1)
+  end = row_border(zoom, south, rows => rows.ceil())
+  Span { first, last: max(first, end - 1) }
+}
+
+fn row_border(zoom: Zoom, lat: Latitude, round: fn(F64) -> F64) -> Int {
+  across = tiles_across(zoom)
+  from_top = (1.0 - mercator.height(lat)) / 2.0 * F64(across)
+  round(from_top).to_int(0, across) else panic("a height is on the map")
+}
