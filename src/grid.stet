@@ -1,4 +1,5 @@
 // The grid of map tiles. Column 0 begins at the seam, and row 0 is the northernmost.
+import json { Json }
 import ./globe { Latitude, full_turn, half_turn }
 import ./mercator
 
@@ -7,8 +8,20 @@ pub type Zoom = Int where 0 <= it <= 30
 
 pub fn tiles_across(zoom: Zoom) -> Int { 1 << zoom }
 
+pub data Tile { z: Zoom, x: Int, y: Int } where 0 <= x < 1 << z and 0 <= y < 1 << z
+pub Tile is Json
+
+// Returns none if the map has no such tile.
+pub fn Tile.at(z: Int, x: Int, y: Int) -> Tile? {
+  zoom = try Zoom.of(z)
+  across = tiles_across(zoom)
+  if 0 <= x < across and 0 <= y < across { Tile { z: zoom, x, y } } else { none }
+}
+
 // Columns or rows, including both ends. A span of columns may run past either side of the map.
 pub data Span { first: Int, last: Int } where first <= last
+
+pub fn Span.has(self, index: Int) -> Bool { @first <= index <= @last }
 
 // The columns that cover a span, from west to east. There can be a billion, so they aren't listed.
 pub type Columns { pub readonly zoom: Zoom, pub readonly first: Int, pub readonly count: Int }

@@ -10,9 +10,11 @@ import server/http
 import server/saved_state
 import ./regions
 import ./state { database }
+import ./tiles
 
 fn add_routes(edit router: http.Router<()>) {
   regions.add_routes(edit router)
+  tiles.add_routes(edit router)
   router.health("/healthz", () => true)
 }
 

@@ -81,3 +81,26 @@ test "a region is shown in pieces, with boxes in degrees and in metres" {
     expect projected.corners[2] == (projected.bbox[0], projected.bbox[1])
   })
 }
+
+test "a region's cover is listed in pages, from west to east across the seam" {
+  with_server(() => {
+    path = "/regions/{add_region(lane).text_at("id")}/cover/2"
+    first = anonymous().get("{path}?limit=1")
+    expect first.body == `{"columns":2,"tiles":[{"z":2,"x":3,"y":1}],"next":"2-0-1"}`
+    expect anonymous().get("{path}?from=2-0-1").body
+      == `{"columns":2,"tiles":[{"z":2,"x":0,"y":1}],"next":null}`
+  })
+}
+
+test "a cover needs a region, a zoom and a cursor that exist" {
+  with_server(() => {
+    path = "/regions/{add_region(lane).text_at("id")}/cover"
+    for missing in ["/regions/nobody/cover/2", "{path}/31", "{path}/-1"] {
+      expect anonymous().get(missing).status() == 404
+    }
+
+    for cursor in ["2-1-1", "2-0-0", "3-0-1", "2-4-1", "99-0-0", "2-0", "x"] {
+      expect anonymous().get("{path}/2?from={cursor}").text_at("error") == "bad_cursor"
+    }
+  })
+}

@@ -1,0 +1,92 @@
+import math { pi }
+import random
+import ./model { edges_of, random_point, random_ring, ring, walk }
+
+fn cover_of(positions: [(F64, F64)], zoom: Zoom) -> Cover {
+  Cover.of(Polygon.of(ring(positions)), zoom)
+}
+
+fn Cover.all(self) -> List<(Int, Int)> { @page(none, 10_000).tiles.map(tile => (tile.x, tile.y)) }
+
+test "a lane across the seam is covered at both ends of the map, and not between" {
+  lane = [(140.0, 10.0), (-140.0, 10.0), (-140.0, 11.0), (140.0, 11.0)]
+  expect cover_of(lane, 3).all() == [(7, 3), (0, 3)]
+}
+
+test "a bulge takes tiles in a row that no corner is in" {
+  // Row 3 ends at 40.98 degrees north.
+  expect cover_of([(1.0, 40.0), (44.0, 40.0), (20.0, 30.0)], 3).all() == [(4, 2), (4, 3)]
+}
+
+test "a lane that goes more than once round the world has each tile once" {
+  spiral = [(0.0, 1.0), (150.0, 2.0), (-60.0, 3.0), (90.0, 4.0), (-60.0, 4.0), (150.0, 3.0)]
+  expect cover_of(spiral, 2).all() == [(2, 1), (3, 1), (0, 1), (1, 1)]
+}
+
+test "the rows between two pieces in one column are left out" {
+  fork = [(170.0, 1.0), (-179.0, 1.0), (175.0, 30.0), (-179.0, 60.0), (170.0, 60.0)]
+  expect cover_of(fork, 3).all() == [(7, 2), (7, 3), (0, 2), (0, 3)]
+  expect cover_of(fork, 4).all().filter(tile => tile.0 == 0) == [(0, 4), (0, 7)]
+}
+
+test "a page of the deepest zoom costs no more than its own tiles" {
+  cover = cover_of([(0.0, 10.0), (120.0, 10.0), (-120.0, 10.0)], 30)
+  expect cover.columns.count == 1 << 30
+  expect cover.page(none, 2).next == Tile { z: 30, x: 0, y: 2 }
+}
+
+test "pages of any size hold each tile of the cover once" (seed: u64) {
+  var rng = random.new(seed)
+  zoom = rng.below(5)
+  cover = Cover.of(Polygon.of(random_ring(edit rng)) catch _ { return }, zoom)
+
+  var page = cover.page(none, 1), tiles = copy page.tiles
+  while page.next is some(from) {
+    page = cover.page(from, 1 + rng.below(9))
+    tiles.extend(page.tiles)
+  }
+
+  for x in 0..1 << zoom {
+    for y in 0..1 << zoom {
+      expected = if cover.is_under_box(x, y) { 1 } else { 0 }
+      expect tiles.count(tile => tile == Tile { z: zoom, x, y }) == expected
+    }
+  }
+
+  expect Set.of(tiles.map(tile => tile.x)).size == cover.columns.count
+}
+
+// This has the usual formula for a tile. A place on a border may be on the tile at either side.
+fn Cover.shows(self, place: model.Vector) -> Bool {
+  across = 1 << @columns.zoom
+  lat = place.lat().clamp(-85.05112877, 85.05112877).to_radians()
+  x = (place.lon() + 180.0) / 360.0 * F64(across)
+  y = (1.0 - (lat.tan() + 1.0 / lat.cos()).ln() / pi) / 2.0 * F64(across)
+  [(-1e-4, -1e-4), (-1e-4, 1e-4), (1e-4, -1e-4), (1e-4, 1e-4)].any(((dx, dy)) => {
+    column = (x + dx).floor().to_int() else panic("a number")
+    row = (y + dy).floor().to_int_clamped(0, across - 1)
+    @has(Tile { z: @columns.zoom, x: column.floor_mod(across), y: row })
+  })
+}
+
+test "every point of a polygon's edges is on a tile of its cover" (seed: u64) {
+  var rng = random.new(seed)
+  corners = List.filled_by(3 + rng.below(5), _ => random_point(edit rng))
+  cover = Cover.of(Polygon.of(corners), rng.below(13))
+  for (from, to) in edges_of(corners) {
+    if model.are_nearly_opposite(from, to) { continue }  // The model can't walk these.
+    expect walk(from, to, 50).all(place => cover.shows(place))
+  }
+}
+
+test "every point inside a piece is on a tile of the cover" (seed: u64) {
+  var rng = random.new(seed)
+  polygon = Polygon.of(random_ring(edit rng)) catch _ { return }
+  cover = Cover.of(polygon, rng.below(13))
+  for piece in cutting.cut(polygon) {
+    for _ in 0..40 {
+      point = random_point(edit rng)
+      if model.winding(piece.corners, point) != 0 { expect cover.shows(model.vector_of(point)) }
+    }
+  }
+}

@@ -1,0 +1,55 @@
+// The routes for tiles.
+import error
+import json { Json }
+import server/http { Anyone, Request }
+import server/verbs { Verbs }
+import ./covers { Cover }
+import ./grid { Tile, Zoom }
+import ./regions
+
+pub fn add_routes(edit router: http.Router<()>) {
+  router.read("GET /regions/:id/cover/:zoom", list_cover)
+}
+
+type ListSize = Int where 1 <= it <= 1000
+data WantedList is http.Query { from: Text? = none, limit: ListSize = 1000 }
+
+// `columns` counts those of the whole cover, and `next` is the `from` of the following page.
+data TilePage<T> { columns: Int, tiles: List<T>, next: Text? }
+TilePage<T: Json> is Json { writes_null = true }
+
+fn list_cover(
+  _: Anyone,
+  request: Request,
+  id: Str,
+  zoom: Zoom,
+  wanted: WantedList,
+) -> TilePage<Tile> {
+  page_of_cover(request, id, zoom, wanted.from, wanted.limit)
+}
+
+fn page_of_cover(
+  request: Request,
+  id: Str,
+  zoom: Zoom,
+  from: Text?,
+  limit: Size,
+) -> TilePage<Tile> {
+  cover = Cover.of(regions.find(request, id).polygon, zoom)
+  var start: Tile? = none
+  if from is some(cursor) {
+    start = read_cursor(cover, cursor)
+      else fail error.bad_request("`from` isn't one of these tiles", code: "bad_cursor")
+  }
+
+  page = cover.page(start, limit)
+  TilePage { columns: cover.columns.count, tiles: page.tiles, next: page.next.map(cursor_of) }
+}
+
+fn cursor_of(tile: Tile) -> Text { "{tile.z}-{tile.x}-{tile.y}" }
+
+fn read_cursor(cover: Cover, cursor: Str) -> Tile? {
+  [z, x, y] = cursor.split('-').list() else return none
+  tile = try Tile.at(try z.to_int(), try x.to_int(), try y.to_int())
+  if cover.has(tile) { tile } else { none }
+}
