@@ -1,6 +1,7 @@
 // A service that stores regions of the globe, and finds the map tiles that cover them. NOTES.md
 // lists the rules that must always hold.
 
+import client
 import cores
 import settings
 import system
@@ -11,6 +12,7 @@ import server/saved_state
 import ./regions
 import ./state { database }
 import ./tiles
+import ./upstream { TileServer }
 
 fn add_routes(edit router: http.Router<()>) {
   regions.add_routes(edit router)
@@ -22,21 +24,24 @@ fn main() {
   system.private_file_modes()  // so that this machine's other users can't read what it saves
   host = settings.host("HOST") else "127.0.0.1"
   port = settings.port("PORT") else 8080
+  tile_server = TileServer.from_settings()
   http_config = http.Config { max_body: 1 << 20 }
 
   // Check the settings first, since opening the data may upgrade it, and that can't be undone.
   http_config.validate(host)
   with saved_state.Store = database.open() {
     cores.each(config.core_count(port), _ => {
-      http.serve(
-        host,
-        port,
-        http_config,
-        auth.no_sign_in,
-        http.coded_errors,
-        add_routes,
-        store: database.upkeep(),
-      )
+      with settings.Given = settings.give(copy tile_server), Http = client.new_pool() {
+        http.serve(
+          host,
+          port,
+          http_config,
+          auth.no_sign_in,
+          http.coded_errors,
+          add_routes,
+          store: database.upkeep(),
+        )
+      }
     })
   }
 }

@@ -1,15 +1,32 @@
 // These tests run the real server on a simulated network, disk and clock.
 import json
 import tasks
-import server/scenarios { Reply, anonymous, power_loss, start, stored_rows }
+import server/scenarios {
+  FakeResponse, PeerRequest, Peers, Reply, peer_address, set_peer, anonymous, power_loss, start,
+  stored_rows,
+}
 import ./views
 
-with scenarios
+with scenarios, Peers = FakeUpstream {}
+
+// Each tile's picture is its own path. It has none past zoom 20.
+shared type FakeUpstream { calls: List<Moment> = [] }
+
+FakeUpstream is Peers {
+  fn respond(edit self, request: PeerRequest) -> FakeResponse {
+    @calls.push(request.at)
+    ["GET", z, x, y] = request.route else panic("only tiles are asked for")
+    if z.to_int() is some(zoom) and zoom > 20 { return FakeResponse { status: 404 } }
+    FakeResponse { headers: [("content-type", "image/png")], body: "{z}/{x}/{y}" }
+  }
+}
 
 // A shipping lane across the Pacific.
 const lane = "[[140, 35], [-122, 37], [-122, 38], [140, 36]]"
 
-fn with_server(scene: fn()) { scenarios.run(main, scene) }
+fn with_server(scene: fn()) {
+  scenarios.run(main, settings: ["UPSTREAM_URL={peer_address("upstream")}"], scene)
+}
 
 fn region_json(polygon: Str) -> Text { `{"name": "lane", "polygon": ` + polygon + "}" }
 
@@ -102,5 +119,45 @@ test "a cover needs a region, a zoom and a cursor that exist" {
     for cursor in ["2-1-1", "2-0-0", "3-0-1", "2-4-1", "99-0-0", "2-0", "x"] {
       expect anonymous().get("{path}/2?from={cursor}").text_at("error") == "bad_cursor"
     }
+  })
+}
+
+test "a tile comes from the upstream" {
+  with_server(() => {
+    tile = anonymous().get("/tiles/3/7/2")
+    expect tile.body == "3/7/2.png" and tile.header("content-type") == "image/png"
+    expect anonymous().get("/tiles/21/0/0").status() == 404
+  })
+}
+
+test "the upstream isn't asked for a tile that's off the map" {
+  with_server(() => {
+    for path in ["3/8/0", "3/0/8", "3/-1/0", "31/0/0", "-1/0/0"] {
+      expect anonymous().get("/tiles/{path}").status() == 404
+    }
+
+    expect Peers.calls.is_empty()
+  })
+}
+
+test "trouble upstream is reported as such, and passes" {
+  with_server(() => {
+    var statuses = List<Int>()
+    troubles: [scenarios.PeerResponse] = [
+      :status(500),
+      :status(401),
+      :status(429),
+      :down,
+      :drop,
+      :stall,
+    ]
+    for trouble in troubles {
+      set_peer("upstream", trouble)
+      statuses.push(anonymous().get("/tiles/1/0/0").status())
+    }
+
+    expect statuses == [503, 500, 503, 503, 503, 503]
+    set_peer("upstream", :ok)
+    expect anonymous().get("/tiles/1/0/0").body == "1/0/0.png"
   })
 }

@@ -1,15 +1,27 @@
 // The routes for tiles.
 import error
 import json { Json }
-import server/http { Anyone, Request }
+import settings
+import server/http { Anyone, Request, Response }
 import server/verbs { Verbs }
 import ./covers { Cover }
 import ./grid { Tile, Zoom }
 import ./regions
+import ./upstream { Image, TileServer }
 
 pub fn add_routes(edit router: http.Router<()>) {
   router.read("GET /regions/:id/cover/:zoom", list_cover)
+  router.with(http.Options { time_limit: 30s }, group => {
+    group.read("GET /tiles/:z/:x/:y", show_tile)
+  })
 }
+
+fn show_tile(_: Anyone, z: Int, x: Int, y: Int) -> Response {
+  image = error.found(image_of(error.found(Tile.at(z, x, y))))
+  http.bytes(200, image.content_type, image.data)
+}
+
+fn image_of(tile: Tile) -> Image? { settings.Given<TileServer>.get().fetch(tile) }
 
 type ListSize = Int where 1 <= it <= 1000
 data WantedList is http.Query { from: Text? = none, limit: ListSize = 1000 }

@@ -1,0 +1,35 @@
+// The upstream tile server.
+import error
+import json { Json }
+import settings
+import web
+import ./grid { Tile }
+
+pub const max_tile_bytes = 1 << 20
+
+pub type TileServer { api: web.Client }
+
+pub data Image is Json { content_type: Text, data: List<u8> }
+
+pub fn TileServer.from_settings() -> TileServer {
+  url = settings.url("UPSTREAM_URL") else fail settings.invalid("UPSTREAM_URL", "it isn't set")
+  TileServer { api: web.Client { site: web.site(url) } }
+}
+
+// Returns none if the upstream says that it has no such tile.
+pub fn TileServer.fetch(self, tile: Tile) -> Image? fails error.Error {
+  call = web.Request { max_body: max_tile_bytes, decompress: true }
+  response = @api.request(
+    "/{tile.z}/{tile.x}/{tile.y}.png",
+    call,
+  ) catch error.Error { cause: :missing, .. } {
+    return none
+  }
+
+  if response.status == 204 { return none }
+
+  Image {
+    content_type: response.header("content-type") else "image/png",
+    data: response.full_body(),
+  }
+}

@@ -1,0 +1,49 @@
+// These tests use the real client, against a fake that sends exact bytes.
+import client
+import fake_net
+import tasks
+import tls
+import server/fakes
+
+with Network = fake_net.new_fake_network(fake_net.no_faults),
+  Net, Dns = fake_net.FakeNet {},
+  Tls = tls.Off {}
+
+// Returns the request that the upstream got, and the outcome of the fetch.
+fn fetch_given(reply: Str) -> (Text, Text) {
+  server = TileServer { api: web.Client { site: web.site("http://127.0.0.1:8000/osm") } }
+  with Http = client.new_pool() {
+    tasks.all(
+      () => fakes.serve_once(8000, reply),
+      () => {
+        _ = tasks.sleep(10ms)  // so that the fake is listening
+        found = server.fetch(Tile { z: 3, x: 7, y: 2 }) catch e { return "error {e.status}" }
+        image = found else return "no tile"
+        "{image.content_type} {image.data.utf8_lossy()}"
+      },
+    )
+  }
+}
+
+test "a tile is asked for by its zoom, column and row" {
+  (request, outcome) =
+    fetch_given("HTTP/1.1 200 OK\r\ncontent-type: image/webp\r\ncontent-length: 3\r\n\r\nsea")
+  expect request.starts_with("GET /osm/3/7/2.png ")
+  expect outcome == "image/webp sea"
+}
+
+test "only a 404 or a 204 means that there's no tile" {
+  expect fetch_given("HTTP/1.1 404 No\r\ncontent-length: 0\r\n\r\n").1 == "no tile"
+  expect fetch_given("HTTP/1.1 204 No\r\n\r\n").1 == "no tile"
+  expect fetch_given("HTTP/1.1 500 No\r\ncontent-length: 0\r\n\r\n").1 == "error 503"
+
+  // The client library gives 500 for what trying again won't mend, such as a wrong URL or key.
+  refusal = each(301, 400, 403)
+  expect fetch_given("HTTP/1.1 {refusal} No\r\ncontent-length: 0\r\n\r\n").1 == "error 500"
+}
+
+test "a tile that's cut short or too large is an error" {
+  head = "HTTP/1.1 200 OK\r\ncontent-length:"
+  expect fetch_given("{head} 9\r\n\r\nsea").1 == "error 503"
+  expect fetch_given("{head} {max_tile_bytes + 1}\r\n\r\n").1 == "error 500"
+}
