@@ -3,7 +3,7 @@ import json
 import tasks
 import server/scenarios {
   FakeResponse, PeerRequest, Peers, Reply, peer_address, set_peer, anonymous, power_loss, start,
-  stored_rows,
+  stored_rows, wait,
 }
 import ./views
 
@@ -159,5 +159,48 @@ test "trouble upstream is reported as such, and passes" {
     expect statuses == [503, 500, 503, 503, 503, 503]
     set_peer("upstream", :ok)
     expect anonymous().get("/tiles/1/0/0").body == "1/0/0.png"
+  })
+}
+
+test "a tile is fetched once an hour, and so is the news that there's none" {
+  with_server(() => {
+    for (pause, calls) in [(0m, 2), (59m, 2), (2m, 4)] {
+      wait(pause, jumps: 2)
+      expect anonymous().get("/tiles/3/7/2").body == "3/7/2.png"
+      expect anonymous().get("/tiles/21/0/0").status() == 404
+      expect Peers.calls.size == calls
+    }
+  })
+}
+
+test "viewers who want the same tile at once share one fetch" {
+  with_server(() => {
+    set_peer("upstream", :slow(1s))
+    bodies = simulate(only: [], () => tasks.map_index(3, _ => anonymous().get("/tiles/3/7/2").body))
+    expect bodies.all(body => body == "3/7/2.png") and Peers.calls.size == 1
+  })
+}
+
+test "a viewer who hangs up doesn't spoil the fetch for one who's waiting" {
+  with_server(() => {
+    set_peer("upstream", :slow(2s))
+    (_, patient) = tasks.all(
+      () => anonymous().with_timeout(1s).get("/tiles/3/7/2"),
+      () => {
+        wait(500ms)
+        anonymous().get("/tiles/3/7/2")
+      },
+    )
+
+    expect patient.body == "3/7/2.png"
+  })
+}
+
+test "a copy is served while the upstream is down" {
+  with_server(() => {
+    _ = anonymous().get("/tiles/3/7/2")
+    set_peer("upstream", :down)
+    expect anonymous().get("/tiles/3/7/2").body == "3/7/2.png"
+    expect anonymous().get("/tiles/3/2/7").status() == 503
   })
 }

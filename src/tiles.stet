@@ -7,7 +7,7 @@ import server/verbs { Verbs }
 import ./covers { Cover }
 import ./grid { Tile, Zoom }
 import ./regions
-import ./upstream { Image, TileServer }
+import ./upstream { Image, TileCache }
 
 pub fn add_routes(edit router: http.Router<()>) {
   router.read("GET /regions/:id/cover/:zoom", list_cover)
@@ -21,7 +21,7 @@ fn show_tile(_: Anyone, z: Int, x: Int, y: Int) -> Response {
   http.bytes(200, image.content_type, image.data)
 }
 
-fn image_of(tile: Tile) -> Image? { settings.Given<TileServer>.get().fetch(tile) }
+fn image_of(tile: Tile) -> Image? { settings.Given<TileCache>.get().ask(tile) }
 
 type ListSize = Int where 1 <= it <= 1000
 data WantedList is http.Query { from: Text? = none, limit: ListSize = 1000 }
