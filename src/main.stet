@@ -6,14 +6,13 @@ import cores
 import settings
 import system
 import server/auth
-import server/cached
 import server/config
 import server/http
 import server/saved_state
 import ./regions
 import ./state { database }
 import ./tiles
-import ./upstream { TileServer }
+import ./upstream { TileCache, TileServer }
 
 fn add_routes(edit router: http.Router<()>) {
   regions.add_routes(edit router)
@@ -25,12 +24,13 @@ fn main() {
   system.private_file_modes()  // so that this machine's other users can't read what it saves
   host = settings.host("HOST") else "127.0.0.1"
   port = settings.port("PORT") else 8080
-  tile_cache = cached.new(TileServer.from_settings())
+  tile_server = TileServer.from_settings()
   http_config = http.Config { max_body: 1 << 20 }
 
   // Check the settings first, since opening the data may upgrade it, and that can't be undone.
   http_config.validate(host)
   with saved_state.Store = database.open() {
+    tile_cache = TileCache(tile_server)
     cores.each(config.core_count(port), _ => {
       with settings.Given = settings.give(copy tile_cache), Http = client.new_pool() {
         http.serve(

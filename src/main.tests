@@ -2,12 +2,14 @@
 import json
 import tasks
 import server/scenarios {
-  FakeResponse, PeerRequest, Peers, Reply, peer_address, set_peer, anonymous, power_loss, start,
-  stored_rows, wait,
+  FakeResponse, PeerRequest, Peers, Reply, checkpoint, kill, peer_address, set_peer, anonymous,
+  power_loss, set_peer_behavior, start, stored_rows, wait,
 }
 import ./views
 
 with scenarios, Peers = FakeUpstream {}
+
+const upstream_limit = 4  // calls in any second
 
 // Each tile's picture is its own path. It has none past zoom 20.
 shared type FakeUpstream { calls: List<Moment> = [] }
@@ -15,6 +17,7 @@ shared type FakeUpstream { calls: List<Moment> = [] }
 FakeUpstream is Peers {
   fn respond(edit self, request: PeerRequest) -> FakeResponse {
     @calls.push(request.at)
+    expect @calls.count(at => request.at - at < 1s) <= upstream_limit
     ["GET", z, x, y] = request.route else panic("only tiles are asked for")
     if z.to_int() is some(zoom) and zoom > 20 { return FakeResponse { status: 404 } }
     FakeResponse { headers: [("content-type", "image/png")], body: "{z}/{x}/{y}" }
@@ -25,7 +28,8 @@ FakeUpstream is Peers {
 const lane = "[[140, 35], [-122, 37], [-122, 38], [140, 36]]"
 
 fn with_server(scene: fn()) {
-  scenarios.run(main, settings: ["UPSTREAM_URL={peer_address("upstream")}"], scene)
+  settings: [Str] = ["UPSTREAM_URL={peer_address("upstream")}", "UPSTREAM_LIMIT={upstream_limit}"]
+  scenarios.run(main, settings: settings, scene)
 }
 
 fn region_json(polygon: Str) -> Text { `{"name": "lane", "polygon": ` + polygon + "}" }
@@ -202,5 +206,51 @@ test "a copy is served while the upstream is down" {
     set_peer("upstream", :down)
     expect anonymous().get("/tiles/3/7/2").body == "3/7/2.png"
     expect anonymous().get("/tiles/3/2/7").status() == 503
+  })
+}
+
+// The fake checks the limit at every call, in every test.
+test "a crowd of viewers is served within the upstream's limit" {
+  with_server(() => {
+    began = Clock.monotonic()
+    bodies = tasks.map_index(20, x => anonymous().get("/tiles/5/{x}/0").body)
+    expect bodies == List.filled_by(20, x => "5/{x}/0.png")
+    expect Clock.monotonic() - began < 6s
+  })
+}
+
+test "restarts don't get round the limit" {
+  with_server(() => {
+    for x in 0..10 {
+      expect anonymous().get("/tiles/5/{x}/0").status() == 200
+      kill()
+      start([])
+    }
+  })
+}
+
+test "when the upstream asks for a pause, it gets one" {
+  with_server(() => {
+    since = checkpoint()
+    set_peer_behavior("upstream", scenarios.Behavior {
+      response: :status(429),
+      headers: [("retry-after", "10")],
+    })
+
+    expect anonymous().get("/tiles/1/0/0").status() == 503
+    set_peer("upstream", :ok)
+    expect anonymous().get("/tiles/1/1/0").status() == 200
+
+    [refused, served] = since.outgoing_calls("GET") else panic("there were two calls")
+    expect served.at - refused.at >= 10_000
+  })
+}
+
+test "viewers whose turn is too far off time out, and cost the upstream nothing" {
+  with_server(() => {
+    statuses =
+      tasks.map_index(130, x => anonymous().with_timeout(1m).get("/tiles/8/{x}/0").status())
+    expect Set.of(statuses) == Set.of([200, 504])
+    expect statuses.count(status => status == 200) == Peers.calls.size
   })
 }

@@ -21,7 +21,7 @@ fn show_tile(_: Anyone, z: Int, x: Int, y: Int) -> Response {
   http.bytes(200, image.content_type, image.data)
 }
 
-fn image_of(tile: Tile) -> Image? { settings.Given<TileCache>.get().ask(tile) }
+fn image_of(tile: Tile) -> Image? { settings.Given<TileCache>.get().image(tile) }
 
 type ListSize = Int where 1 <= it <= 1000
 data WantedList is http.Query { from: Text? = none, limit: ListSize = 1000 }

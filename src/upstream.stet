@@ -1,46 +1,86 @@
-// The upstream tile server, which the routes can reach only through a cache.
+// The upstream tile server, which the routes can reach only through a cache and a rate limit.
 import error
 import json { Json }
+import rate_limit
 import settings
+import tasks
 import web
 import server/cached
 import ./grid { Tile }
 
 pub const max_tile_bytes = 1 << 20
-
-pub type TileServer { api: web.Client }
+const longest_period = 24h * 365
 
 pub data Image is Json { content_type: Text, data: List<u8> }
 
+// `spacing` is the least time between two calls.
+pub type TileServer { api: web.Client, spacing: Duration }
+
 pub fn TileServer.from_settings() -> TileServer {
   url = settings.url("UPSTREAM_URL") else fail settings.invalid("UPSTREAM_URL", "it isn't set")
-  TileServer { api: web.Client { site: web.site(url) } }
+  calls = settings.int("UPSTREAM_LIMIT", 1) else 10
+  period = settings.duration("UPSTREAM_PERIOD") else 1s
+  if not 0s < period <= longest_period {
+    fail settings.invalid("UPSTREAM_PERIOD", "it has to be more than 0, and at most 365 days")
+  }
+
+  TileServer(web.site(url), spacing_for(calls, period))
 }
 
-// Copies of recent tiles. Callers who want the same new tile at once share one fetch.
-pub type TileCache = cached.Cache<TileServer>
+fn TileServer.new(site: web.Site, spacing: Duration) -> TileServer {
+  max_rate = rate_limit.WindowLimit { n: 1, per: spacing }
+  TileServer { api: web.Client { site, max_rate }, spacing }
+}
 
-pub TileServer is cached.Source {
+// Calls are spread evenly and never sent in a burst, because a restart forgets how many were made.
+// This way, a new process only has to wait for one spacing, and not for a whole period.
+fn spacing_for(calls: Int, period: Duration) -> Duration {
+  require calls >= 1, 0s < period <= longest_period
+  claim result.micros() * calls >= period.micros()
+  claim (result.micros() - 1) * calls < period.micros()
+
+  1us * period.micros().ceil_div(calls)
+}
+
+fn TileServer.fetch(self, tile: Tile) -> Image? fails error.Error {
+  call = web.Request { max_body: max_tile_bytes, decompress: true }
+
+  // The upstream may close an idle connection just as it's reused. The client would then send a GET
+  // again without waiting for a turn, so it's told not to, and the second try is made here.
+  once = web.Request { ..copy call, effect: :once }
+  path: Url = "/{tile.z}/{tile.x}/{tile.y}.png"
+  var sent = @api.send(path, once)
+  if sent is :lost(:no_response) { sent = @api.send(path, once) }
+
+  if sent.status() is some(204 | 404) { return none }
+  response = sent.require_success(call)
+  Image {
+    content_type: response.header("content-type") else "image/png",
+    data: response.full_body(),
+  }
+}
+
+TileServer is cached.Source {
   name = "tiles"
   ttl = 1h
 
   fn answer(self, tile: Tile) -> Image? { @fetch(tile) }
 }
 
+// Copies of recent tiles. Callers who want the same new tile at once share one fetch.
+pub type TileCache { copies: cached.Cache<TileServer>, first_call_at: MonotonicTime }
+
+// Call this once the data is open, which shows that the process before this one has ended.
+pub fn TileCache.new(server: TileServer) -> TileCache {
+  TileCache { copies: cached.new(server), first_call_at: Clock.monotonic() + server.spacing }
+}
+
 // Returns none if the upstream says that it has no such tile.
-fn TileServer.fetch(self, tile: Tile) -> Image? fails error.Error {
-  call = web.Request { max_body: max_tile_bytes, decompress: true }
-  response = @api.request(
-    "/{tile.z}/{tile.x}/{tile.y}.png",
-    call,
-  ) catch error.Error { cause: :missing, .. } {
-    return none
+pub fn TileCache.image(self, tile: Tile) -> Image? fails error.Error {
+  hold = @first_call_at - Clock.monotonic()
+  if hold > 0s and tasks.sleep(hold) is not :woke {
+    fail error.unavailable("the upstream can't be called so soon after a start")
   }
 
-  if response.status == 204 { return none }
-
-  Image {
-    content_type: response.header("content-type") else "image/png",
-    data: response.full_body(),
-  }
+  @copies.ask(tile)
 }

@@ -11,7 +11,7 @@ with Network = fake_net.new_fake_network(fake_net.no_faults),
 
 // Returns the request that the upstream got, and the outcome of the fetch.
 fn fetch_given(reply: Str) -> (Text, Text) {
-  server = TileServer { api: web.Client { site: web.site("http://127.0.0.1:8000/osm") } }
+  server = TileServer(web.site("http://127.0.0.1:8000/osm"), spacing: 1ms)
   with Http = client.new_pool() {
     tasks.all(
       () => fakes.serve_once(8000, reply),
