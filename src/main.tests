@@ -1,4 +1,5 @@
 // These tests run the real server on a simulated network, disk and clock.
+import codec
 import json
 import tasks
 import server/scenarios {
@@ -252,5 +253,50 @@ test "viewers whose turn is too far off time out, and cost the upstream nothing"
       tasks.map_index(130, x => anonymous().with_timeout(1m).get("/tiles/8/{x}/0").status())
     expect Set.of(statuses) == Set.of([200, 504])
     expect statuses.count(status => status == 200) == Peers.calls.size
+  })
+}
+
+test "a region's tiles are fetched, and no others" {
+  with_server(() => {
+    path = "/regions/{add_region(lane).text_at("id")}/tiles/2"
+    first = anonymous().get("{path}?limit=1")
+    expect first.text_at("tiles.0.image.data") == codec.base64("2/3/1.png")
+    expect first.text_at("tiles.0.image.content_type") == "image/png"
+
+    last = anonymous().get("{path}?from={first.text_at("next")}")
+    expect last.text_at("tiles.0.image.data") == codec.base64("2/0/1.png")
+    expect last.int_at("tiles.size") == 1 and last.json_at("next") == "null"
+    expect Peers.calls.size == 2
+  })
+}
+
+test "a tile that the upstream doesn't have is listed without an image" {
+  with_server(() => {
+    page = anonymous().get("/regions/{add_region(lane).text_at("id")}/tiles/21?limit=2")
+    expect page.json_at("tiles.0.image") == "null" and page.json_at("tiles.1.image") == "null"
+  })
+}
+
+test "viewers of overlapping regions share their tiles" {
+  with_server(() => {
+    ids = [
+      add_region(lane).text_at("id"),
+      add_region("[[170, 1], [-170, 1], [180, 9]]").text_at("id"),
+    ]
+    pages = simulate(only: [], () => tasks.map(ids, id => anonymous().get("/regions/{id}/tiles/2")))
+    expect pages[0].body == pages[1].body and pages[0].int_at("tiles.size") == 2
+    expect Peers.calls.size == 2
+  })
+}
+
+test "whatever fails, a viewer gets the right tiles or an error, and then the right tiles" {
+  with_server(() => {
+    path = "/regions/{add_region(lane).text_at("id")}/tiles/2"
+    first = simulate(() => anonymous().get(path))
+    wait(1m)
+    again = anonymous().get(path)
+    expect again.text_at("tiles.0.image.data") == codec.base64("2/3/1.png")
+    expect again.text_at("tiles.1.image.data") == codec.base64("2/0/1.png")
+    if first.end is :status(200) { expect first.body == again.body }
   })
 }

@@ -2,6 +2,7 @@
 import error
 import json { Json }
 import settings
+import tasks
 import server/http { Anyone, Request, Response }
 import server/verbs { Verbs }
 import ./covers { Cover }
@@ -11,7 +12,10 @@ import ./upstream { Image, TileCache }
 
 pub fn add_routes(edit router: http.Router<()>) {
   router.read("GET /regions/:id/cover/:zoom", list_cover)
-  router.with(http.Options { time_limit: 30s }, group => {
+
+  // These wait for the upstream, and a page of the largest tiles is 45 MB of JSON.
+  router.with(http.Options { time_limit: 30s, cpu: 1s }, group => {
+    group.read("GET /regions/:id/tiles/:zoom", fetch_cover)
     group.read("GET /tiles/:z/:x/:y", show_tile)
   })
 }
@@ -38,6 +42,32 @@ fn list_cover(
   wanted: WantedList,
 ) -> TilePage<Tile> {
   page_of_cover(request, id, zoom, wanted.from, wanted.limit)
+}
+
+type BatchSize = Int where 1 <= it <= 32
+data WantedBatch is http.Query { from: Text? = none, limit: BatchSize = 16 }
+
+// `image` is null if the upstream has no such tile.
+data FetchedTile { z: Int, x: Int, y: Int, image: Image? }
+FetchedTile is Json { writes_null = true }
+
+// If one tile can't be fetched, the whole page fails. Those that did arrive are in the cache, so
+// asking again gets further.
+fn fetch_cover(
+  _: Anyone,
+  request: Request,
+  id: Str,
+  zoom: Zoom,
+  wanted: WantedBatch,
+) -> TilePage<FetchedTile> {
+  page = page_of_cover(request, id, zoom, wanted.from, wanted.limit)
+
+  // A page takes only a few places in the line for the upstream, so other viewers get their turns.
+  tiles = tasks.map(page.tiles, max_tasks: 4, tile => {
+    FetchedTile { z: tile.z, x: tile.x, y: tile.y, image: image_of(tile) }
+  })
+
+  TilePage { columns: page.columns, tiles, next: page.next }
 }
 
 fn page_of_cover(
