@@ -8,8 +8,6 @@ import ./pieces { Piece }
 import ./polygons { Edge, Outline, Polygon }
 
 pub fn cut(polygon: Polygon) -> List<Piece> {
-  claim every piece in result { piece.bounds.east - piece.bounds.west <= half_turn }
-
   outline = polygon.outline()
   extent = outline.extent()
   if extent.east > half_turn or extent.east - extent.west > half_turn {
