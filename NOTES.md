@@ -21,3 +21,27 @@
 5. Every point of my region is on one of the tiles that I'm given, and I'm given no tile twice.
 6. The upstream is never called more often than it allows, nor for a tile that we have a copy of.
 7. A region that I was told is saved is still there after a crash.
+
+## Other rules
+- Positions are rounded to 0.0000001 degrees, about a centimetre. A box is rounded outward.
+- A longitude outside -180 to 180 wraps, and an edge always goes the short way round. So a box that's
+  180 degrees wide or more needs corners along the way.
+- Repeated corners are dropped, so a ring may end with its first corner or not. One with fewer than
+  three different corners, or with an edge between opposite points of the globe, gets 400.
+- An edge between opposite meridians passes over the nearer pole. A corner on a pole becomes two in
+  a piece, one on each edge's meridian. A ring through both poles is the narrower side.
+- A ring may cross or overlap itself, and whatever it winds round is inside. Its pieces may then
+  overlap. A spike with no width is dropped if it lies exactly along a cut.
+- Only a piece's corners are projected. Its edges are still great circles, which curve on the map.
+- The map ends at about 85.05 degrees north and south. Whatever is beyond is projected onto that
+  edge, and covered by the row of tiles there.
+- A cover is all the tiles under the pieces' boxes, so it can have some that the polygon doesn't
+  touch. A box that ends exactly on a tile's border doesn't take the tile beyond.
+- A tile, or the upstream's 404 or 204 for it, is kept for an hour, or until the copies outgrow a
+  32nd of the memory limit. Failures aren't kept.
+- Calls to the upstream are counted by each process, so give two services half of its limit each.
+  A Retry-After from it pauses all calls, until that time or a restart.
+- If a tile can't be fetched, its whole page fails: with 503 if the upstream is down or busy, 504
+  after 30 seconds, or 500 if it refuses the call or the tile is over 1 MiB.
+- A name has 1 to 200 characters, a request's body is at most 1 MiB, and one address may make 600
+  changes a minute.
