@@ -19,7 +19,8 @@
 4. The columns for a span are all on the map, and none comes twice. There are as many as the span
    has, or 2^z if it's wider than the world. Across the seam they're at both ends, with none between.
 5. Every point of my region is on one of the tiles that I'm given, and I'm given no tile twice.
-6. The upstream is never called more often than it allows, nor for a tile that we have a copy of.
+6. The upstream is never called more often than it allows, nor for a tile that we had a copy of
+   when it was asked for.
 7. A region that I was told is saved is still there after a crash.
 
 ## Other rules
@@ -39,6 +40,8 @@
   touch. A box that ends exactly on a tile's border doesn't take the tile beyond.
 - A tile, or the upstream's 404 or 204 for it, is kept for an hour, or until the copies outgrow a
   32nd of the memory limit. Failures aren't kept.
+- Viewers who want the same new tile at once share one fetch. One who asks just as that fetch ends
+  may cause a second, which waits its turn like any other.
 - Calls to the upstream are counted by each process, so give two services half of its limit each.
   A Retry-After from it pauses all calls, until that time or a restart.
 - If a tile can't be fetched, its whole page fails: with 503 if the upstream is down or busy, 504

@@ -283,6 +283,9 @@ test "viewers of overlapping regions share their tiles" {
       add_region(lane).text_at("id"),
       add_region("[[170, 1], [-170, 1], [180, 9]]").text_at("id"),
     ]
+
+    // If a fetch took no time, it could end between the other viewer's miss and its wait to share.
+    set_peer("upstream", :slow(100ms))
     pages = simulate(only: [], () => tasks.map(ids, id => anonymous().get("/regions/{id}/tiles/2")))
     expect pages[0].body == pages[1].body and pages[0].int_at("tiles.size") == 2
     expect Peers.calls.size == 2
