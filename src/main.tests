@@ -3,8 +3,8 @@ import codec
 import json
 import tasks
 import server/scenarios {
-  FakeResponse, PeerRequest, Peers, Reply, checkpoint, kill, peer_address, set_peer, anonymous,
-  power_loss, set_peer_behavior, start, stored_rows, wait,
+  FakeResponse, PeerRequest, Peers, Reply, checkpoint, kill, peer_address, run_command, set_peer,
+  anonymous, power_loss, set_peer_behavior, start, stored_rows, wait,
 }
 import ./views
 
@@ -12,13 +12,18 @@ with scenarios, Peers = FakeUpstream {}
 
 const upstream_limit = 4  // calls in any second
 
-// Each tile's picture is its own path. It has none past zoom 20.
-shared type FakeUpstream { calls: List<Moment> = [] }
+// It allows `limit` calls in any `period`. Each tile's picture is its own path, and it has none
+// past zoom 20.
+shared type FakeUpstream {
+  limit: Int = upstream_limit,
+  period: Duration = 1s,
+  calls: List<Moment> = [],
+}
 
 FakeUpstream is Peers {
   fn respond(edit self, request: PeerRequest) -> FakeResponse {
     @calls.push(request.at)
-    expect @calls.count(at => request.at - at < 1s) <= upstream_limit
+    expect @calls.count(at => request.at - at < @period) <= @limit
     ["GET", z, x, y] = request.route else panic("only tiles are asked for")
     if z.to_int() is some(zoom) and zoom > 20 { return FakeResponse { status: 404 } }
     FakeResponse { headers: [("content-type", "image/png")], body: "{z}/{x}/{y}" }
@@ -28,10 +33,12 @@ FakeUpstream is Peers {
 // A shipping lane across the Pacific.
 const lane = "[[140, 35], [-122, 37], [-122, 38], [140, 36]]"
 
-fn with_server(scene: fn()) {
-  settings: [Str] = ["UPSTREAM_URL={peer_address("upstream")}", "UPSTREAM_LIMIT={upstream_limit}"]
-  scenarios.run(main, settings: settings, scene)
+fn with_settings(settings: [Str], scene: fn()) {
+  url = "UPSTREAM_URL={peer_address("upstream")}"
+  scenarios.run(main, settings: [url[..]] + settings, scene)
 }
+
+fn with_server(scene: fn()) { with_settings(["UPSTREAM_LIMIT={upstream_limit}"], scene) }
 
 fn region_json(polygon: Str) -> Text { `{"name": "lane", "polygon": ` + polygon + "}" }
 
@@ -210,19 +217,68 @@ test "a copy is served while the upstream is down" {
   })
 }
 
+// Returns how long it takes to serve this many viewers, who each want a different tile at once.
+fn time_to_serve(viewers: Size) -> Duration {
+  began = Clock.monotonic()
+  bodies = tasks.map_index(viewers, x => anonymous().get("/tiles/5/{x}/0").body)
+  expect bodies == List.filled_by(viewers, x => "5/{x}/0.png")
+  Clock.monotonic() - began
+}
+
 // The fake checks the limit at every call, in every test.
 test "a crowd of viewers is served within the upstream's limit" {
-  with_server(() => {
-    began = Clock.monotonic()
-    bodies = tasks.map_index(20, x => anonymous().get("/tiles/5/{x}/0").body)
-    expect bodies == List.filled_by(20, x => "5/{x}/0.png")
-    expect Clock.monotonic() - began < 6s
+  with_server(() => { expect time_to_serve(20) < 6s })
+}
+
+// A minute's calls are spread evenly, so no second has more than ten.
+test "a limit of 600 a minute isn't taken for 600 a second"
+    with Peers = FakeUpstream { limit: 10 } {
+  with_settings(["UPSTREAM_LIMIT=600", "UPSTREAM_PERIOD=1m"], () => {
+    expect 3s <= time_to_serve(31) < 4s
+  })
+}
+
+test "a period can be under a second" with Peers = FakeUpstream { limit: 2, period: 100ms } {
+  with_settings(["UPSTREAM_LIMIT=2", "UPSTREAM_PERIOD=100ms"], () => {
+    expect 1s <= time_to_serve(21) < 2s
+  })
+}
+
+test "the limit is ten calls a second unless it's set" with Peers = FakeUpstream { limit: 10 } {
+  with_settings([], () => { expect 3s <= time_to_serve(31) < 4s })
+}
+
+test "the service doesn't start with an upstream or a limit that it can't use" {
+  name_and_value = each(
+    "UPSTREAM_URL=",
+    "UPSTREAM_LIMIT=0",
+    "UPSTREAM_LIMIT=many",
+    "UPSTREAM_PERIOD=0s",
+    "UPSTREAM_PERIOD=60",
+    "UPSTREAM_PERIOD=8761h",
+  )
+
+  settings: [Str] = ["UPSTREAM_URL={peer_address("upstream")}", name_and_value]
+  scenarios.run(main, autostart: false, settings: settings, () => {
+    refusal = run_command("")
+    expect refusal.exit_code == 2 and refusal.stderr.contains(name_and_value.cut('=').0)
   })
 }
 
 test "restarts don't get round the limit" {
   with_server(() => {
     for x in 0..10 {
+      expect anonymous().get("/tiles/5/{x}/0").status() == 200
+      kill()
+      start([])
+    }
+  })
+}
+
+test "restarts don't get round a limit with a long period"
+    with Peers = FakeUpstream { limit: 3, period: 1m } {
+  with_settings(["UPSTREAM_LIMIT=3", "UPSTREAM_PERIOD=1m"], () => {
+    for x in 0..5 {
       expect anonymous().get("/tiles/5/{x}/0").status() == 200
       kill()
       start([])
