@@ -44,12 +44,81 @@ fn region_json(polygon: Str) -> Text { `{"name": "lane", "polygon": ` + polygon 
 
 fn add_region(polygon: Str) -> Reply { anonymous().post("/regions", region_json(polygon)) }
 
+fn listed_ids() -> List<Text> {
+  listing = anonymous().get("/regions")
+  List.filled_by(listing.int_at("regions.size"), at => listing.text_at("regions.{at}.id"))
+}
+
 test "a saved region outlasts a power failure" {
   with_server(() => {
     id = add_region(lane).text_at("id")
     power_loss()
     start([])
     expect anonymous().get("/regions/{id}").json_at("polygon") == lane.replace(" ", "")
+  })
+}
+
+test "a deleted region stays deleted after a crash, and the others stay" {
+  with_server(() => {
+    ids = List.filled_by(2, _ => add_region(lane).text_at("id"))
+    expect anonymous().delete("/regions/{ids[0]}").status() == 204
+    if each(false, true) { kill() } else { power_loss() }
+    start([])
+
+    for route in ["", "/cover/2", "/tiles/2"] {
+      expect anonymous().get("/regions/{ids[0]}{route}").status() == 404
+      expect anonymous().get("/regions/{ids[1]}{route}").status() == 200
+    }
+
+    expect listed_ids() == [ids[1]]
+  })
+}
+
+test "whatever fails, a region that a viewer saw deleted never comes back" {
+  with_server(() => {
+    ids = List.filled_by(2, _ => add_region(lane).text_at("id"))
+    path = "/regions/{ids[0]}"
+    deletion = simulate(() => anonymous().delete(path))
+    is_gone = anonymous().get(path).status() == 404
+    if deletion.end is :status(204) { expect is_gone }
+
+    // A later write mustn't build on bytes that a failed sync left behind.
+    added = add_region(lane).text_at("id")
+    power_loss()
+    start([])
+    expect listed_ids() == ids[if is_gone { 1 } else { 0 }..] + [added]
+  })
+}
+
+type Action = add | delete(nth: u8) | crash | lose_power
+type Actions = List<Action> where it.size <= 12
+
+test "the stored regions agree with a plain list" (actions: Actions) {
+  with_server(() => {
+    var ever_added = List<Text>(), kept = List<Text>()
+    for action in actions {
+      match action {
+        :add => {
+          id = add_region(lane).text_at("id")
+          expect not ever_added.has(id)
+          ever_added.push(id)
+          kept.push(id)
+        }
+        :delete(nth) => {
+          if ever_added.is_empty() { continue }
+          id = ever_added[Int(nth) % ever_added.size]
+          expect anonymous().delete("/regions/{id}").status()
+            == if kept.has(id) { 204 } else { 404 }
+          kept.retain(other => other != id)
+        }
+        :crash | :lose_power => {
+          if action is :crash { kill() } else { power_loss() }
+          start([])
+        }
+      }
+
+      expect listed_ids() == kept
+    }
   })
 }
 
