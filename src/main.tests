@@ -134,6 +134,67 @@ test "a polygon that can't be read is refused, and isn't saved" {
   })
 }
 
+fn add_named(name: Str) -> Reply {
+  anonymous().post("/regions", region_json(lane).replace(`"lane"`, json.quote(name)))
+}
+
+test "a name has 1 to 200 characters, however many bytes they take" {
+  letter = each("a", "港", "🌊")
+  with_server(() => {
+    expect add_named("").status() == 400 and add_named(letter.repeat(201)).status() == 400
+    expect listed_ids().is_empty()
+
+    for name in [letter.repeat(1), letter.repeat(200)] {
+      expect anonymous().get("/regions/{add_named(name).text_at("id")}").text_at("name") == name
+    }
+  })
+}
+
+test "a request's body is at most 1 MiB" {
+  with_server(() => {
+    largest = region_json(lane) + " ".repeat(1_048_576 - region_json(lane).size)
+    expect anonymous().post("/regions", largest + " ").status() == 413
+    expect listed_ids().is_empty()
+    expect anonymous().post("/regions", largest).status() == 201
+  })
+}
+
+test "one address may make 600 changes a minute, counting deletions" {
+  with_server(() => {
+    began = Clock.monotonic()
+    path = "/regions/{add_region(lane).text_at("id")}"
+    for _ in 0..599 { expect anonymous().delete("/regions/nobody").status() == 404 }
+
+    wait(began + 59s - Clock.monotonic())
+    expect add_region(lane).status() == 429 and anonymous().delete(path).status() == 429
+    expect listed_ids().size == 1
+
+    wait(2s)
+    expect anonymous().delete(path).status() == 204
+  })
+}
+
+test "a page has a limit on its size, and a default" {
+  with_server(() => {
+    path = "/regions/{add_region(lane).text_at("id")}"
+    for (route, largest) in [
+      ("/regions", 200),
+      ("{path}/cover/21", 1000),
+      ("{path}/tiles/21", 32),
+    ] {
+      expect anonymous().get("{route}?limit={largest}").status() == 200
+      expect anonymous().get("{route}?limit={largest + 1}").status() == 400
+      expect anonymous().get("{route}?limit=0").status() == 400
+    }
+
+    expect anonymous().get("{path}/cover/21").int_at("tiles.size") == 1000
+    expect anonymous().get("{path}/tiles/21").int_at("tiles.size") == 16
+
+    for _ in 0..50 { _ = add_region(lane) }
+    expect listed_ids().size == 50
+  })
+}
+
 test "regions are listed in pages, oldest first" {
   with_server(() => {
     ids = List.filled_by(3, _ => add_region(lane).text_at("id"))
