@@ -1,6 +1,7 @@
 import math { pi }
 import random
-import ./model { at, are_nearly_opposite, random_point, vector_of, walk }
+import ./exact { Arc }
+import ./model { at, random_point, random_point_near, random_scale, vector_of }
 
 fn range_in_degrees(from: Point, to: Point) -> (F64, F64) {
   (south, north) = latitude_range(from, to)
@@ -27,14 +28,14 @@ test "the bulge is found when the ends are a tick from being opposite" {
   expect range_in_degrees(at(0.0, 0.0000001), at(179.9999999, 0.0)) == (0.0, 45.0000001)
 }
 
+// The range is the arc's own, rounded outward by a tick or so.
 fn check_range(from: Point, to: Point) {
-  if are_nearly_opposite(from, to) { return }
-  (south, north) = range_in_degrees(from, to)
-  latitudes = walk(from, to, 500).map(place => place.lat())
-  expect latitudes.all(lat => south - 1e-10 <= lat <= north + 1e-10)
-
-  // The range is tight too, since every point is within 0.18 degrees of a step.
-  expect latitudes.any(lat => lat < south + 0.2) and latitudes.any(lat => lat > north - 0.2)
+  if model.are_opposite(from, to) { return }  // A polygon with such an edge is refused.
+  (south, north) = latitude_range(from, to)
+  latitudes = Arc(from, to).walk(20).map(place => place.lat() * 1e7)
+  expect latitudes.all(lat => F64(south) - 1e-5 <= lat <= F64(north) + 1e-5)
+  expect latitudes.any(lat => lat < F64(south) + 1.02)
+  expect latitudes.any(lat => lat > F64(north) - 1.02)
 }
 
 test "the range holds every point of the arc" (from: Point, to: Point, seed: u64) {
@@ -42,6 +43,25 @@ test "the range holds every point of the arc" (from: Point, to: Point, seed: u64
 
   var rng = random.new(seed)
   check_range(random_point(edit rng), random_point(edit rng))
+}
+
+test "the range holds where rounding is hardest" (seed: u64) {
+  var rng = random.new(seed)
+  anywhere = random_point(edit rng)
+  for lat in [anywhere.lat, 0, quarter_turn, -quarter_turn] {
+    from = random_point_near(edit rng, anywhere.lon, lat, random_scale(edit rng, 8))
+    other_ends = [
+      (from.lon, Int(from.lat)),                // close by
+      (from.lon + half_turn, -from.lat),        // nearly opposite
+      (from.lon + half_turn, Int(from.lat)),    // nearly over a pole
+      (from.lon + quarter_turn, 0),             // where `from` is nearly the turning point
+      (random_point(edit rng).lon, -from.lat),  // nearly opposite too, if `from` is by a pole
+    ]
+
+    for (lon, end_lat) in other_ends {
+      check_range(from, random_point_near(edit rng, lon, end_lat, random_scale(edit rng, 8)))
+    }
+  }
 }
 
 test "a crossing is on the arc, whichever way it runs" (seed: u64) {

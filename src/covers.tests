@@ -1,6 +1,7 @@
 import math { pi }
 import random
-import ./model { edges_of, random_point, random_ring, ring, walk }
+import ./exact { Arc }
+import ./model { edges_of, random_point, random_ring, ring }
 
 fn cover_of(positions: [(F64, F64)], zoom: Zoom) -> Cover {
   Cover.of(Polygon.of(ring(positions)), zoom)
@@ -74,8 +75,7 @@ test "every point of a polygon's edges is on a tile of its cover" (seed: u64) {
   corners = List.filled_by(3 + rng.below(5), _ => random_point(edit rng))
   cover = Cover.of(Polygon.of(corners), rng.below(13))
   for (from, to) in edges_of(corners) {
-    if model.are_nearly_opposite(from, to) { continue }  // The model can't walk these.
-    expect walk(from, to, 50).all(place => cover.shows(place))
+    expect Arc(from, to).walk(50).all(place => cover.shows(place))
   }
 }
 

@@ -1,6 +1,7 @@
 import random
+import ./exact { Arc }
 import ./globe { to_degrees }
-import ./model { at, crossings, edges_of, random_point, random_ring, ring, walk, winding }
+import ./model { at, crossings, edges_of, random_point, random_ring, ring, winding }
 
 fn pieces_of(positions: [(F64, F64)]) -> List<Piece> { cut(Polygon.of(ring(positions))) }
 
@@ -116,8 +117,7 @@ test "a box holds every point of its piece's edges, and of its inside" (seed: u6
   for piece in cut(Polygon.of(random_ring(edit rng)) catch _ { return }) {
     box = piece.bounds
     for (from, to) in edges_of(piece.corners) {
-      if model.are_nearly_opposite(from, to) { continue }  // The model can't walk these.
-      for place in walk(from, to, 30) {
+      for place in Arc(from, to).walk(30) {
         expect to_degrees(box.south) - 1e-9 <= place.lat() <= to_degrees(box.north) + 1e-9
       }
     }

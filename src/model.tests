@@ -32,29 +32,26 @@ pub fn Vector.cross(self, other: Vector) -> Vector {
   }
 }
 
-// Rounding spoils this model for an arc whose ends are within a degree or so of being opposite.
-pub fn are_nearly_opposite(from: Point, to: Point) -> Bool {
-  vector_of(from).dot(vector_of(to)) < -0.9999
-}
-
-// Returns evenly spaced points on the great circle, from one end to the other.
-pub fn walk(from: Point, to: Point, steps: Int) -> List<Vector> {
-  (a, b) = (vector_of(from), vector_of(to))
-  normal = a.cross(b)
-  length = normal.dot(normal).sqrt().atan2(a.dot(b))
-  if length == 0.0 { return [a] }
-
-  List.filled_by(steps + 1, step => {
-    along = length * F64(step) / F64(steps)
-    (u, v) = ((length - along).sin() / length.sin(), along.sin() / length.sin())
-    Vector { x: u * a.x + v * b.x, y: u * a.y + v * b.y, z: u * a.z + v * b.z }
-  })
-}
-
 pub fn ring(positions: [(F64, F64)]) -> List<Point> { positions.map(((lon, lat)) => at(lon, lat)) }
 
 pub fn random_point(edit rng: random.Rng) -> Point {
   at(rng.float() * 360.0 - 180.0, rng.float() * 180.0 - 90.0)
+}
+
+// Returns a distance in ticks from 1 up to 10^digits, with every order of magnitude as likely.
+pub fn random_scale(edit rng: random.Rng, digits: Int) -> Int { 10.pow(rng.between(0, digits)) }
+
+// Returns a point whose longitude and latitude are each within `reach` ticks of these.
+pub fn random_point_near(edit rng: random.Rng, lon: Int, lat: Int, reach: Int) -> Point {
+  Point {
+    lon: (lon + rng.between(-reach, reach) + 1_800_000_000).floor_mod(3_600_000_000)
+      - 1_800_000_000,
+    lat: (lat + rng.between(-reach, reach)).clamp(-900_000_000, 900_000_000),
+  }
+}
+
+pub fn are_opposite(a: Point, b: Point) -> Bool {
+  a.lat == -b.lat and (a.lat.abs() == 900_000_000 or (a.lon - b.lon).abs() == 1_800_000_000)
 }
 
 // A ring that may cross itself and wind round the globe. Half of them have their corners on a
