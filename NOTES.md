@@ -24,7 +24,8 @@
 7. A region that I was told is saved is still there after a crash.
 
 ## Other rules
-- Positions are rounded to 0.0000001 degrees, about a centimetre. A box is rounded outward.
+- Positions are rounded to 0.0000001 degrees, about a centimetre. So is a corner that's made by a
+  cut. A box is rounded outward, and holds its part of the polygon as it was before that rounding.
 - A longitude outside -180 to 180 wraps, and an edge always goes the short way round. So a box that's
   180 degrees wide or more needs corners along the way.
 - Repeated corners are dropped, so a ring may end with its first corner or not. One with fewer than
@@ -32,7 +33,7 @@
 - An edge between opposite meridians passes over the nearer pole. A corner on a pole becomes two in
   a piece, one on each edge's meridian. A ring through both poles is the narrower side.
 - A ring may cross or overlap itself, and whatever it winds round is inside. Its pieces may then
-  overlap. A spike with no width is dropped if it lies exactly along a cut.
+  overlap. A spike with no width that lies exactly along a cut is a piece of its own.
 - Only a piece's corners are projected. Its edges are still great circles, which curve on the map.
 - The map ends at about 85.05 degrees north and south. Whatever is beyond is projected onto that
   edge, and covered by the row of tiles there.

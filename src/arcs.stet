@@ -10,23 +10,50 @@ pub fn latitude_range(from: Point, to: Point) -> (Latitude, Latitude) {
 
   // An arc along a meridian has no bulge, and every arc that ends at a pole is along one.
   if from.lon == to.lon or from.is_pole() or to.is_pole() { return (south, north) }
+  with_bulge(from, to, (south, north), northward(from, to), northward(to, from))
+}
 
-  // It turns back only if it heads toward the same pole from both of its ends.
+// Like `latitude_range`, but only from `from` as far as a meridian that lies between the ends.
+pub fn latitude_range_until(from: Point, to: Point, lon: Int) -> (Latitude, Latitude) {
+  // A crossing that's on a whole tick, as on the equator, mustn't be rounded out to the next one.
+  float_error = 1e-6
+  crossing = unrounded_latitude_at(from, to, lon)
+  south = min(from.lat, latitude_of((crossing + float_error).floor()))
+  north = max(from.lat, latitude_of((crossing - float_error).ceil()))
+
+  (x, y, _) = normal(from, to)
   leaving = northward(from, to)
-  returning = northward(to, from)
+  returning = y * cos(lon - from.lon) - x * sin(lon - from.lon)
+  with_bulge(from, to, (south, north), leaving, returning)
+}
+
+// Widens the range of a stretch of the arc, given how far it heads north from each of its ends. It
+// turns back only if it heads toward the same pole from both.
+fn with_bulge(
+  from: Point,
+  to: Point,
+  range: (Latitude, Latitude),
+  leaving: F64,
+  returning: F64,
+) -> (Latitude, Latitude) {
+  (south, north) = range
   if leaving > 0.0 and returning > 0.0 { return (south, max(north, apex(from, to))) }
   if leaving < 0.0 and returning < 0.0 { return (min(south, -apex(from, to)), north) }
-  (south, north)
+  range
 }
 
 // Returns the latitude at which the arc crosses a meridian that lies between its ends.
 pub fn latitude_at(from: Point, to: Point, lon: Int) -> Latitude {
+  latitude_of(unrounded_latitude_at(from, to, lon).round())
+}
+
+fn unrounded_latitude_at(from: Point, to: Point, lon: Int) -> F64 {
   // Always starting from the same end gives the same rounding in both directions.
   (start, end) = if from.lon < to.lon { (from, to) } else { (to, from) }
   (x, y, z) = normal(start, end)
   offset = lon - start.lon
   rise = -(x * cos(offset) + y * sin(offset))
-  latitude_of(ticks_of((rise * z.sign()).atan2(z.abs())).round())
+  ticks_of((rise * z.sign()).atan2(z.abs()))
 }
 
 // Returns the area between the arc and the equator, on a globe of radius 1. It's positive for an

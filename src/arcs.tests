@@ -64,6 +64,22 @@ test "the range holds where rounding is hardest" (seed: u64) {
   }
 }
 
+test "a stretch has the arc's bulge only if it reaches the turning point" {
+  side = each(1, -1)
+  (from, to) = (at(-45.0, F64(side) * 45.0), at(45.0, F64(side) * 45.0))
+
+  // 30 degrees from the apex, the arc is at atan(sqrt(1.5)), which is 50.76847952 degrees.
+  for (lon, furthest) in [(-30, 507_684_796), (30, 547_356_104)] {
+    expected = if side > 0 { (450_000_000, furthest) } else { (-furthest, -450_000_000) }
+    for (south, north) in [
+      latitude_range_until(from, to, lon * ticks_per_degree),
+      latitude_range_until(to, from, -lon * ticks_per_degree),
+    ] {
+      expect (Int(south), Int(north)) == expected
+    }
+  }
+}
+
 test "a crossing is on the arc, whichever way it runs" (seed: u64) {
   var rng = random.new(seed)
   from = at(90.1 + rng.float() * 89.8, rng.float() * 178.0 - 89.0)

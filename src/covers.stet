@@ -1,6 +1,7 @@
 // The tiles that cover a polygon, which are those under its pieces' boxes.
 import ./cutting
 import ./grid { Columns, Span, Tile, Zoom }
+import ./pieces { Bounds }
 import ./polygons { Polygon }
 
 // Its tiles are in order by column from the west, and then by row from the north. There can be far
@@ -10,20 +11,29 @@ pub type Cover { pub readonly columns: Columns, blocks: List<Block> }
 // The tiles under one piece's box. Blocks can overlap.
 data Block { columns: Span, rows: Span }
 
-pub fn Cover.of(polygon: Polygon, zoom: Zoom) -> Cover {
-  extent = polygon.outline().extent()
-  blocks = cutting.cut(polygon).map(piece => {
-    box = piece.bounds
-    Block {
-      columns: grid.column_span(zoom, box.west, box.east),
-      rows: grid.row_span(zoom, box.south, box.north),
-    }
-  })
-
-  Cover {
-    columns: Columns.covering(zoom, grid.column_span(zoom, extent.west, extent.east)),
-    blocks,
+fn Block.under(box: Bounds, zoom: Zoom) -> Block {
+  Block {
+    columns: grid.column_span(zoom, box.west, box.east),
+    rows: grid.row_span(zoom, box.south, box.north),
   }
+}
+
+pub fn Cover.of(polygon: Polygon, zoom: Zoom) -> Cover {
+  blocks = cutting.cut(polygon).map(piece => Block.under(piece.bounds, zoom))
+  west = polygon.outline().extent().west
+  first = grid.column_span(zoom, west, west).first
+  Cover { columns: columns_reaching(blocks, first, zoom), blocks }
+}
+
+// Returns the columns from `first` eastward, as far as it takes to reach the end of every block.
+fn columns_reaching(blocks: [Block], first: Int, zoom: Zoom) -> Columns {
+  var last = first
+  for block in blocks {
+    is_past_seam = block.columns.first < first
+    last = max(last, block.columns.last + if is_past_seam { grid.tiles_across(zoom) } else { 0 })
+  }
+
+  Columns.covering(zoom, Span { first, last })
 }
 
 pub fn Cover.has(self, tile: Tile) -> Bool {

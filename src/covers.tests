@@ -1,7 +1,7 @@
 import math { pi }
 import random
 import ./exact { Arc }
-import ./model { edges_of, random_point, random_ring, ring }
+import ./model { edges_of, random_point, random_ring, random_scale, random_small_ring, ring }
 
 fn cover_of(positions: [(F64, F64)], zoom: Zoom) -> Cover {
   Cover.of(Polygon.of(ring(positions)), zoom)
@@ -28,6 +28,30 @@ test "the rows between two pieces in one column are left out" {
   fork = [(170.0, 1.0), (-179.0, 1.0), (175.0, 30.0), (-179.0, 60.0), (170.0, 60.0)]
   expect cover_of(fork, 3).all() == [(7, 2), (7, 3), (0, 2), (0, 3)]
   expect cover_of(fork, 4).all().filter(tile => tile.0 == 0) == [(0, 4), (0, 7)]
+}
+
+test "a tile that only the last millimetres before the seam are on is in the cover" {
+  // The first edge meets the seam 3.4 ticks from the equator, and a row ends at 3.35.
+  side = each(1.0, -1.0)
+  sliver = [(179.9999998, 0.0), (-179.9999992, side * 0.0000017), (-179.9999992, 0.0)]
+  rows = if side > 0.0 { [(1 << 29) - 2, (1 << 29) - 1] } else { [1 << 29, (1 << 29) + 1] }
+  last_column = (1 << 30) - 1
+  expect cover_of(sliver, 30).all().filter(tile => tile.0 == last_column)
+    == rows.map(row => (last_column, row))
+}
+
+test "an edge that meets the seam on the equator doesn't take the row beyond it" {
+  lat = each(0.0000001, 5.0, 37.0)
+  bow_tie = [(170.0, lat), (-170.0, -lat), (-170.0, 0.0), (170.0, 0.0)]
+  expect cover_of(bow_tie, 1).all() == [(1, 0), (0, 1)]
+}
+
+test "a spike along a cut is in the cover, even at the region's eastern end" {
+  mast = [(175.0, 1.0), (-175.0, 1.0), (180.0, 4.0), (180.0, 50.0), (180.0, 4.0)]
+  expect cover_of(mast, 3).all() == [(7, 3), (0, 2), (0, 3)]
+
+  at_the_end = [(170.0, 1.0), (-90.0, 2.0), (0.0, 1.0), (0.0, -9.0), (0.0, 1.0), (-90.0, 1.0)]
+  expect cover_of(at_the_end, 2).all() == [(3, 1), (0, 1), (1, 1), (2, 1), (2, 2)]
 }
 
 test "a page of the deepest zoom costs no more than its own tiles" {
@@ -88,5 +112,16 @@ test "every point inside a piece is on a tile of the cover" (seed: u64) {
       point = random_point(edit rng)
       if model.winding(piece.corners, point) != 0 { expect cover.shows(model.vector_of(point)) }
     }
+  }
+}
+
+test "every point of a small region's edges is on a tile of its cover, at a deep zoom" (seed: u64) {
+  var rng = random.new(seed)
+  corners = random_small_ring(edit rng, reach: random_scale(edit rng, 6))
+  polygon = Polygon.of(corners) catch _ { return }
+  places = edges_of(corners).flat_map(((from, to)) => Arc(from, to).walk(20))
+  for zoom in [13 + rng.below(17), 30] {
+    cover = Cover.of(polygon, zoom)
+    expect places.all(place => cover.shows(place))
   }
 }

@@ -3,7 +3,7 @@
 // A polygon that needs cutting is clipped to each hemisphere in turn. The stretches of its outline
 // that lie inside are called runs, and they're joined into rings along the hemisphere's borders.
 import ./arcs
-import ./globe { Latitude, Point, full_turn, half_turn }
+import ./globe { Latitude, Longitude, Point, full_turn, half_turn, wrapped }
 import ./pieces { Piece }
 import ./polygons { Edge, Outline, Polygon }
 
@@ -11,14 +11,15 @@ pub fn cut(polygon: Polygon) -> List<Piece> {
   outline = polygon.outline()
   extent = outline.extent()
   if extent.east > half_turn or extent.east - extent.west > half_turn {
-    return clip(outline, west: -half_turn) + clip(outline, west: 0)
+    pieces = clip(outline, west: -half_turn) + clip(outline, west: 0)
+    return pieces + spikes(outline, pieces, -half_turn) + spikes(outline, pieces, 0)
   }
 
-  ring = outline.edges.map(edge => {
+  spots = outline.edges.map(edge => {
     Spot { offset: (edge.from.lon - extent.west).floor_mod(full_turn), lat: edge.from.lat }
   })
 
-  [piece_of(ring, extent.west)]
+  [piece_of(Trail { spots }, extent.west)]
 }
 
 // A point in a strip of the map that's half a turn wide. `offset` is from its western border.
@@ -27,8 +28,23 @@ type Offset = Int where 0 <= it <= half_turn
 
 fn Spot.is_on_border(self) -> Bool { @offset == 0 or @offset == half_turn }
 
-fn piece_of(ring: [Spot], west: Int) -> Piece {
-  Piece(ring.map(spot => Point { lon: west + spot.offset, lat: spot.lat }))
+// Part of an edge, a run or a ring.
+//
+// The spot where an edge is cut is rounded to a tick, which moves that edge a little. `latitudes`
+// has how far south and north it really goes, so that the box loses none of the polygon.
+data Trail { spots: List<Spot>, latitudes: List<Latitude> = [] }
+
+fn Trail.start(self) -> Spot { @spots[0] }
+
+fn Trail.end(self) -> Spot { @spots[@spots.size - 1] }
+
+fn Trail.extend(edit self, next: Trail) {
+  @spots.extend(next.spots)
+  @latitudes.extend(next.latitudes)
+}
+
+fn piece_of(ring: Trail, west: Int) -> Piece {
+  Piece(ring.spots.map(spot => Point { lon: west + spot.offset, lat: spot.lat }), ring.latitudes)
 }
 
 // Returns the pieces in the hemisphere whose western border is `west`.
@@ -38,73 +54,92 @@ fn clip(outline: Outline, west: Int) -> List<Piece> {
   rings_of(runs).map(ring => piece_of(ring, west))
 }
 
-// It starts and ends on a border, and touches none in between.
-type Run = List<Spot>
-
-// The edges make a closed loop, which is never wholly inside one hemisphere.
-fn runs_of(edges: [Edge], west: Int) -> List<Run> {
+// A run starts and ends on a border, and touches none in between. The edges make a closed loop,
+// which is never wholly inside one hemisphere.
+fn runs_of(edges: [Edge], west: Int) -> List<Trail> {
   segments = edges.flat_map(edge => segments_of(edge, west))
-  first = segments.find_where(((from, _)) => from.is_on_border()) else return []
+  first = segments.find_where(segment => segment.start().is_on_border()) else return []
 
-  var runs = List<Run>()
+  var runs = List<Trail>()
   for step in 0..segments.size {
-    (from, to) = segments[(first + step) % segments.size]
-    if from.is_on_border() { runs.push([from]) }
-    runs[runs.size - 1].push(to)
+    segment = segments[(first + step) % segments.size]
+    if segment.start().is_on_border() {
+      runs.push(segment)
+    } else {
+      runs[runs.size - 1].extend(segment)
+    }
   }
 
   runs
 }
 
-// Returns the parts of an edge that are in the hemisphere, in order. An edge along a border has
-// none, since `rings_of` puts it back on whichever side the region is.
-fn segments_of(edge: Edge, west: Int) -> List<(Spot, Spot)> {
+// Returns the parts of an edge that are in the hemisphere, in order.
+fn segments_of(edge: Edge, west: Int) -> List<Trail> {
   start = (edge.from.lon - west).floor_mod(full_turn)
   end = start + edge.sweep
 
   // The hemisphere comes round once in each turn, and an edge along a pole can make many turns.
-  var segments = List<(Spot, Spot)>()
+  var segments = List<Trail>()
   for turn in min(start, end).floor_div(full_turn)..=max(start, end).floor_div(full_turn) {
-    from = clamp_to_hemisphere(edge, start - turn * full_turn, edge.from.lat, west)
-    to = clamp_to_hemisphere(edge, end - turn * full_turn, edge.to.lat, west)
-    if from.offset != to.offset or not from.is_on_border() { segments.push((from, to)) }
+    shift = turn * full_turn
+    if segment_of(edge, start - shift, end - shift, west) is some(segment) {
+      segments.push(segment)
+    }
   }
 
   if edge.sweep < 0 { segments.reverse() }
   segments
 }
 
-// Moves one end of an edge along its great circle to the nearer border, unless it's already inside.
-fn clamp_to_hemisphere(edge: Edge, offset: Int, lat: Latitude, west: Int) -> Spot {
-  inside = offset.clamp(0, half_turn)
-  if inside == offset or edge.sweep == 0 or edge.is_along_pole() {
-    return Spot { offset: inside, lat }
+// `start` and `end` are how far the edge's ends are east of the hemisphere's western border. An
+// edge along a border has no segment, since `rings_of` puts it back on whichever side the region
+// is.
+fn segment_of(edge: Edge, start: Int, end: Int, west: Int) -> Trail? {
+  from = Spot { offset: start.clamp(0, half_turn), lat: edge.from.lat }
+  to = Spot { offset: end.clamp(0, half_turn), lat: edge.to.lat }
+  if from.offset == to.offset and from.is_on_border() { return none }
+  if edge.is_along_pole() or (from.offset == start and to.offset == end) {
+    return Trail { spots: [from, to] }
   }
 
-  Spot { offset: inside, lat: arcs.latitude_at(edge.from, edge.to, west + inside) }
+  // Any other edge sweeps under half a turn, so only one of its ends is outside.
+  if from.offset == start {
+    return trail_to_border(edge.from, edge.to, from, to.offset, west)
+  }
+
+  var backward = trail_to_border(edge.to, edge.from, to, from.offset, west)
+  backward.spots.reverse()
+  backward
+}
+
+// Follows an edge from its end that's inside the hemisphere, at `start`, until it meets the border.
+fn trail_to_border(inside: Point, outside: Point, start: Spot, border: Offset, west: Int) -> Trail {
+  crossing = Spot { offset: border, lat: arcs.latitude_at(inside, outside, west + border) }
+  (south, north) = arcs.latitude_range_until(inside, outside, west + border)
+  Trail { spots: [start, crossing], latitudes: [south, north] }
 }
 
 // Going north along a border, the outline leaves and enters by turns, and the region lies between
 // each pair. So the run that's nth to end there leads on to the one that's nth to start.
-fn rings_of(runs: [Run]) -> List<List<Spot>> {
-  by_end = in_border_order(runs.map(run => run[run.size - 1]))
-  by_start = in_border_order(runs.map(run => run[0]))
+fn rings_of(runs: [Trail]) -> List<Trail> {
+  by_end = in_border_order(runs.map(run => run.end()))
+  by_start = in_border_order(runs.map(run => run.start()))
   var following = List.filled(runs.size, 0)
   for rank, at in by_end { following[at] = by_start[rank] }
 
-  var rings = List<List<Spot>>(), is_joined = List.filled(runs.size, false)
+  var rings = List<Trail>(), is_joined = List.filled(runs.size, false)
   for first in 0..runs.size {
     if is_joined[first] { continue }
 
-    var ring = List<Spot>(), at = first
+    var ring = Trail { spots: [] }, at = first
     while not is_joined[at] {
       is_joined[at] = true
       ring.extend(runs[at])
       at = following[at]
     }
 
-    ring.dedup()
-    if ring[0] == ring[ring.size - 1] { _ = ring.pop() }
+    ring.spots.dedup()
+    if ring.start() == ring.end() { _ = ring.spots.pop() }
     rings.push(ring)
   }
 
@@ -114,4 +149,33 @@ fn rings_of(runs: [Run]) -> List<List<Spot>> {
 // Returns the spots' indexes, from south to north along the western border and then the eastern.
 fn in_border_order(spots: [Spot]) -> List<Int> {
   List.filled_by(spots.size, at => Int(at)).sorted_by(at => (spots[at].offset, spots[at].lat))
+}
+
+// A spike with no width that lies along a cut is in neither hemisphere, so it's a piece of its own.
+fn spikes(outline: Outline, pieces: [Piece], lon: Longitude) -> List<Piece> {
+  kept = stretches_along(lon, pieces.flat_map(piece => polygons.sides(piece.corners)))
+  stretches_along(lon, outline.edges.map(edge => (edge.from, edge.to)))
+    .filter(((south, north)) => not kept.any(other => other.0 <= south and north <= other.1))
+    .map(((south, north)) => Piece([Point { lon, lat: south }, Point { lon, lat: north }]))
+}
+
+// Returns the ranges of latitude in which these edges run along a meridian, joining any that meet.
+fn stretches_along(lon: Longitude, edges: [(Point, Point)]) -> List<(Latitude, Latitude)> {
+  var ranges = List<(Latitude, Latitude)>()
+  for (from, to) in edges {
+    if from.lat != to.lat and wrapped(from.lon) == lon and wrapped(to.lon) == lon {
+      ranges.push((min(from.lat, to.lat), max(from.lat, to.lat)))
+    }
+  }
+
+  var stretches = List<(Latitude, Latitude)>()
+  for (south, north) in ranges.sorted() {
+    if edit stretches.last() is some(last) and south <= last.1 {
+      last.1 = max(last.1, north)
+    } else {
+      stretches.push((south, north))
+    }
+  }
+
+  stretches
 }

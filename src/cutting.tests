@@ -62,6 +62,14 @@ test "an edge along the seam belongs only to the piece beside it" {
   expect boxes_of(step) == ["-180 0 -175 4", "175 0 180 1"]
 }
 
+test "a spike along a cut is a piece of its own" {
+  mast = [(175.0, 0.0), (-175.0, 0.0), (180.0, 4.0), (180.0, 6.0), (180.0, 9.0), (180.0, 4.0)]
+  expect boxes_of(mast) == ["-180 0 -175 4", "-180 4 -180 9", "175 0 180 4"]
+
+  keel = [(-100.0, 0.0), (0.0, -10.0), (0.0, -30.0), (0.0, -10.0), (100.0, 0.0), (10.0, 0.0)]
+  expect boxes_of(keel) == ["-100 -10.2 0 0", "0 -10.2 100 0", "0 -30 0 -10"]
+}
+
 test "a polygon that's over half a turn wide is cut at the prime meridian too" {
   wide = [(-100.0, 0.0), (0.0, -10.0), (100.0, 0.0), (10.0, 0.0)]
   expect boxes_of(wide) == ["-100 -10.2 0 0", "0 -10.2 100 0"]

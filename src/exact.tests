@@ -41,12 +41,14 @@ fn Arc.at(self, angle: F64) -> Vector {
   }
 }
 
-// Returns evenly spaced points from one end to the other, and then any at which the arc turns back
-// from a pole.
+// Returns evenly spaced points from one end to the other, and then those that a box is likeliest to
+// miss: where the arc turns back from a pole, and just either side of where it may be cut.
 pub fn Arc.walk(self, steps: Int) -> List<Vector> {
   highest = @heading.z.atan2(@start.z)
-  turns = [highest, highest + pi].filter(angle => 0.0 < angle < @length)
-  angles = List.filled_by(steps + 1, step => @length * F64(step) / F64(steps)) + turns
+  cut = (-@start.y).atan2(@heading.y).floor_mod(pi)
+  hair = 2e-11  // about a hundredth of a tick
+  special = [highest, highest + pi, cut - hair, cut + hair].filter(angle => 0.0 < angle < @length)
+  angles = List.filled_by(steps + 1, step => @length * F64(step) / F64(steps)) + special
   angles.map(angle => @at(angle))
 }
 

@@ -71,6 +71,15 @@ pub fn random_ring(edit rng: random.Rng) -> List<Point> {
   })
 }
 
+// A ring that lies within `reach` ticks of a point on the seam, on the prime meridian or anywhere.
+// Some are on the equator, and some at the map's top or bottom edge.
+pub fn random_small_ring(edit rng: random.Rng, reach: Int) -> List<Point> {
+  anywhere = random_point(edit rng)
+  lon = [1_800_000_000, 1_800_000_000, 0, Int(anywhere.lon)][rng.below(4)]
+  lat = [Int(anywhere.lat), Int(anywhere.lat), 0, 850_511_288, -850_511_288][rng.below(5)]
+  List.filled_by(3 + rng.below(4), _ => random_point_near(edit rng, lon, lat, reach))
+}
+
 pub fn edges_of(corners: [Point]) -> List<(Point, Point)> {
   List.filled_by(corners.size, i => (corners[i], corners[(i + 1) % corners.size]))
 }

@@ -12,15 +12,21 @@ pub type Piece { pub readonly corners: List<Point>, pub readonly bounds: Bounds 
   claim every corner in @corners { @bounds.holds(corner) }
   claim every at in 0..@corners.size { @bounds.holds_bulge(@corners, at) }
 
-pub fn Piece.new(take corners: List<Point>) -> Piece {
+// The box also reaches each of `latitudes`.
+pub fn Piece.new(take corners: List<Point>, latitudes: [Latitude] = []) -> Piece {
   require not corners.is_empty()
   proved require every a in corners {
     every b in corners { a.lon - b.lon <= half_turn }
   }
 
   claim result.corners == corners
+  claim every lat in latitudes { result.bounds.south <= lat <= result.bounds.north }
 
-  bounds = bounds_of(corners)
+  var bounds = bounds_of(corners)
+  for lat in latitudes {
+    bounds = Bounds { ..bounds, south: min(bounds.south, lat), north: max(bounds.north, lat) }
+  }
+
   Piece { corners, bounds }
 }
 
