@@ -26,6 +26,8 @@
 ## Other rules
 - Positions are rounded to 0.0000001 degrees, about a centimetre. So is a corner that's made by a
   cut. A box is rounded outward, and holds its part of the polygon as it was before that rounding.
+- Cutting moves an edge by two centimetres or so at most. For that, an edge that's still over 150
+  degrees long once it's cut gets an extra corner on the way.
 - A longitude outside -180 to 180 wraps, and an edge always goes the short way round. So a box that's
   180 degrees wide or more needs corners along the way.
 - Repeated corners are dropped, so a ring may end with its first corner or not. One with fewer than

@@ -1,5 +1,5 @@
 // Great-circle arcs. An arc runs the short way round between two points.
-import ./globe { Latitude, Point, half_turn, quarter_turn, ticks_per_degree, to_degrees }
+import ./globe { Latitude, Longitude, Point, half_turn, quarter_turn, ticks_per_degree, to_degrees }
 
 // Returns the southernmost and northernmost latitudes on the arc, rounded outward.
 pub fn latitude_range(from: Point, to: Point) -> (Latitude, Latitude) {
@@ -54,6 +54,24 @@ fn unrounded_latitude_at(from: Point, to: Point, lon: Int) -> F64 {
   offset = lon - start.lon
   rise = -(x * cos(offset) + y * sin(offset))
   ticks_of((rise * z.sign()).atan2(z.abs()))
+}
+
+// Whether the ends are over 150 degrees apart. Moving one of them then moves the middle of the arc
+// by twice as much or more, with no limit as they near 180.
+pub fn is_nearly_half_a_circle(from: Point, to: Point) -> Bool {
+  cosine = sin(from.lat) * sin(to.lat) + cos(from.lat) * cos(to.lat) * cos(to.lon - from.lon)
+  cosine < cos(150 * ticks_per_degree)
+}
+
+// Returns how far east the arc has gone after a quarter of a circle, and its latitude there.
+pub fn quarter_circle_along(from: Point, to: Point) -> (Longitude, Latitude) {
+  // That point's direction from the globe's centre is the arc's heading as it leaves `from`.
+  north = northward(from, to)
+  (x, y, z) = (-north * sin(from.lat), cos(to.lat) * sin(to.lon - from.lon), north * cos(from.lat))
+  sweep = ticks_of(y.atan2(x)).round().to_int(-half_turn, half_turn)
+    else panic("an angle from a meridian is a longitude")
+
+  (sweep, latitude_of(ticks_of(z.atan2(x.hypot(y))).round()))
 }
 
 // Returns the area between the arc and the equator, on a globe of radius 1. It's positive for an

@@ -138,6 +138,39 @@ test "a box holds every point of its piece's edges, and of its inside" (seed: u6
   }
 }
 
+fn arcs_of(edges: [(Point, Point)]) -> List<Arc> { edges.map(((from, to)) => Arc(from, to)) }
+
+// Whether every point of these arcs is within two ticks of one of the others.
+fn stay_beside(these: [Arc], others: [Arc]) -> Bool {
+  these.all(arc => arc.walk(8).all(place => others.any(other => other.distance_to(place) <= 2.0)))
+}
+
+// The pieces' edges are the polygon's own, and those that close them along a cut.
+fn check_edges(corners: [Point]) {
+  pieces = cut(Polygon.of(corners) catch _ { return })
+  piece_edges = pieces.flat_map(piece => edges_of(piece.corners))
+  off_the_cuts = piece_edges.filter(((from, to)) => {
+    not ((from.lon == to.lon and from.lon % half_turn == 0) or (from.is_pole() and to.is_pole()))
+  })
+
+  polygon_arcs = arcs_of(edges_of(corners))
+  expect stay_beside(polygon_arcs, arcs_of(piece_edges))
+  expect stay_beside(arcs_of(off_the_cuts), polygon_arcs)
+}
+
+test "cutting moves no edge by more than two ticks" (seed: u64) {
+  var rng = random.new(seed)
+  check_edges(random_ring(edit rng))
+  check_edges(model.random_small_ring(edit rng, reach: model.random_scale(edit rng, 6)))
+  check_edges(model.random_long_triangle(edit rng))
+}
+
+test "an edge that's cut nearly opposite its other end keeps its course" {
+  // Rounding the cut's corner would move one's middle by 7 degrees, and the other's by 10 ticks.
+  check_edges(ring([(0.0000003, 0.0), (-179.9999999, 0.0000001), (-170.0, -40.0)]))
+  check_edges(ring([(1.0, 10.0), (-179.5, -9.8), (-170.0, -40.0)]))
+}
+
 test "any corners at all are either refused or cut into pieces" (corners: List<Point>) {
   expect not cut(Polygon.of(corners) catch _ { return }).is_empty()
 }

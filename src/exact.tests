@@ -10,8 +10,8 @@ import ./model { Vector, vector_of }
 const fraction_bits = 160
 const pi_in_hex = "3243f6a8885a308d313198a2e03707344a4093822"
 
-// It leaves `start` toward `heading`, and turns about `axis`. `length` is in radians.
-pub type Arc { start: Vector, heading: Vector, axis: Vector, length: F64 }
+// It leaves `start` toward `heading`. `length` is in radians.
+pub type Arc { start: Vector, heading: Vector, length: F64 }
 
 // Two opposite points have no arc, except that a piece's edge from pole to pole has a meridian.
 pub fn Arc.new(from: Point, to: Point) -> Arc {
@@ -25,11 +25,11 @@ pub fn Arc.new(from: Point, to: Point) -> Arc {
   cosine = start.dot(vector_of(to))
   if sine < 1e-30 {
     if cosine < 0.0 { panic("the ends are opposite") }
-    return Arc { start, heading: start, axis: start, length: 0.0 }
+    return Arc { start, heading: start, length: 0.0 }
   }
 
   axis = Vector { x: normal.x / sine, y: normal.y / sine, z: normal.z / sine }
-  Arc { start, heading: axis.cross(start), axis, length: sine.atan2(cosine) }
+  Arc { start, heading: axis.cross(start), length: sine.atan2(cosine) }
 }
 
 fn Arc.at(self, angle: F64) -> Vector {
@@ -50,6 +50,17 @@ pub fn Arc.walk(self, steps: Int) -> List<Vector> {
   special = [highest, highest + pi, cut - hair, cut + hair].filter(angle => 0.0 < angle < @length)
   angles = List.filled_by(steps + 1, step => @length * F64(step) / F64(steps)) + special
   angles.map(angle => @at(angle))
+}
+
+// Returns how far a place is from the nearest point of the arc, in ticks.
+pub fn Arc.distance_to(self, place: Vector) -> F64 {
+  abreast = place.dot(@heading).atan2(place.dot(@start)).floor_mod(2.0 * pi)
+  chords = [0.0, min(abreast, @length)].map(angle => {
+    near = @at(angle)
+    (near.x - place.x).hypot(near.y - place.y).hypot(near.z - place.z)
+  })
+
+  min(chords[0], chords[1]).to_degrees() * 1e7
 }
 
 fn exact_cross(from: Point, to: Point) -> Vector {

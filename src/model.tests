@@ -80,6 +80,18 @@ pub fn random_small_ring(edit rng: random.Rng, reach: Int) -> List<Point> {
   List.filled_by(3 + rng.below(4), _ => random_point_near(edit rng, lon, lat, reach))
 }
 
+// A triangle whose first edge has nearly opposite ends. They're mostly beside the two cuts, or else
+// beside the poles.
+pub fn random_long_triangle(edit rng: random.Rng) -> List<Point> {
+  anywhere = random_point(edit rng)
+  lon = [0, 1_800_000_000, Int(anywhere.lon)][rng.below(3)]
+  lat = [Int(anywhere.lat), 0, 900_000_000, -900_000_000][rng.below(4)]
+  from = random_point_near(edit rng, lon, lat, random_scale(edit rng, 9))
+  far_lon = if rng.below(4) == 0 { random_point(edit rng).lon } else { from.lon + 1_800_000_000 }
+  to = random_point_near(edit rng, far_lon, -from.lat, random_scale(edit rng, 9))
+  [from, to, random_point(edit rng)]
+}
+
 pub fn edges_of(corners: [Point]) -> List<(Point, Point)> {
   List.filled_by(corners.size, i => (corners[i], corners[(i + 1) % corners.size]))
 }
