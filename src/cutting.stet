@@ -3,9 +3,9 @@
 // A polygon that needs cutting is clipped to each hemisphere in turn. The stretches of its outline
 // that lie inside are called runs, and they're joined into rings along the hemisphere's borders.
 import ./arcs
-import ./globe { Latitude, Longitude, Point, full_turn, half_turn, wrapped }
+import ./globe { Latitude, Longitude, Point, full_turn, half_turn, is_same_meridian, wrapped }
 import ./pieces { Piece }
-import ./polygons { Edge, Outline, Polygon }
+import ./polygons { Edge, Extent, Outline, Polygon }
 
 pub fn cut(polygon: Polygon) -> List<Piece> {
   outline = polygon.outline()
@@ -15,11 +15,20 @@ pub fn cut(polygon: Polygon) -> List<Piece> {
     return pieces + spikes(outline, pieces, -half_turn) + spikes(outline, pieces, 0)
   }
 
-  spots = outline.edges.map(edge => {
-    Spot { offset: (edge.from.lon - extent.west).floor_mod(full_turn), lat: edge.from.lat }
-  })
+  [uncut(outline, extent)]
+}
 
-  [piece_of(Trail { spots }, extent.west)]
+// Nothing here tests the piece's width. That it's at most half a turn follows from the extent.
+fn uncut(outline: Outline, extent: Extent) -> Piece {
+  proved require extent.east <= half_turn and extent.east - extent.west <= half_turn
+  proved require every edge in outline.edges { extent.unwrapped(edge.from.lon) <= extent.east }
+  claim result.corners.size == outline.edges.size
+  claim every at, edge in outline.edges {
+    is_same_meridian(result.corners[at].lon, edge.from.lon)
+      and result.corners[at].lat == edge.from.lat
+  }
+
+  Piece(outline.edges.map(edge => Point { ..edge.from, lon: extent.unwrapped(edge.from.lon) }))
 }
 
 // A point in a strip of the map that's half a turn wide. `offset` is from its western border.

@@ -29,6 +29,8 @@ pub fn wrapped(lon: Int) -> Longitude {
   if eastward < half_turn { eastward } else { eastward - full_turn }
 }
 
+pub spec fn is_same_meridian(a: Int, b: Int) -> Bool { (a - b).floor_mod(full_turn) == 0 }
+
 pub fn to_degrees(ticks: Int) -> F64 { F64(ticks) / F64(ticks_per_degree) }
 
 fn to_ticks(degrees: F64) -> Int {

@@ -1,7 +1,7 @@
 // A ring of corners on the globe, and its outline on a flat map of longitude and latitude.
 import server/store
 import ./arcs
-import ./globe { Point, full_turn, half_turn, quarter_turn, wrapped }
+import ./globe { Longitude, Point, full_turn, half_turn, is_same_meridian, quarter_turn, wrapped }
 
 // Each corner is joined to the next by a great-circle arc, and the last to the first.
 pub type Polygon { pub readonly corners: List<Point> }
@@ -37,18 +37,25 @@ pub fn sides(ring: [Point]) -> List<(Point, Point)> {
 
 // `sweep` is how far east the edge goes, and is negative if it goes west. That's under half a turn,
 // except along a pole, which the map stretches into a line.
-pub data Edge { from: Point, to: Point, sweep: Int }
+pub type Edge { pub readonly from: Point, pub readonly to: Point, pub readonly sweep: Int }
+  claim is_same_meridian(@from.lon + @sweep, @to.lon)
 
 pub fn Edge.is_along_pole(self) -> Bool { @from.is_pole() and @to.is_pole() }
 
 // If the edges go round the globe, `cap` goes back round it along the pole that they enclose.
-pub data Outline { edges: List<Edge>, cap: Edge? }
+pub type Outline { pub readonly edges: List<Edge>, pub readonly cap: Edge? }
+  claim is_chain(@edges)
+
+spec fn is_chain(edges: [Edge]) -> Bool {
+  every at in 1..edges.size { edges[at - 1].to == edges[at].from }
+}
 
 pub fn Polygon.outline(self) -> Outline {
   var edges = sides(stretched_at_poles(@corners))
     .map(((from, to)) => { Edge { from, to, sweep: wrapped(to.lon - from.lon) } })
 
   net_sweep = edges.sum(edge => edge.sweep)
+  proof chain_sweeps_to_its_end(edges)
   if net_sweep == 0 { return Outline { edges, cap: none } }
 
   // A ring that passes through a pole can go either way along it, and so never has to go round.
@@ -63,6 +70,18 @@ pub fn Polygon.outline(self) -> Outline {
   is_north = northness * F64(net_sweep.sign()) >= 0.0
   pole = Point { lon: -half_turn, lat: if is_north { quarter_turn } else { -quarter_turn } }
   Outline { edges, cap: Edge { from: pole, to: pole, sweep: -net_sweep } }
+}
+
+proof fn chain_sweeps_to_its_end(edges: [Edge]) {
+  require is_chain(edges)
+  claim if edges.size > 0 {
+    is_same_meridian(
+      edges[0].from.lon + edges.sum(edge => edge.sweep),
+      edges[edges.size - 1].to.lon,
+    )
+  }
+
+  if edges.size > 1 { chain_sweeps_to_its_end(edges[..edges.size - 1]) }
 }
 
 // Replaces each visit to a pole with two points on it, on the meridians by which the ring arrives
@@ -86,12 +105,23 @@ fn stretched_at_poles(corners: [Point]) -> List<Point> {
 // than a turn from `west` if it winds further than once round the world.
 pub data Extent { west: Int, east: Int } where -half_turn <= west < half_turn and west <= east
 
+// Returns the meridian's first longitude from the extent's western end on.
+pub fn Extent.unwrapped(self, lon: Longitude) -> Int { @west + (lon - @west).floor_mod(full_turn) }
+
 pub fn Outline.extent(self) -> Extent {
+  claim every edge in @edges { result.unwrapped(edge.from.lon) <= result.east }
+
   if @cap is not none { return Extent { west: -half_turn, east: half_turn } }
 
   var lon: Int = @edges[0].from.lon
   var west = lon, east = lon
-  for edge in @edges {
+  for at, edge in @edges {
+    invariant west <= lon <= east
+    invariant if at < @edges.size { is_same_meridian(lon, @edges[at].from.lon) }
+    invariant every done in @edges[..at] {
+      west + (done.from.lon - west).floor_mod(full_turn) <= east
+    }
+
     lon += edge.sweep
     west = min(west, lon)
     east = max(east, lon)
