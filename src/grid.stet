@@ -1,7 +1,7 @@
 // The grid of map tiles. Column 0 begins at the seam, and row 0 is the northernmost.
 import json { Json }
 import ./globe { Latitude, full_turn, half_turn }
-import ./mercator
+import ./mercator { depth, map_depth }
 
 // At zoom 30 a tile is about three ticks wide.
 pub type Zoom = Int where 0 <= it <= 30
@@ -83,31 +83,38 @@ pub proof fn columns_across_the_seam_are_at_both_ends(zoom: Zoom, span: Span, co
     == (0 <= column <= east or west <= column < across)
 }
 
-// Returns the columns between two longitudes, which needn't be wrapped. A box that ends exactly on
-// a tile's border doesn't take the tile beyond it, and the same goes for rows.
-pub fn column_span(zoom: Zoom, west: Int, east: Int) -> Span {
-  require west <= east
-
-  first = column_border(zoom, west, :floor)
-  Span { first, last: max(first, column_border(zoom, east, :ceiling) - 1) }
+// Whether these are the fewest tiles that reach from `start` to `end`, on a map that's `size`
+// across. So a box that ends exactly on a tile's border doesn't take the tile beyond it.
+pub spec fn Span.fits(self, zoom: Zoom, start: Int, end: Int, size: Int) -> Bool {
+  across = 1 << zoom
+  @first * size <= start * across < (@first + 1) * size
+    and end * across <= (@last + 1) * size
+    and (@last == @first or @last * size < end * across)
 }
 
-fn column_border(zoom: Zoom, lon: Int, rounding: Round) -> Int {
-  (lon + half_turn).mul_div(tiles_across(zoom), full_turn, rounding)
-    else panic("a column is wider than a tick")
+// Returns the columns between two longitudes, which needn't be wrapped.
+pub fn column_span(zoom: Zoom, west: Int, east: Int) -> Span {
+  require west <= east
+  claim result.fits(zoom, west + half_turn, east + half_turn, full_turn)
+
+  span_between(zoom, west + half_turn, east + half_turn, full_turn)
 }
 
 pub fn row_span(zoom: Zoom, south: Latitude, north: Latitude) -> Span {
   require south <= north
+  claim 0 <= result.first and result.last < 1 << zoom
+  claim result.fits(zoom, min(depth(north), map_depth - 1), depth(south), map_depth)
 
   // A box that's wholly past the map's bottom edge is drawn on that edge, in the last row.
-  first = min(row_border(zoom, north, rows => rows.floor()), tiles_across(zoom) - 1)
-  end = row_border(zoom, south, rows => rows.ceil())
-  Span { first, last: max(first, end - 1) }
+  span_between(zoom, min(depth(north), map_depth - 1), depth(south), map_depth)
 }
 
-fn row_border(zoom: Zoom, lat: Latitude, round: fn(F64) -> F64) -> Int {
+fn span_between(zoom: Zoom, start: Int, end: Int, size: Int) -> Span {
+  require size >= 1 << 30
+  claim result.fits(zoom, start, end, size)
+
   across = tiles_across(zoom)
-  from_top = (1.0 - mercator.height(lat)) / 2.0 * F64(across)
-  round(from_top).to_int(0, across) else panic("a height is on the map")
+  first = start.mul_div(across, size, :floor) else panic("a tile is at least 1 across")
+  after = end.mul_div(across, size, :ceiling) else panic("a tile is at least 1 across")
+  Span { first, last: max(first, after - 1) }
 }

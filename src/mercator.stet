@@ -15,3 +15,13 @@ pub fn project(point: Point) -> (F64, F64) {
 pub fn height(lat: Latitude) -> F64 {
   (to_degrees(lat).to_radians().sin().atanh() / pi).clamp(-1.0, 1.0)
 }
+
+// So many steps from the map's top to its bottom that `depth` rounds nothing.
+pub const map_depth = 1 << 54
+pub type Depth = Int where 0 <= it <= map_depth
+
+// Returns how far down the map a latitude is. It's a whole number, so finding its row is exact.
+pub fn depth(lat: Latitude) -> Depth {
+  ((1.0 - height(lat)) / 2.0 * F64(map_depth)).to_int(0, map_depth)
+    else panic("a height is on the map")
+}

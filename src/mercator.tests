@@ -1,3 +1,4 @@
+import random
 import ./model { at }
 
 test "known places project to their published coordinates" {
@@ -16,4 +17,17 @@ test "the map ends short of the poles" {
 // This is why a box's corners project to a box around the projected piece.
 test "further north is never lower on the map" (a: Latitude, b: Latitude) {
   expect height(min(a, b)) <= height(max(a, b))
+  expect depth(min(a, b)) >= depth(max(a, b))
+}
+
+// Rounding could only get the order wrong between neighbours.
+test "a tick further north is higher on the map, until the map ends" (seed: u64) {
+  var rng = random.new(seed)
+  lat = rng.between(-850_511_288, 850_511_287)
+  expect depth(lat) > depth(lat + 1)
+}
+
+test "a depth runs from the map's top edge to its bottom" {
+  expect [90.0, 0.0, -90.0].map(lat => Int(depth(at(0.0, lat).lat)))
+    == [0, map_depth / 2, map_depth]
 }
