@@ -1,5 +1,7 @@
 // The tiles that cover a polygon, which are those under its pieces' boxes.
 import ./cutting
+import ./footprints { takes, takes_column, takes_row }
+import ./globe { half_turn }
 import ./grid { Columns, Span, Tile, Zoom }
 import ./pieces { Bounds }
 import ./polygons { Polygon }
@@ -7,18 +9,38 @@ import ./polygons { Polygon }
 // Its tiles are in order by column from the west, and then by row from the north. There can be far
 // too many to list, so each is found from the one before.
 pub type Cover { pub readonly columns: Columns, blocks: List<Block> }
+  claim every block in @blocks { block.is_within(@columns) }
 
 // The tiles under one piece's box. Blocks can overlap.
 data Block { columns: Span, rows: Span }
 
 fn Block.under(box: Bounds, zoom: Zoom) -> Block {
+  claim result.is_on_map(zoom)
+  claim every x: Int { result.columns.has(x) == takes_column(box, zoom, x) }
+  claim every y: Int { result.rows.has(y) == takes_row(box, zoom, y) }
+
+  // A box that's wholly on the map's eastern edge is in the last column.
   Block {
-    columns: grid.column_span(zoom, box.west, box.east),
+    columns: grid.column_span(zoom, min(box.west, half_turn - 1), box.east),
     rows: grid.row_span(zoom, box.south, box.north),
   }
 }
 
+spec fn Block.is_on_map(self, zoom: Zoom) -> Bool {
+  0 <= @columns.first and @columns.last < 1 << zoom and 0 <= @rows.first and @rows.last < 1 << zoom
+}
+
+spec fn Block.is_within(self, columns: Columns) -> Bool {
+  @is_on_map(columns.zoom)
+    and every x in @columns.first..=@columns.last { columns.position_of(x) is not none }
+}
+
 pub fn Cover.of(polygon: Polygon, zoom: Zoom) -> Cover {
+  claim every tile: Tile {
+    result.has(tile)
+      == (tile.z == zoom and any piece in cutting.cut(polygon) { takes(piece.bounds, tile) })
+  }
+
   blocks = cutting.cut(polygon).map(piece => Block.under(piece.bounds, zoom))
   west = polygon.outline().extent().west
   first = grid.column_span(zoom, west, west).first
@@ -27,6 +49,10 @@ pub fn Cover.of(polygon: Polygon, zoom: Zoom) -> Cover {
 
 // Returns the columns from `first` eastward, as far as it takes to reach the end of every block.
 fn columns_reaching(blocks: [Block], first: Int, zoom: Zoom) -> Columns {
+  proved require 0 <= first < 1 << zoom and every block in blocks { block.is_on_map(zoom) }
+  claim result.zoom == zoom and result.first == first
+  claim every block in blocks { block.is_within(result) }
+
   var last = first
   for block in blocks {
     is_past_seam = block.columns.first < first
@@ -50,10 +76,27 @@ fn Cover.is_under_box(self, x: Int, y: Int) -> Bool {
 pub data Page { tiles: List<Tile>, next: Tile? }
 
 pub fn Cover.page(self, from: Tile?, limit: Size) -> Page {
-  require if from is some(tile) { @has(tile) }
+  proved require if from is some(tile) { @has(tile) }
+  claim @is_page_from(from, result)
+  claim every j in 0..result.tiles.size {
+    every i in 0..j { @is_before(result.tiles[i], result.tiles[j]) }
+  }
+
+  claim result.tiles.size <= limit and (result.tiles.size == limit or result.next is none)
 
   var tiles = List<Tile>(), next: Tile? = from else @first_from(0, 0)
   while tiles.size < limit {
+    invariant tiles.size <= limit
+    invariant if next is some(tile) { @has(tile) and not @is_passed(tile, from) }
+    invariant every tile: Tile {
+      tiles.count_of(tile) == if @is_between(tile, from, next) { 1 } else { 0 }
+    }
+
+    invariant every tile in tiles { @is_between(tile, from, next) }
+    invariant every j in 0..tiles.size {
+      every i in 0..j { @is_before(tiles[i], tiles[j]) }
+    }
+
     tile = next else break
     tiles.push(tile)
     position = @columns.position_of(tile.x) else panic("a cover's tile is in one of its columns")
@@ -63,10 +106,59 @@ pub fn Cover.page(self, from: Tile?, limit: Size) -> Page {
   Page { tiles, next }
 }
 
+// The page has each of the cover's tiles from `from` up to its `next` once, and nothing else.
+pub spec fn Cover.is_page_from(self, from: Tile?, page: Page) -> Bool {
+  (if page.next is some(next) { @has(next) and not @is_passed(next, from) } else { true })
+    and every tile: Tile {
+      page.tiles.count_of(tile) == if @is_between(tile, from, page.next) { 1 } else { 0 }
+    }
+}
+
+spec fn Cover.is_between(self, tile: Tile, from: Tile?, next: Tile?) -> Bool {
+  @has(tile) and not @is_passed(tile, from) and (next is none or @is_passed(tile, next))
+}
+
+spec fn Cover.is_passed(self, tile: Tile, cursor: Tile?) -> Bool {
+  cursor is some(at) and @is_before(tile, at)
+}
+
+// The columns that are past the seam come last.
+spec fn Cover.is_before(self, a: Tile, b: Tile) -> Bool {
+  if a.x == b.x { return a.y < b.y }
+  if (a.x < @columns.first) == (b.x < @columns.first) { a.x < b.x } else { b.x < a.x }
+}
+
+// A viewer who follows `next` from the first page on, with any limits, has had each tile before it
+// once. So at the last page they've had the whole cover, and no tile twice.
+pub proof fn pages_give_each_tile_once(cover: Cover, pages: [Page], tile: Tile) {
+  require pages.size > 0 and cover.is_page_from(none, pages[0])
+  require every at in 1..pages.size {
+    pages[at - 1].next is not none and cover.is_page_from(pages[at - 1].next, pages[at])
+  }
+
+  claim pages.sum(page => page.tiles.count_of(tile))
+    == if cover.is_between(tile, none, pages[pages.size - 1].next) { 1 } else { 0 }
+
+  if pages.size > 1 {
+    pages_give_each_tile_once(cover, pages[..pages.size - 1], tile)
+  }
+}
+
 // Returns the first tile from this row on, in the column at this position or else a later one. A
 // polygon is connected, so no column is empty, and this looks at no more than two.
 fn Cover.first_from(self, position: Size, row: Int) -> Tile? {
+  claim if result is some(first) { @has(first) and @is_from(first, position, row) }
+  claim every tile: Tile {
+    if @has(tile) and @is_from(tile, position, row) {
+      result is some(first) and not @is_before(tile, first)
+    }
+  }
+
   for at in position..@columns.count {
+    invariant every tile: Tile {
+      if @has(tile) and @is_from(tile, position, row) { @is_from(tile, at, 0) }
+    }
+
     x = @columns.at(at)
     if @first_row_from(x, if at == position { row } else { 0 }) is some(y) {
       return Tile { z: @columns.zoom, x, y }
@@ -74,6 +166,10 @@ fn Cover.first_from(self, position: Size, row: Int) -> Tile? {
   }
 
   none
+}
+
+spec fn Cover.is_from(self, tile: Tile, position: Int, row: Int) -> Bool {
+  @columns.position_of(tile.x) is some(at) and (at > position or (at == position and tile.y >= row))
 }
 
 fn Cover.first_row_from(self, x: Int, row: Int) -> Int? {
