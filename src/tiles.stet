@@ -77,7 +77,19 @@ fn page_of_cover(
   from: Text?,
   limit: Size,
 ) -> TilePage<Tile> {
-  cover = Cover.of(regions.find(request, id).polygon, zoom)
+  claim if succeeds {
+    any regions.find(_, asked) returned region {
+      asked == id and is_listing(result, Cover.of(region.polygon, zoom), from, limit)
+    }
+  }
+
+  listing(Cover.of(regions.find(request, id).polygon, zoom), from, limit)
+}
+
+fn listing(cover: Cover, from: Text?, limit: Size) -> TilePage<Tile> {
+  claim succeeds == (from is not some(cursor) or read_cursor(cover, cursor) is not none)
+  claim if succeeds { is_listing(result, cover, from, limit) }
+
   var start: Tile? = none
   if from is some(cursor) {
     start = read_cursor(cover, cursor)
@@ -88,10 +100,23 @@ fn page_of_cover(
   TilePage { columns: cover.columns.count, tiles: page.tiles, next: page.next.map(cursor_of) }
 }
 
+spec fn is_listing(reply: TilePage<Tile>, cover: Cover, from: Text?, limit: Size) -> Bool {
+  start = if from is some(cursor) { read_cursor(cover, cursor) } else { none }
+  page = cover.page(start, limit)
+  reply.tiles == page.tiles
+    and reply.next == page.next.map(cursor_of)
+    and reply.columns == cover.columns.count
+}
+
 fn cursor_of(tile: Tile) -> Text { "{tile.z}-{tile.x}-{tile.y}" }
 
 fn read_cursor(cover: Cover, cursor: Str) -> Tile? {
   [z, x, y] = cursor.split('-').list() else return none
   tile = try Tile.at(try z.to_int(), try x.to_int(), try y.to_int())
   if cover.has(tile) { tile } else { none }
+}
+
+pub proof fn a_cursor_reads_back(cover: Cover, tile: Tile) {
+  require cover.has(tile)
+  claim read_cursor(cover, cursor_of(tile)) == tile
 }
