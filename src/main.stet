@@ -14,6 +14,10 @@ import ./state { database }
 import ./tiles
 import ./upstream { TileCache, TileServer }
 
+// Whatever route is added, it reaches the upstream only through the cache and then the rate limit.
+claim never uses Http.send except [TileServer.fetch]
+claim never uses TileServer.fetch except [TileCache.image]
+
 fn add_routes(edit router: http.Router<()>) {
   regions.add_routes(edit router)
   tiles.add_routes(edit router)

@@ -22,6 +22,7 @@ pub State is saved_state.Stored {
       old_region is none or new_region is none
     })
 
-    tx.guard_rule("a saved region never changes", none_edited)
+    kept_none_edited = tx.keeps_rule("a saved region never changes", none_edited)
+    proved require kept_none_edited
   }
 }

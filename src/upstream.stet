@@ -15,8 +15,20 @@ pub data Image is Json { content_type: Text, data: List<u8> }
 
 // `spacing` is the least time between two calls.
 pub type TileServer { api: web.Client, spacing: Duration }
+  claim @api.max_rate is some(limit) and limit.n == 1 and limit.per == @spacing
 
 pub fn TileServer.from_settings() -> TileServer {
+  // One call for each spacing is within the limit that was set.
+  claim if succeeds {
+    any settings.int(limit_name, _, _) returned calls {
+      any settings.duration(period_name) returned period {
+        limit_name == "UPSTREAM_LIMIT"
+          and period_name == "UPSTREAM_PERIOD"
+          and result.spacing.micros() * (calls else 10) >= (period else 1s).micros()
+      }
+    }
+  }
+
   url = settings.url("UPSTREAM_URL") else fail settings.invalid("UPSTREAM_URL", "it isn't set")
   calls = settings.int("UPSTREAM_LIMIT", 1) else 10
   period = settings.duration("UPSTREAM_PERIOD") else 1s
@@ -43,6 +55,13 @@ fn spacing_for(calls: Int, period: Duration) -> Duration {
 }
 
 fn TileServer.fetch(self, tile: Tile) -> Image? fails error.Error {
+  // Each call waits for its own turn. A redirect or a resend by the client wouldn't.
+  claim before web.Client.send(client, _, request) {
+    client.max_rate == @api.max_rate and request.max_redirects == 0 and request.effect is :once
+  }
+
+  claim never uses Http except [web.Client.send]
+
   call = web.Request { max_body: max_tile_bytes, decompress: true }
 
   // The upstream may close an idle connection just as it's reused. The client would then send a GET
