@@ -1,6 +1,7 @@
 import math { pi }
 import random
 import ./exact { Arc }
+import ./globe { Point }
 import ./model { edges_of, random_point, random_ring, random_scale, random_small_ring, ring }
 
 fn cover_of(positions: [(F64, F64)], zoom: Zoom) -> Cover {
@@ -54,6 +55,10 @@ test "a spike along a cut is in the cover, even at the region's eastern end" {
   expect cover_of(at_the_end, 2).all() == [(3, 1), (0, 1), (1, 1), (2, 1), (2, 2)]
 }
 
+test "a corner on a pole is covered between its edges' meridians, whatever its own longitude" {
+  expect cover_of([(-50.0, 89.9), (20.0, 90.0), (-40.0, 89.8)], 3).all() == [(2, 0), (3, 0)]
+}
+
 test "a page of the deepest zoom costs no more than its own tiles" {
   cover = cover_of([(0.0, 10.0), (120.0, 10.0), (-120.0, 10.0)], 30)
   expect cover.columns.count == 1 << 30
@@ -81,12 +86,25 @@ test "pages of any size hold each tile of the cover once" (seed: u64) {
   expect Set.of(tiles.map(tile => tile.x)).size == cover.columns.count
 }
 
-// This has the usual formula for a tile. A place on a border may be on the tile at either side.
+// These are the usual formulas for a tile, before they're rounded down.
+fn column_at(lon: F64, zoom: Zoom) -> F64 { (lon + 180.0) / 360.0 * F64(1 << zoom) }
+
+fn row_at(lat: F64, zoom: Zoom) -> F64 {
+  angle = lat.clamp(-85.05112877, 85.05112877).to_radians()
+  (1.0 - (angle.tan() + 1.0 / angle.cos()).ln() / pi) / 2.0 * F64(1 << zoom)
+}
+
+// A place on a border may be on the tile at either side.
 fn Cover.shows(self, place: model.Vector) -> Bool {
   across = 1 << @columns.zoom
-  lat = place.lat().clamp(-85.05112877, 85.05112877).to_radians()
-  x = (place.lon() + 180.0) / 360.0 * F64(across)
-  y = (1.0 - (lat.tan() + 1.0 / lat.cos()).ln() / pi) / 2.0 * F64(across)
+
+  // A pole has no longitude of its own, so any tile in the row at that edge shows it.
+  if place.x.hypot(place.y) < 1e-14 {
+    return @blocks.any(block => block.rows.has(if place.z > 0.0 { 0 } else { across - 1 }))
+  }
+
+  x = column_at(place.lon(), @columns.zoom)
+  y = row_at(place.lat(), @columns.zoom)
   [(-1e-4, -1e-4), (-1e-4, 1e-4), (1e-4, -1e-4), (1e-4, 1e-4)].any(((dx, dy)) => {
     column = (x + dx).floor().to_int() else panic("a number")
     row = (y + dy).floor().to_int_clamped(0, across - 1)
@@ -124,4 +142,40 @@ test "every point of a small region's edges is on a tile of its cover, at a deep
     cover = Cover.of(polygon, zoom)
     expect places.all(place => cover.shows(place))
   }
+}
+
+// Returns the columns from a small ring's western corner to its eastern one, one by one.
+fn plain_columns(corners: [Point], zoom: Zoom) -> List<Int> {
+  (half, full, across) = (i128(1_800_000_000), i128(3_600_000_000), i128(1 << zoom))
+  lons = corners.filter(corner => not corner.is_pole()).map(corner => i128(corner.lon) + half)
+  unwrapped = lons.map(lon => lons[0] + (lon - lons[0] + full + half) % full - half + full).sorted()
+
+  var column = unwrapped[0] * across / full, columns: List<Int> = [Int(column % across)]
+  while (column + 1) * full < unwrapped[unwrapped.size - 1] * across {
+    column += 1
+    columns.push_unique(Int(column % across))
+  }
+
+  columns
+}
+
+test "a small region's list has each column of its span, and no row that it doesn't reach" (
+  seed: u64,
+) {
+  var rng = random.new(seed)
+  zoom = rng.between(13, 30)
+  corners = random_small_ring(edit rng, reach: rng.between(1, 12) << (30 - zoom))
+  cover = Cover.of(Polygon.of(corners) catch _ { return }, zoom)
+  page = cover.page(none, 100_000)
+  expect page.next is none
+
+  var columns = page.tiles.map(tile => tile.x)
+  columns.dedup()
+  expect columns == plain_columns(corners, zoom) and columns.size == cover.columns.count
+
+  // A box is rounded outward, and a cut moves an edge by up to a tick before that.
+  lats = edges_of(corners).flat_map(((from, to)) => Arc(from, to).walk(1)).map(place => place.lat())
+  top = row_at((lats.max() else panic("it has edges")) + 2e-7, zoom)
+  bottom = row_at((lats.min() else panic("it has edges")) - 2e-7, zoom)
+  expect page.tiles.all(tile => top < F64(tile.y + 1) and F64(tile.y) < bottom)
 }

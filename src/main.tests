@@ -251,6 +251,36 @@ test "a region's cover is listed in pages, from west to east across the seam" {
   })
 }
 
+// Returns the tiles of every page, as "x/y".
+fn follow_pages(path: Str, limit: Int) -> List<Text> {
+  var tiles = List<Text>(), from = ""
+  loop {
+    page = anonymous().get("{path}?limit={limit}&from={from}")
+    for at in 0..page.int_at("tiles.size") {
+      tiles.push("{page.int_at("tiles.{at}.x")}/{page.int_at("tiles.{at}.y")}")
+    }
+
+    if page.json_at("next") == "null" { return tiles }
+    from = page.text_at("next")
+  }
+}
+
+test "a harbour on the seam is listed and fetched at both ends of the map, at a deep zoom" {
+  // It's about 200 metres each way, on the coast of Taveuni.
+  harbour = "[[179.999, -16.797], [-179.999, -16.797], [-179.999, -16.799], [179.999, -16.799]]"
+  expected = [262_143, 0].flat_map(x => [143_482, 143_483].map(y => "{x}/{y}"))
+  limit = each(1, 3, 4)
+  with_server(() => {
+    path = "/regions/{add_region(harbour).text_at("id")}"
+    expect follow_pages("{path}/cover/18", limit) == expected
+
+    since = checkpoint()
+    expect follow_pages("{path}/tiles/18", limit) == expected
+    expect expected.all(tile => since.outgoing_calls("GET /18/{tile}.png").size == 1)
+    expect Peers.calls.size == expected.size
+  })
+}
+
 test "a cover needs a region, a zoom and a cursor that exist" {
   with_server(() => {
     path = "/regions/{add_region(lane).text_at("id")}/cover"
