@@ -13,18 +13,29 @@ pub fn latitude_range(from: Point, to: Point) -> (Latitude, Latitude) {
   with_bulge(from, to, (south, north), northward(from, to), northward(to, from))
 }
 
-// Like `latitude_range`, but only from `from` as far as a meridian that lies between the ends.
-pub fn latitude_range_until(from: Point, to: Point, lon: Int) -> (Latitude, Latitude) {
+// `lat` is rounded to the nearest tick. `range` is like `latitude_range`, but only for the stretch
+// that leads up to the crossing.
+pub data Crossing { lat: Latitude, range: (Latitude, Latitude) }
+
+// Follows the arc to a meridian that lies between its ends.
+pub fn crossing(from: Point, to: Point, lon: Int) -> Crossing {
+  // Always starting from the same end gives the same rounding in both directions.
+  (start, end, direction) = if from.lon < to.lon { (from, to, 1.0) } else { (to, from, -1.0) }
+  (x, y, z) = normal(start, end)
+  (cos_offset, sin_offset) = (cos(lon - start.lon), sin(lon - start.lon))
+  rise = -(x * cos_offset + y * sin_offset)
+  ticks = ticks_of((rise * z.sign()).atan2(z.abs()))
+
   // A crossing that's on a whole tick, as on the equator, mustn't be rounded out to the next one.
   float_error = 1e-6
-  crossing = unrounded_latitude_at(from, to, lon)
-  south = min(from.lat, latitude_of((crossing + float_error).floor()))
-  north = max(from.lat, latitude_of((crossing - float_error).ceil()))
+  south = min(from.lat, latitude_of((ticks + float_error).floor()))
+  north = max(from.lat, latitude_of((ticks - float_error).ceil()))
 
-  (x, y, _) = normal(from, to)
-  leaving = northward(from, to)
-  returning = y * cos(lon - from.lon) - x * sin(lon - from.lon)
-  with_bulge(from, to, (south, north), leaving, returning)
+  returning = direction * (y * cos_offset - x * sin_offset)
+  Crossing {
+    lat: latitude_of(ticks.round()),
+    range: with_bulge(from, to, (south, north), northward(from, to), returning),
+  }
 }
 
 // Widens the range of a stretch of the arc, given how far it heads north from each of its ends. It
@@ -42,25 +53,14 @@ fn with_bulge(
   range
 }
 
-// Returns the latitude at which the arc crosses a meridian that lies between its ends.
-pub fn latitude_at(from: Point, to: Point, lon: Int) -> Latitude {
-  latitude_of(unrounded_latitude_at(from, to, lon).round())
-}
-
-fn unrounded_latitude_at(from: Point, to: Point, lon: Int) -> F64 {
-  // Always starting from the same end gives the same rounding in both directions.
-  (start, end) = if from.lon < to.lon { (from, to) } else { (to, from) }
-  (x, y, z) = normal(start, end)
-  offset = lon - start.lon
-  rise = -(x * cos(offset) + y * sin(offset))
-  ticks_of((rise * z.sign()).atan2(z.abs()))
-}
-
 // Whether the ends are over 150 degrees apart. Moving one of them then moves the middle of the arc
 // by twice as much or more, with no limit as they near 180.
 pub fn is_nearly_half_a_circle(from: Point, to: Point) -> Bool {
-  cosine = sin(from.lat) * sin(to.lat) + cos(from.lat) * cos(to.lat) * cos(to.lon - from.lon)
-  cosine < cos(150 * ticks_per_degree)
+  limit = 150 * ticks_per_degree
+
+  // An arc is no longer than the way along a meridian and then a parallel.
+  if (to.lat - from.lat).abs() + globe.wrapped(to.lon - from.lon).abs() <= limit { return false }
+  sin(from.lat) * sin(to.lat) + cos(from.lat) * cos(to.lat) * cos(to.lon - from.lon) < cos(limit)
 }
 
 // Returns how far east the arc has gone after a quarter of a circle, and its latitude there.

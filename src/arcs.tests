@@ -72,8 +72,8 @@ test "a stretch has the arc's bulge only if it reaches the turning point" {
   for (lon, furthest) in [(-30, 507_684_796), (30, 547_356_104)] {
     expected = if side > 0 { (450_000_000, furthest) } else { (-furthest, -450_000_000) }
     for (south, north) in [
-      latitude_range_until(from, to, lon * ticks_per_degree),
-      latitude_range_until(to, from, -lon * ticks_per_degree),
+      crossing(from, to, lon * ticks_per_degree).range,
+      crossing(to, from, -lon * ticks_per_degree).range,
     ] {
       expect (Int(south), Int(north)) == expected
     }
@@ -84,10 +84,10 @@ test "a crossing is on the arc, whichever way it runs" (seed: u64) {
   var rng = random.new(seed)
   from = at(90.1 + rng.float() * 89.8, rng.float() * 178.0 - 89.0)
   to = at(-90.1 - rng.float() * 89.8, rng.float() * 178.0 - 89.0)
-  crossing = Point { lon: half_turn, lat: latitude_at(from, to, half_turn) }
+  on_seam = Point { lon: half_turn, lat: crossing(from, to, half_turn).lat }
 
-  expect vector_of(from).cross(vector_of(to)).dot(vector_of(crossing)).abs() < 1e-9
-  expect latitude_at(to, from, -half_turn) == crossing.lat
+  expect vector_of(from).cross(vector_of(to)).dot(vector_of(on_seam)).abs() < 1e-9
+  expect crossing(to, from, -half_turn).lat == on_seam.lat
 }
 
 test "the area from the equator has a sign" {

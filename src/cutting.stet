@@ -123,20 +123,19 @@ fn segment_of(edge: Edge, start: Int, end: Int, west: Int) -> Trail? {
 
 // Follows an edge from its end that's inside the hemisphere, at `start`, until it meets the border.
 fn trail_to_border(inside: Point, outside: Point, start: Spot, border: Offset, west: Int) -> Trail {
-  crossing = Point { lon: west + border, lat: arcs.latitude_at(inside, outside, west + border) }
+  crossing = arcs.crossing(inside, outside, west + border)
   var spots: List<Spot> = [start]
 
   // Rounding the crossing would swing so long an edge far off its course, so it's pinned on the
   // way.
-  if arcs.is_nearly_half_a_circle(inside, crossing) {
+  if arcs.is_nearly_half_a_circle(inside, Point { lon: west + border, lat: crossing.lat }) {
     (sweep, lat) = arcs.quarter_circle_along(inside, outside)
     offset = Offset.of(start.offset + sweep) else panic("that's short of the crossing")
     spots.push(Spot { offset, lat })
   }
 
   spots.push(Spot { offset: border, lat: crossing.lat })
-  (south, north) = arcs.latitude_range_until(inside, outside, crossing.lon)
-  Trail { spots, latitudes: [south, north] }
+  Trail { spots, latitudes: [crossing.range.0, crossing.range.1] }
 }
 
 // Going north along a border, the outline leaves and enters by turns, and the region lies between

@@ -2,6 +2,7 @@ import random
 import ./exact { Arc }
 import ./globe { to_degrees }
 import ./model { at, crossings, edges_of, random_point, random_ring, ring, winding }
+import ./pieces { Bounds }
 
 fn pieces_of(positions: [(F64, F64)]) -> List<Piece> { cut(Polygon.of(ring(positions))) }
 
@@ -156,6 +157,28 @@ fn check_edges(corners: [Point]) {
   polygon_arcs = arcs_of(edges_of(corners))
   expect stay_beside(polygon_arcs, arcs_of(piece_edges))
   expect stay_beside(arcs_of(off_the_cuts), polygon_arcs)
+}
+
+// The box is widened for what rounding a cut's corner loses, so this takes the polygon's own edges.
+test "every point of the polygon's edges is in a piece's box" (seed: u64) {
+  var rng = random.new(seed)
+  small = model.random_small_ring(edit rng, reach: model.random_scale(edit rng, 6))
+  for corners in [random_ring(edit rng), small, model.random_long_triangle(edit rng)] {
+    pieces = cut(Polygon.of(corners) catch _ { continue })
+    for arc in arcs_of(edges_of(corners)) {
+      expect arc.walk(8).all(place => pieces.any(piece => is_in_box(place, piece.bounds)))
+    }
+  }
+}
+
+// This allows the model a ten-thousandth of a tick on the ground, which is more longitude by a
+// pole.
+fn is_in_box(place: model.Vector, box: Bounds) -> Bool {
+  slack = 1e-11 / max(place.x.hypot(place.y), 1e-20)
+  to_degrees(box.south) - 1e-11 <= place.lat() <= to_degrees(box.north) + 1e-11
+    and [-360.0, 0.0, 360.0].any(turn => {
+      to_degrees(box.west) - slack <= place.lon() + turn <= to_degrees(box.east) + slack
+    })
 }
 
 test "cutting moves no edge by more than two ticks" (seed: u64) {
