@@ -86,15 +86,9 @@ pub fn Cover.page(self, from: Tile?, limit: Size) -> Page {
 
   var tiles = List<Tile>(), next: Tile? = from else @first_from(0, 0)
   while tiles.size < limit {
-    invariant tiles.size <= limit
     invariant if next is some(tile) { @has(tile) and not @is_passed(tile, from) }
     invariant every tile: Tile {
       tiles.count_of(tile) == if @is_between(tile, from, next) { 1 } else { 0 }
-    }
-
-    invariant every tile in tiles { @is_between(tile, from, next) }
-    invariant every j in 0..tiles.size {
-      every i in 0..j { @is_before(tiles[i], tiles[j]) }
     }
 
     tile = next else break

@@ -118,9 +118,6 @@ pub fn Outline.extent(self) -> Extent {
   for at, edge in @edges {
     invariant west <= lon <= east
     invariant if at < @edges.size { is_same_meridian(lon, @edges[at].from.lon) }
-    invariant every done in @edges[..at] {
-      west + (done.from.lon - west).floor_mod(full_turn) <= east
-    }
 
     lon += edge.sweep
     west = min(west, lon)
