@@ -35,6 +35,13 @@ fn uncut(outline: Outline, extent: Extent) -> Piece {
 data Spot { offset: Offset, lat: Latitude }
 type Offset = Int where 0 <= it <= half_turn
 
+// The western border of a hemisphere.
+type Border = Int where it == -half_turn or it == 0
+
+fn Spot.nearest(offset: Int, lat: Latitude) -> Spot {
+  Spot { offset: offset.clamp(0, half_turn), lat }
+}
+
 fn Spot.is_on_border(self) -> Bool { @offset == 0 or @offset == half_turn }
 
 // Part of an edge, a run or a ring.
@@ -52,12 +59,12 @@ fn Trail.extend(edit self, next: Trail) {
   @latitudes.extend(next.latitudes)
 }
 
-fn piece_of(ring: Trail, west: Int) -> Piece {
+fn piece_of(ring: Trail, west: Border) -> Piece {
   Piece(ring.spots.map(spot => Point { lon: west + spot.offset, lat: spot.lat }), ring.latitudes)
 }
 
 // Returns the pieces in the hemisphere whose western border is `west`.
-fn clip(outline: Outline, west: Int) -> List<Piece> {
+fn clip(outline: Outline, west: Border) -> List<Piece> {
   var runs = runs_of(outline.edges, west)
   if outline.cap is some(cap) { runs.append(runs_of([cap], west)) }
   rings_of(runs).map(ring => piece_of(ring, west))
@@ -65,7 +72,7 @@ fn clip(outline: Outline, west: Int) -> List<Piece> {
 
 // A run starts and ends on a border, and touches none in between. The edges make a closed loop,
 // which is never wholly inside one hemisphere.
-fn runs_of(edges: [Edge], west: Int) -> List<Trail> {
+fn runs_of(edges: [Edge], west: Border) -> List<Trail> {
   segments = edges.flat_map(edge => segments_of(edge, west))
   first = segments.find_where(segment => segment.start().is_on_border()) else return []
 
@@ -83,7 +90,7 @@ fn runs_of(edges: [Edge], west: Int) -> List<Trail> {
 }
 
 // Returns the parts of an edge that are in the hemisphere, in order.
-fn segments_of(edge: Edge, west: Int) -> List<Trail> {
+fn segments_of(edge: Edge, west: Border) -> List<Trail> {
   start = (edge.from.lon - west).floor_mod(full_turn)
   end = start + edge.sweep
 
@@ -101,11 +108,10 @@ fn segments_of(edge: Edge, west: Int) -> List<Trail> {
 }
 
 // `start` and `end` are how far the edge's ends are east of the hemisphere's western border. An
-// edge along a border has no segment, since `rings_of` puts it back on whichever side the region
-// is.
-fn segment_of(edge: Edge, start: Int, end: Int, west: Int) -> Trail? {
-  from = Spot { offset: start.clamp(0, half_turn), lat: edge.from.lat }
-  to = Spot { offset: end.clamp(0, half_turn), lat: edge.to.lat }
+// edge along a border has no segment, since `rings_of` puts it back on the region's side.
+fn segment_of(edge: Edge, start: Int, end: Int, west: Border) -> Trail? {
+  from = Spot.nearest(start, edge.from.lat)
+  to = Spot.nearest(end, edge.to.lat)
   if from.offset == to.offset and from.is_on_border() { return none }
   if edge.is_along_pole() or (from.offset == start and to.offset == end) {
     return Trail { spots: [from, to] }
@@ -122,16 +128,20 @@ fn segment_of(edge: Edge, start: Int, end: Int, west: Int) -> Trail? {
 }
 
 // Follows an edge from its end that's inside the hemisphere, at `start`, until it meets the border.
-fn trail_to_border(inside: Point, outside: Point, start: Spot, border: Offset, west: Int) -> Trail {
+fn trail_to_border(
+  inside: Point,
+  outside: Point,
+  start: Spot,
+  border: Offset,
+  west: Border,
+) -> Trail {
   crossing = arcs.crossing(inside, outside, west + border)
   var spots: List<Spot> = [start]
 
-  // Rounding the crossing would swing so long an edge far off its course, so it's pinned on the
-  // way.
+  // Rounding the crossing would swing so long an edge far off course, so it's pinned on the way.
   if arcs.is_nearly_half_a_circle(inside, Point { lon: west + border, lat: crossing.lat }) {
     (sweep, lat) = arcs.quarter_circle_along(inside, outside)
-    offset = Offset.of(start.offset + sweep) else panic("that's short of the crossing")
-    spots.push(Spot { offset, lat })
+    spots.push(Spot.nearest(start.offset + sweep, lat))
   }
 
   spots.push(Spot { offset: border, lat: crossing.lat })

@@ -29,8 +29,9 @@ outward = [[i * 179 % 360, latitude(2 * i)] for i in range(CORNERS // 2)]
 spiral = outward + [[lon, lat + 0.001] for lon, lat in reversed(outward)]
 coil = [[i * 179 % 360, latitude(i) / 2 + 45] for i in range(CORNERS)]
 
-# Every tooth of the saw has a spike along the seam, and every edge of the star is nearly half a circle.
-saw = [[180 if i % 4 else 179 + i % 8 // 2, latitude(i - 2 if i % 4 == 3 else i)] for i in range(CORNERS)]
+# Every tooth of the saw has a spike along the seam. The star's edges are nearly half circles.
+saw = [[180 if i % 4 else 179 + i % 8 // 2, latitude(i - 2 if i % 4 == 3 else i)]
+       for i in range(CORNERS)]
 star = [[-179.9 if i % 2 else 0.5, latitude(i) * (-1) ** i] for i in range(CORNERS)]
 polygons = {"comb": comb, "spiral": spiral, "coil": coil, "saw": saw, "star": star}
 
