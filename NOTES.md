@@ -21,7 +21,9 @@
 5. Every point of my region is on one of the tiles that I'm given, and I'm given no tile twice.
 6. The upstream is never called more often than it allows, nor for a tile that we had a copy of
    when it was asked for.
-7. A region that I was told is saved is still there after a crash.
+7. A region that I was told is saved is still there after a crash, and one that I was told is
+   deleted stays deleted.
+8. A saved region never changes, so its tiles stay the same while I page through them.
 
 ## Other rules
 - Positions are rounded to 0.0000001 degrees, about a centimetre. So is a corner that's made by a

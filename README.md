@@ -47,22 +47,44 @@ Lists come in pages. Pass a page's `next` as `?from=` to get the following one, 
 
 ## What's proved
 
-- For any zoom and span, the covering columns are all from 0 to 2^z - 1, and none comes twice. There
-  are as many as the span has, or 2^z if it's wider than the world, and none of the span's is
-  missed. A span across the seam has columns at both ends and none between.
-- No piece is more than 180 degrees wide. For a polygon that needs no cutting, that rests on a
-  check that's made on every call.
-- A piece's box holds each of its corners, and the range of latitude that was worked out for each of
-  its edges. Working out that range is only tested.
+Each proof is about calls that return, so none says that a request can't fail.
+
+- **Pieces.** No piece is more than 180 degrees wide, whether its polygon was cut or not. A polygon
+  that needs no cutting keeps the corners of its outline. That cut pieces add up to the polygon is
+  only tested.
+- **Boxes.** A piece's box holds each of its corners, and the range of latitude that was worked out
+  for each of its edges. The proof would still hold if that range were wrong. Working it out takes
+  trigonometry, which is only tested.
+- **Columns.** For any zoom and span, the covering columns are all from 0 to 2^z - 1, and none comes
+  twice. There are as many as the span has, or 2^z if it's wider than the world, and none of the
+  span's is missed. A span across the seam has columns at both ends and none between.
+- **From boxes to tiles.** A region's cover has every tile under one of its pieces' boxes, and no
+  other. Every point of a box is on one of those tiles. For rows, that starts from where the
+  projection puts the box's top and bottom, and the projection is only tested.
+- **Pages.** Following `next` from the first page to the last gives each of the cover's tiles once,
+  in order, whatever the limits. Every page but the last is full, and its `next` is accepted as a
+  `from`. The proof ends at the list for the stored region, before images are added and it's
+  written as JSON.
+- **The upstream.** No route reaches it except through the code that keeps the copies, and then a
+  rate limiter that's set no faster than `UPSTREAM_LIMIT` and `UPSTREAM_PERIOD` allow. The cache and
+  the limiter come from libraries, and that they do their jobs is only tested.
+- **Saved regions.** No route edits one. That's also checked at every write.
 
 ## What's only tested
 
-- The trigonometry: how far an edge bulges, where it crosses a meridian, and the projection.
-- That the pieces together are the polygon, and that a box holds the inside of its piece. Random
-  rings are compared with a separate model that uses vectors.
-- Turning boxes into spans, that every point of a region is on one of its tiles, and that pages give
-  each tile once.
-- That the upstream's limit is kept, with many viewers, restarts and dropped connections, and that a
-  tile with a copy isn't fetched again.
-- That saved regions outlast crashes and power failures. That one never changes is checked at every
-  write.
+- That an edge's range of latitude holds all of it, and is at most about a centimetre too large.
+  It's compared with arcs that are worked out in 160 bits, including those whose ends are a
+  centimetre from each other, from being opposite or from a pole.
+- That the pieces together are the polygon, with no edge moved by more than about two centimetres,
+  and that their boxes hold its edges and its inside. Random rings are compared with a separate
+  model that uses vectors.
+- The projection, and that further north is never lower on the map. Also the degrees and metres
+  that a region is shown in.
+- That every point of a region is on one of its tiles, for regions from a few centimetres across at
+  zoom 30 to those that go round the world. That a cover starts at the region's west, and that
+  `columns` counts just the columns that it has.
+- That the upstream's limit is kept, with many viewers, several cores, long and short periods,
+  restarts and dropped connections.
+- That a tile with a copy isn't fetched again, and that the copies stay within their share of memory.
+- That saved regions stay saved, and deleted ones stay deleted, through crashes and power failures.
+- The limits on a name, a polygon, a request's body, a page and changes a minute.
