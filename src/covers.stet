@@ -3,7 +3,7 @@ import ./cutting
 import ./footprints { takes, takes_column, takes_row }
 import ./globe { half_turn }
 import ./grid { Columns, Span, Tile, Zoom }
-import ./pieces { Bounds }
+import ./pieces { Bounds, Piece }
 import ./polygons { Polygon }
 
 // Its tiles are in order by column from the west, and then by row from the north. There can be far
@@ -41,8 +41,17 @@ pub fn Cover.of(polygon: Polygon, zoom: Zoom) -> Cover {
       == (tile.z == zoom and any piece in cutting.cut(polygon) { takes(piece.bounds, tile) })
   }
 
-  blocks = cutting.cut(polygon).map(piece => Block.under(piece.bounds, zoom))
-  west = polygon.outline().extent().west
+  Cover.under(cutting.cut(polygon), polygon.outline().extent().west, zoom)
+}
+
+// Its columns start at `west`.
+fn Cover.under(pieces: [Piece], west: Int, zoom: Zoom) -> Cover {
+  proved require -half_turn <= west < half_turn
+  claim every tile: Tile {
+    result.has(tile) == (tile.z == zoom and any piece in pieces { takes(piece.bounds, tile) })
+  }
+
+  blocks = pieces.map(piece => Block.under(piece.bounds, zoom))
   first = grid.column_span(zoom, west, west).first
   Cover { columns: columns_reaching(blocks, first, zoom), blocks }
 }
