@@ -334,6 +334,21 @@ test "trouble upstream is reported as such, and passes" {
   })
 }
 
+test "a maintenance page isn't kept in place of a tile" {
+  with_server(() => {
+    set_peer_behavior("upstream", scenarios.Behavior {
+      response: :status(200),
+      headers: [("content-type", "text/html")],
+      body: "<h1>Back in a minute</h1>",
+    })
+
+    during = anonymous().get("/tiles/1/0/0")
+    set_peer_behavior("upstream", scenarios.Behavior {})
+    expect anonymous().get("/tiles/1/0/0").body == "1/0/0.png"
+    expect during.status() == 503
+  })
+}
+
 test "a tile is fetched once an hour, and so is the news that there's none" {
   with_server(() => {
     for (pause, calls) in [(0m, 2), (59m, 2), (2m, 4)] {

@@ -1,5 +1,6 @@
 // These tests use the real client, against a fake that sends exact bytes.
 import client
+import codec
 import fake_net
 import tasks
 import tls
@@ -10,7 +11,7 @@ with Network = fake_net.new_fake_network(fake_net.no_faults),
   Tls = tls.Off {}
 
 // Returns the request that the upstream got, and the outcome of the fetch.
-fn fetch_given(reply: Str) -> (Text, Text) {
+fn fetch_given(reply: [u8]) -> (Text, Text) {
   server = TileServer(web.site("http://127.0.0.1:8000/osm"), spacing: 1ms)
   with Http = client.new_pool() {
     tasks.all(
@@ -46,4 +47,14 @@ test "a tile that's cut short or too large is an error" {
   head = "HTTP/1.1 200 OK\r\ncontent-length:"
   expect fetch_given("{head} 9\r\n\r\nsea").1 == "error 503"
   expect fetch_given("{head} {max_tile_bytes + 1}\r\n\r\n").1 == "error 500"
+}
+
+// A PNG of one pixel.
+const pixel: List<u8> = codec.from_base64(
+  "iVBORw0KGgoAAAANSUhEUgAAAAEAAAABCAYAAAAfFcSJAAAADUlEQVR42mNk+M9QDwADhgGAWjR9awAAAABJRU5ErkJggg=="
+) else panic("it's base64")
+
+test "a tile that's cut short is an error, even if the upstream gave no length" {
+  head = "HTTP/1.0 200 OK\r\ncontent-type: image/png\r\n\r\n"
+  expect fetch_given(concat([head, pixel[..40]])).1 == "error 503"
 }
