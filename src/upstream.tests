@@ -58,3 +58,60 @@ test "a tile that's cut short is an error, even if the upstream gave no length" 
   head = "HTTP/1.0 200 OK\r\ncontent-type: image/png\r\n\r\n"
   expect fetch_given(concat([head, pixel[..40]])).1 == "error 503"
 }
+
+// How a reply says where its body ends.
+type Framing = length | chunks | closing
+
+// The reply breaks off after `sent` bytes of its body, unless that's all of them.
+fn reply_with(status: Int, label: Str, body: [u8], framing: Framing, sent: Size) -> List<u8> {
+  head = "HTTP/1.1 {status} X\r\n" + if label.is_empty() { "" } else { "content-type: {label}\r\n" }
+  match framing {
+    :length => concat([head, "content-length: {body.size}\r\n\r\n", body[..sent]])
+    :closing => concat([head, "\r\n", body[..sent]])
+    :chunks => {
+      ending = if sent == body.size { "\r\n0\r\n\r\n" } else { "" }
+      concat([
+        head,
+        "transfer-encoding: chunked\r\n\r\n{body.size.hex(1)}\r\n",
+        body[..sent],
+        ending,
+      ])
+    }
+  }
+}
+
+test "a picture is a tile if all of it arrived, and not if it broke off anywhere" {
+  sent = each(0..=pixel.size)
+  outcome = fetch_given(reply_with(200, "image/png", pixel, each(Framing.all), sent)).1
+  expect outcome == if sent == pixel.size { "image/png {pixel.utf8_lossy()}" } else { "error 503" }
+}
+
+test "a picture is a tile, however it's labelled" {
+  (label, shown) = each(
+    ("", "image/png"),
+    ("IMAGE/PNG; q=1", "IMAGE/PNG; q=1"),
+    ("application/octet-stream", "application/octet-stream"),
+    ("binary/octet-stream", "binary/octet-stream"),
+    ("text/plain", "image/png"),
+    ("text/html", "image/png"),
+  )
+
+  reply = reply_with(each(200, 203), label, pixel, each(Framing.all), pixel.size)
+  expect fetch_given(reply).1 == "{shown} {pixel.utf8_lossy()}"
+}
+
+test "a message from the upstream is never a tile" {
+  message = "Try again later"
+  (status, label) = each(
+    (200, "text/html; charset=utf-8"),
+    (200, "text/plain"),
+    (200, "application/json"),
+    (200, "application/vnd.ogc.se_xml"),
+    (202, ""),
+    (202, "image/png"),
+    (206, "image/png"),
+  )
+
+  reply = reply_with(status, label, message, each(Framing.all), message.size)
+  expect fetch_given(reply).1 == "error 503"
+}
