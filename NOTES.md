@@ -45,6 +45,9 @@
   touch. A box that ends exactly on a tile's border doesn't take the tile beyond.
 - A tile, or the upstream's 404 or 204 for it, is kept for an hour, or until the copies outgrow a
   32nd of the memory limit. Failures aren't kept.
+- Only a picture is a tile: a 200 or 203 that's a PNG, or is labelled as an image, as plain bytes or
+  not at all. If the upstream doesn't say how long it is, it has to be a whole PNG. Any other 2xx,
+  such as a maintenance page, is a failure, and gives 503.
 - Viewers who want the same new tile at once share one fetch. One who asks just as that fetch ends
   may cause a second, which waits its turn like any other.
 - Calls to the upstream are counted by each process, so give two services half of its limit each.

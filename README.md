@@ -85,6 +85,7 @@ Each proof is about calls that return, so none says that a request can't fail.
   `columns` counts just the columns that it has.
 - That the upstream's limit is kept, with many viewers, several cores, long and short periods,
   restarts and dropped connections.
+- That a picture that broke off, or a message from the upstream, isn't served or kept as a tile.
 - That a tile with a copy isn't fetched again, and that the copies stay within their share of
   memory.
 - That saved regions stay saved, and deleted ones stay deleted, through crashes and power failures.

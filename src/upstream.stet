@@ -72,11 +72,31 @@ fn TileServer.fetch(self, tile: Tile) -> Image? fails error.Error {
   if sent is :lost(:no_response) { sent = @api.send(path, once) }
 
   if sent.status() is some(204 | 404) { return none }
-  response = sent.require_success(call)
-  Image {
-    content_type: response.header("content-type") else "image/png",
-    data: response.full_body(),
+  picture_in(sent.require_success(call))
+}
+
+const png_start: [u8; 8] = [0x89, 'P', 'N', 'G', '\r', '\n', 0x1a, '\n']
+const png_end: [u8; 8] = ['I', 'E', 'N', 'D', 0xae, 0x42, 0x60, 0x82]
+
+// What this returns is kept for an hour, so it fails for anything but a whole picture.
+fn picture_in(response: web.Response) -> Image fails error.Error {
+  if response.status is not 200 | 203 { fail error.unavailable("the upstream's tile isn't ready") }
+
+  // If only the connection's closing marked the body's end, the picture has to show it too.
+  data = response.full_body()
+  if response.maybe_truncated and not data.ends_with(png_end) {
+    fail error.unavailable("the upstream's tile has no length, and isn't a whole PNG")
   }
+
+  label = response.header("content-type") else "image/png"
+  if may_be_picture(label) { return Image { content_type: label, data } }
+  if data.starts_with(png_start) { return Image { content_type: "image/png", data } }
+  fail error.unavailable("the upstream sent something other than a picture")
+}
+
+fn may_be_picture(content_type: Str) -> Bool {
+  kind = content_type.cut(';').0.trim().lower_ascii()
+  kind.starts_with("image/") or kind.ends_with("/octet-stream")
 }
 
 TileServer is cached.Source {
