@@ -13,20 +13,29 @@ with scenarios, Peers = FakeUpstream {}
 const upstream_limit = 4  // calls in any second
 
 // It allows `limit` calls in any `period`. Each tile's picture is its own path, and it has none
-// past zoom 20.
+// past zoom 20. Its first calls each take one of `lags` to reach it, as if slow to connect.
 shared type FakeUpstream {
   limit: Int = upstream_limit,
   period: Duration = 1s,
+  lags: List<Duration> = [],
   calls: List<Moment> = [],
 }
 
 FakeUpstream is Peers {
   fn respond(edit self, request: PeerRequest) -> FakeResponse {
-    @calls.push(request.at)
-    expect @calls.count(at => request.at - at < @period) <= @limit
+    lag = @lags.get(@calls.size) else 0s
+    @calls.push(request.at + lag)
+    for first in @calls {
+      expect @calls.count(at => first <= at < first + @period) <= @limit
+    }
+
     ["GET", z, x, y] = request.route else panic("only tiles are asked for")
-    if z.to_int() is some(zoom) and zoom > 20 { return FakeResponse { status: 404 } }
-    FakeResponse { headers: [("content-type", "image/png")], body: "{z}/{x}/{y}" }
+    if z.to_int() is some(zoom) and zoom > 20 {
+      return FakeResponse { status: 404, delay_ms: lag.ms() }
+    }
+
+    headers: List<(Text, Text)> = [("content-type", "image/png")]
+    FakeResponse { headers, body: "{z}/{x}/{y}", delay_ms: lag.ms() }
   }
 }
 
@@ -403,6 +412,21 @@ fn time_to_serve(viewers: Size) -> Duration {
 // The fake checks the limit at every call, in every test.
 test "a crowd of viewers is served within the upstream's limit" {
   with_server(() => { expect time_to_serve(20) < 6s })
+}
+
+test "a call that's slow to connect doesn't crowd the ones after it"
+    with Peers = FakeUpstream { limit: 10, lags: [150ms] } {
+  with_settings([], () => { _ = time_to_serve(12) })
+}
+
+test "nor do slow calls just before a restart"
+    with Peers = FakeUpstream { limit: 10, lags: [500ms, 400ms, 300ms, 200ms, 100ms] } {
+  with_settings([], () => {
+    _ = time_to_serve(5)
+    kill()
+    start([])
+    _ = time_to_serve(10)
+  })
 }
 
 // A minute's calls are spread evenly, so no second has more than ten.
