@@ -1,6 +1,7 @@
 // These tests run the real server on a simulated network, disk and clock.
 import codec
 import json
+import random
 import tasks
 import server/scenarios {
   FakeResponse, PeerRequest, Peers, Reply, checkpoint, kill, peer_address, run_command, set_peer,
@@ -426,6 +427,26 @@ test "nor do slow calls just before a restart"
     kill()
     start([])
     _ = time_to_serve(10)
+  })
+}
+
+test "the limit is kept however long each call takes to arrive" (seed: u64) {
+  var rng = random.new(seed)
+  limit = rng.between(1, 8)
+  period = [200ms, 1s][rng.below(2)]
+  longest = [period / 4, period, period * 2, 8s][rng.below(4)]
+  Peers.limit = limit
+  Peers.period = period
+  Peers.lags = List.filled_by(3 * limit, _ => 1ms * rng.below(longest.ms()))
+  restarts = rng.below(2) == 0
+  with_settings(["UPSTREAM_LIMIT={limit}", "UPSTREAM_PERIOD={period}"], () => {
+    _ = time_to_serve(2 * limit)
+    if restarts {
+      kill()
+      start([])
+    }
+
+    _ = time_to_serve(3 * limit)
   })
 }
 
