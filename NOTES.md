@@ -50,9 +50,14 @@
   such as a maintenance page, is a failure, and gives 503.
 - Viewers who want the same new tile at once share one fetch. One who asks just as that fetch ends
   may cause a second, which waits its turn like any other.
+- A call counts toward the upstream's limit until a period after its reply, since it may have
+  arrived at any time until then. So a slow upstream gets fewer calls than it allows.
+- After a start, the first call waits for the gap between two calls. It waits at least a second, or
+  a whole period if that's shorter.
 - Calls to the upstream are counted by each process, so give two services half of its limit each.
   A Retry-After from it pauses all calls, until that time or a restart.
 - If a tile can't be fetched, its whole page fails: with 503 if the upstream is down or busy, 504
-  after 30 seconds, or 500 if it refuses the call or the tile is over 1 MiB.
+  after 30 seconds, or 500 if it refuses the call or the tile is over 1 MiB. It's also 503 as soon
+  as it's clear that the tile's turn won't come in those 30 seconds.
 - A name has 1 to 200 characters, a request's body is at most 1 MiB, and one address may make 600
   changes a minute.

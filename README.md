@@ -66,8 +66,8 @@ Each proof is about calls that return, so none says that a request can't fail.
   `from`. The proof ends at the list for the stored region, before images are added and it's
   written as JSON.
 - **The upstream.** No route reaches it except through the code that keeps the copies, and then a
-  rate limiter that's set no faster than `UPSTREAM_LIMIT` and `UPSTREAM_PERIOD` allow. The cache and
-  the limiter come from libraries, and that they do their jobs is only tested.
+  rate limiter that's set no faster than `UPSTREAM_LIMIT` and `UPSTREAM_PERIOD` allow. That the cache
+  and the limiter do their jobs is only tested.
 - **Saved regions.** No route edits one. That's also checked at every write.
 
 ## What's only tested
@@ -84,7 +84,7 @@ Each proof is about calls that return, so none says that a request can't fail.
   zoom 30 to those that go round the world. That a cover starts at the region's west, and that
   `columns` counts just the columns that it has.
 - That the upstream's limit is kept, with many viewers, several cores, long and short periods,
-  restarts and dropped connections.
+  restarts, and slow or dropped connections.
 - That a picture that broke off, or a message from the upstream, isn't served or kept as a tile.
 - That a tile with a copy isn't fetched again, and that the copies stay within their share of
   memory.

@@ -9,6 +9,7 @@ import server/auth
 import server/config
 import server/http
 import server/saved_state
+import ./allowance { Allowance, Ledger }
 import ./regions
 import ./state { database }
 import ./tiles
@@ -25,6 +26,10 @@ fn add_routes(edit router: http.Router<()>) {
 }
 
 fn main() {
+  claim before Ledger.new(limit) {
+    any TileServer.from_settings() returned server { limit == server.limit }
+  }
+
   system.private_file_modes()  // so that this machine's other users can't read what it saves
   host = settings.host("HOST") else "127.0.0.1"
   port = settings.port("PORT") else 8080
@@ -33,7 +38,7 @@ fn main() {
 
   // Check the settings first, since opening the data may upgrade it, and that can't be undone.
   http_config.validate(host)
-  with saved_state.Store = database.open() {
+  with saved_state.Store = database.open(), Allowance = Ledger(tile_server.limit) {
     tile_cache = TileCache(tile_server)
     cores.each(config.core_count(port), _ => {
       with settings.Given = settings.give(copy tile_cache), Http = client.new_pool() {

@@ -12,6 +12,7 @@ import ./views
 with scenarios, Peers = FakeUpstream {}
 
 const upstream_limit = 4  // calls in any second
+const hold_after_start = 1s
 
 // It allows `limit` calls in any `period`. Each tile's picture is its own path, and it has none
 // past zoom 20. Its first calls each take one of `lags` to reach it, as if slow to connect.
@@ -412,7 +413,10 @@ fn time_to_serve(viewers: Size) -> Duration {
 
 // The fake checks the limit at every call, in every test.
 test "a crowd of viewers is served within the upstream's limit" {
-  with_server(() => { expect time_to_serve(20) < 6s })
+  with_server(() => {
+    wait(hold_after_start)
+    expect time_to_serve(20) < 6s
+  })
 }
 
 test "a call that's slow to connect doesn't crowd the ones after it"
@@ -454,6 +458,7 @@ test "the limit is kept however long each call takes to arrive" (seed: u64) {
 test "a limit of 600 a minute isn't taken for 600 a second"
     with Peers = FakeUpstream { limit: 10 } {
   with_settings(["UPSTREAM_LIMIT=600", "UPSTREAM_PERIOD=1m"], () => {
+    wait(hold_after_start)
     expect 3s <= time_to_serve(31) < 4s
   })
 }
@@ -465,7 +470,10 @@ test "a period can be under a second" with Peers = FakeUpstream { limit: 2, peri
 }
 
 test "the limit is ten calls a second unless it's set" with Peers = FakeUpstream { limit: 10 } {
-  with_settings([], () => { expect 3s <= time_to_serve(31) < 4s })
+  with_settings([], () => {
+    wait(hold_after_start)
+    expect 3s <= time_to_serve(31) < 4s
+  })
 }
 
 test "the service doesn't start with an upstream or a limit that it can't use" {
@@ -525,10 +533,29 @@ test "when the upstream asks for a pause, it gets one" {
 
 test "viewers whose turn is too far off time out, and cost the upstream nothing" {
   with_server(() => {
-    statuses =
-      tasks.map_index(130, x => anonymous().with_timeout(1m).get("/tiles/8/{x}/0").status())
-    expect Set.of(statuses) == Set.of([200, 504])
-    expect statuses.count(status => status == 200) == Peers.calls.size
+    began = Clock.monotonic()
+    statuses = tasks.map_index(130, x => {
+      status = anonymous().with_timeout(1m).get("/tiles/8/{x}/0").status()
+      took = Clock.monotonic() - began
+
+      // Once the next turn is past a viewer's deadline, they're told at once that we're busy.
+      if status != 200 {
+        expect took > 29.7s and status == if took < 30s { 503 } else { 504 }
+      }
+
+      status
+    })
+
+    expect statuses.count(status => status == 200) == Peers.calls.size and Peers.calls.size < 130
+  })
+}
+
+test "viewers who hang up before their turn use up none of the limit"
+    with Peers = FakeUpstream { limit: 3, period: 1m } {
+  with_settings(["UPSTREAM_LIMIT=3", "UPSTREAM_PERIOD=1m"], () => {
+    wait(20s)
+    _ = tasks.map_index(9, x => anonymous().with_timeout(1s).get("/tiles/5/{x}/1"))
+    expect Peers.calls.size == 1 and time_to_serve(1) < 22s
   })
 }
 

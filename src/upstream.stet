@@ -1,29 +1,33 @@
 // The upstream tile server, which the routes can reach only through a cache and a rate limit.
 import error
 import json { Json }
-import rate_limit
+import rate_limit { WindowLimit }
 import settings
 import tasks
 import web
 import server/cached
+import ./allowance
 import ./grid { Tile }
 
 pub const max_tile_bytes = 1 << 20
 const longest_period = 24h * 365
+const most_calls = 0x7fff_ffff  // that a WindowLimit can count
 
 pub data Image is Json { content_type: Text, data: List<u8> }
 
-// `spacing` is the least time between two calls.
-pub type TileServer { api: web.Client, spacing: Duration }
-  claim @api.max_rate is some(limit) and limit.n == 1 and limit.per == @spacing
+// `limit` is what the upstream allows, and `spacing` is the least time between two calls.
+pub type TileServer { api: web.Client, pub readonly limit: WindowLimit, spacing: Duration }
+  claim @api.max_rate is some(rate) and rate.n == 1 and rate.per == @spacing
 
 pub fn TileServer.from_settings() -> TileServer {
-  // One call for each spacing is within the limit that was set.
+  // Both `limit` and one call for each spacing are within the limit that was set.
   claim if succeeds {
     any settings.int(limit_name, _, _) returned calls {
       any settings.duration(period_name) returned period {
         limit_name == "UPSTREAM_LIMIT"
           and period_name == "UPSTREAM_PERIOD"
+          and result.limit.n <= (calls else 10)
+          and result.limit.per == (period else 1s)
           and result.spacing.micros() * (calls else 10) >= (period else 1s).micros()
       }
     }
@@ -36,16 +40,19 @@ pub fn TileServer.from_settings() -> TileServer {
     fail settings.invalid("UPSTREAM_PERIOD", "it has to be more than 0, and at most 365 days")
   }
 
-  TileServer(web.site(url), spacing_for(calls, period))
+  TileServer(web.site(url), WindowLimit { n: min(calls, most_calls), per: period })
 }
 
-fn TileServer.new(site: web.Site, spacing: Duration) -> TileServer {
-  max_rate = rate_limit.WindowLimit { n: 1, per: spacing }
-  TileServer { api: web.Client { site, max_rate }, spacing }
+fn TileServer.new(site: web.Site, limit: WindowLimit) -> TileServer {
+  claim result.limit == limit and result.spacing.micros() * limit.n >= limit.per.micros()
+
+  spacing = spacing_for(limit.n, limit.per)
+  max_rate = WindowLimit { n: 1, per: spacing }
+  TileServer { api: web.Client { site, max_rate }, limit, spacing }
 }
 
 // Calls are spread evenly and never sent in a burst, because a restart forgets how many were made.
-// This way, a new process only has to wait for one spacing, and not for a whole period.
+// This way, a new process doesn't have to wait out a long period.
 fn spacing_for(calls: Int, period: Duration) -> Duration {
   require calls >= 1, 0s < period <= longest_period
   claim result.micros() * calls >= period.micros()
@@ -61,6 +68,7 @@ fn TileServer.fetch(self, tile: Tile) -> Image? fails error.Error {
   }
 
   claim never uses Http except [web.Client.send]
+  claim never uses web.Client.send except [TileServer.send]
 
   call = web.Request { max_body: max_tile_bytes, decompress: true }
 
@@ -68,11 +76,22 @@ fn TileServer.fetch(self, tile: Tile) -> Image? fails error.Error {
   // again without waiting for a turn, so it's told not to, and the second try is made here.
   once = web.Request { ..copy call, effect: :once }
   path: Url = "/{tile.z}/{tile.x}/{tile.y}.png"
-  var sent = @api.send(path, once)
-  if sent is :lost(:no_response) { sent = @api.send(path, once) }
+  var sent = @send(path, once)
+  if sent is :lost(:no_response) { sent = @send(path, once) }
 
   if sent.status() is some(204 | 404) { return none }
   picture_in(sent.require_success(call))
+}
+
+// The allowance keeps to the limit, and then the client spreads the calls and obeys a Retry-After.
+fn TileServer.send(self, path: Url, request: web.Request) -> web.SendResult {
+  claim before web.Client.send(_, _, _) { allowance.wait_for_room returned _ }
+  claim web.Client.send.calls.size <= 1
+
+  call = allowance.wait_for_room() catch reason { return :not_sent(:no_turn(reason)) }
+  sent = @api.send(path, request)
+  if sent is :not_sent(_) { call.withdraw() }
+  sent
 }
 
 const png_start: [u8; 8] = [0x89, 'P', 'N', 'G', '\r', '\n', 0x1a, '\n']
@@ -99,19 +118,14 @@ fn may_be_picture(content_type: Str) -> Bool {
   kind.starts_with("image/") or kind.ends_with("/octet-stream")
 }
 
-TileServer is cached.Source {
-  name = "tiles"
-  ttl = 1h
-
-  fn answer(self, tile: Tile) -> Image? { @fetch(tile) }
-}
-
 // Copies of recent tiles. Callers who want the same new tile at once share one fetch.
-pub type TileCache { copies: cached.Cache<TileServer>, first_call_at: MonotonicTime }
+pub type TileCache { server: TileServer, first_call_at: MonotonicTime }
 
 // Call this once the data is open, which shows that the process before this one has ended.
 pub fn TileCache.new(server: TileServer) -> TileCache {
-  TileCache { copies: cached.new(server), first_call_at: Clock.monotonic() + server.spacing }
+  // That process's last calls may have arrived close together, if some were slow to connect.
+  hold = max(server.spacing, min(server.limit.per, 1s))
+  TileCache { server, first_call_at: Clock.monotonic() + hold }
 }
 
 // Returns none if the upstream says that it has no such tile.
@@ -121,5 +135,6 @@ pub fn TileCache.image(self, tile: Tile) -> Image? fails error.Error {
     fail error.unavailable("the upstream can't be called so soon after a start")
   }
 
-  @copies.ask(tile)
+  // A `cached.Source` couldn't wait for the allowance. A tile is the same for every viewer.
+  cached.any_answer("tiles", 1h, tile, () => @server.fetch(tile))
 }

@@ -5,6 +5,7 @@ import fake_net
 import tasks
 import tls
 import server/fakes
+import ./allowance { Allowance, Ledger }
 
 with Network = fake_net.new_fake_network(fake_net.no_faults),
   Net, Dns = fake_net.FakeNet {},
@@ -12,8 +13,8 @@ with Network = fake_net.new_fake_network(fake_net.no_faults),
 
 // Returns the request that the upstream got, and the outcome of the fetch.
 fn fetch_given(reply: [u8]) -> (Text, Text) {
-  server = TileServer(web.site("http://127.0.0.1:8000/osm"), spacing: 1ms)
-  with Http = client.new_pool() {
+  server = TileServer(web.site("http://127.0.0.1:8000/osm"), WindowLimit { n: 1000, per: 1s })
+  with Http = client.new_pool(), Allowance = Ledger(server.limit) {
     tasks.all(
       () => fakes.serve_once(8000, reply),
       () => {

@@ -44,3 +44,22 @@ with service(tile_at, UPSTREAM_LIMIT="600", UPSTREAM_PERIOD="1m", STET_CORES="4"
         statuses = list(viewers.map(delete_from, ["127.0.0.1"] * 650))
         assert (statuses.count(404), statuses.count(429)) == (600, 50), statuses
         assert delete_from("127.0.0.2") == 404
+
+# The first calls are slow to arrive, so they land among those that any other core would send next.
+LIMIT = 5
+delays = [0.9, 0.7, 0.5, 0.3]
+arrivals = []
+
+
+def arrive_late(path):
+    time.sleep(delays.pop(0) if delays else 0)
+    arrivals.append(time.monotonic())
+    return path.encode()
+
+
+with service(arrive_late, UPSTREAM_LIMIT=str(LIMIT), STET_CORES="4"):
+    with concurrent.futures.ThreadPoolExecutor(VIEWERS) as viewers:
+        assert [status for status, _ in viewers.map(fetch, range(12))] == [200] * 12
+
+arrivals.sort()
+assert all(later - first >= 1 for first, later in zip(arrivals, arrivals[LIMIT:])), arrivals

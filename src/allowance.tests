@@ -1,0 +1,67 @@
+import sim
+
+with Allowance = Ledger(WindowLimit { n: 2, per: 1m })
+
+fn call_for(time: Duration) {
+  _call = wait_for_room()
+  _ = tasks.sleep(time)
+}
+
+fn expect_room_after(time: Duration) {
+  began = Clock.monotonic()
+  wait_for_room().withdraw()
+  expect time <= Clock.monotonic() - began < time + 10ms
+}
+
+test "a call counts until a period after it has ended" {
+  tasks.all(() => call_for(10s), () => call_for(5s))
+  expect_room_after(55s)
+}
+
+test "a call that's still open counts, however long it takes" {
+  tasks.all(
+    () => call_for(5m),
+    () => call_for(9m),
+    () => {
+      _ = tasks.sleep(1m)
+      expect_room_after(5m)
+    },
+  )
+}
+
+test "a call that never left makes room at once" {
+  call_for(1s)
+  call = wait_for_room()
+  _ = tasks.sleep(1s)
+  call.withdraw()
+  expect_room_after(0s)
+}
+
+test "a caller who gives up waiting takes no room, and doesn't hold up the line" {
+  for _ in 0..2 { call_for(0s) }
+  _ = tasks.within(10s, () => { expect wait_for_room() fails :timed_out })
+  expect_room_after(50s)
+}
+
+test "a call that's cut off by a panic still counts, and then makes room" {
+  sim.allow_panics(2)
+  for _ in 0..2 {
+    tasks.isolated(() => {
+      _call = wait_for_room() catch _ { return }
+      panic("on purpose")
+    }) catch _ {}
+  }
+
+  expect_room_after(1m)
+}
+
+test "callers get room in the order that they came" {
+  began = Clock.monotonic()
+  minutes = tasks.map_index(6, nth => {
+    _ = tasks.sleep(1ms * nth)
+    call_for(0s)
+    (Clock.monotonic() - began).seconds() / 60
+  })
+
+  expect minutes == [0, 0, 1, 1, 2, 2]
+}
