@@ -11,6 +11,18 @@
 - **Who may call?** SPEC.md has no accounts, so anyone who can reach the service can read, add and
   delete any region.
 - **Can a polygon have holes?** Not here. A region is one ring.
+- **Should the count of upstream calls outlast a restart?** It isn't saved, so rule 6 has a gap. A
+  restart forgets a Retry-After. With a period of over a second, it can also let a few calls too
+  many through, if those just before it took over a second to connect. Saving the count would close
+  both, at the cost of a write to disk for each call.
+- **May calls come in bursts?** They're spread evenly, so a limit of 1,000 a day gives a tile every
+  95 seconds, and most viewers time out. Bursts would need the count to be saved.
+- **Should each viewer have a share?** None has. One who asks for 300 new tiles at once keeps the
+  others waiting for half a minute. Regions are held in memory and have no quota, so one who adds
+  the largest can use up about 100 MB a minute, until regions can't be added or shown.
+- **What is a ring through both poles?** It's the side that's narrower at the poles, even if that's
+  the larger one. So the whole world, drawn as on a flat map, is refused or is just a line along the
+  180th meridian. The alternatives are to go by area, or by the way that the ring runs.
 
 ## Rules that must always hold
 1. No piece of my polygon spans more than 180 degrees of longitude, or crosses the 180th meridian.
@@ -35,7 +47,7 @@
 - Repeated corners are dropped, so a ring may end with its first corner or not. One with fewer than
   three different corners, or with an edge between opposite points of the globe, gets 400.
 - An edge between opposite meridians passes over the nearer pole. A corner on a pole becomes two in
-  a piece, one on each edge's meridian. A ring through both poles is the narrower side.
+  a piece, one on each edge's meridian.
 - A ring may cross or overlap itself, and whatever it winds round is inside. Its pieces may then
   overlap. A spike with no width that lies exactly along a cut is a piece of its own.
 - Only a piece's corners are projected. Its edges are still great circles, which curve on the map.
@@ -55,7 +67,9 @@
 - After a start, the first call waits for the gap between two calls. It waits at least a second, or
   a whole period if that's shorter.
 - Calls to the upstream are counted by each process, so give two services half of its limit each.
-  A Retry-After from it pauses all calls, until that time or a restart.
+  A Retry-After on a 429 or a 503 pauses all calls until that time, for a day at most, or until a
+  restart. A 429 without one pauses them for a second.
+- The upstream has 10 seconds to send a tile, and after that counts as down.
 - If a tile can't be fetched, its whole page fails: with 503 if the upstream is down or busy, 504
   after 30 seconds, or 500 if it refuses the call or the tile is over 1 MiB. It's also 503 as soon
   as it's clear that the tile's turn won't come in those 30 seconds.

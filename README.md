@@ -84,7 +84,7 @@ Each proof is about calls that return, so none says that a request can't fail.
   zoom 30 to those that go round the world. That a cover starts at the region's west, and that
   `columns` counts just the columns that it has.
 - That the upstream's limit is kept, with many viewers, several cores, long and short periods,
-  restarts, and slow or dropped connections.
+  restarts, and slow or dropped connections. NOTES.md has the cases where a restart can break it.
 - That a picture that broke off, or a message from the upstream, isn't served or kept as a tile.
 - That a tile with a copy isn't fetched again, and that the copies stay within their share of
   memory.
