@@ -66,8 +66,8 @@ Each proof is about calls that return, so none says that a request can't fail.
   `from`. The proof ends at the list for the stored region, before images are added and it's
   written as JSON.
 - **The upstream.** No route reaches it except through the code that keeps the copies, and then a
-  rate limiter that's set no faster than `UPSTREAM_LIMIT` and `UPSTREAM_PERIOD` allow. That the cache
-  and the limiter do their jobs is only tested.
+  rate limiter that's set no faster than `UPSTREAM_LIMIT` and `UPSTREAM_PERIOD` allow. That the
+  cache and the limiter do their jobs is only tested.
 - **Saved regions.** No route edits one. That's also checked at every write.
 
 ## What's only tested

@@ -31,13 +31,11 @@ FakeUpstream is Peers {
       expect @calls.count(at => first <= at < first + @period) <= @limit
     }
 
+    // A delay can end up to a millisecond early, and no reply may come before its call has arrived.
+    delay_ms = if lag > 0s { lag.ms() + 1 } else { 0 }
     ["GET", z, x, y] = request.route else panic("only tiles are asked for")
-    if z.to_int() is some(zoom) and zoom > 20 {
-      return FakeResponse { status: 404, delay_ms: lag.ms() }
-    }
-
-    headers: List<(Text, Text)> = [("content-type", "image/png")]
-    FakeResponse { headers, body: "{z}/{x}/{y}", delay_ms: lag.ms() }
+    if z.to_int() is some(zoom) and zoom > 20 { return FakeResponse { status: 404, delay_ms } }
+    FakeResponse { headers: [("content-type", "image/png")], body: "{z}/{x}/{y}", delay_ms }
   }
 }
 
