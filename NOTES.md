@@ -1,28 +1,12 @@
 # Notes
 
 ## Open questions
-- **Which side of a ring is the region?** SPEC.md doesn't say. It's the side that holds no pole,
-  whichever way the ring runs. If each side holds one, it's the smaller side, or the northern one
-  if they're equal. So a region can't have both poles inside it.
-- **Where is a piece cut if it's still over 180 degrees wide?** Cutting at the 180th meridian isn't
-  always enough, so a polygon that wide is cut at the prime meridian too.
-- **What is stored?** The regions. Copies of tiles are only kept in memory, and are fetched again
-  after a restart.
-- **Who may call?** SPEC.md has no accounts, so anyone who can reach the service can read, add and
-  delete any region.
-- **Can a polygon have holes?** Not here. A region is one ring.
 - **Should the count of upstream calls outlast a restart?** It isn't saved, so rule 6 has a gap. A
   restart forgets a Retry-After. With a period of over a second, it can also let a few calls too
   many through, if those just before it took over a second to connect. Saving the count would close
   both, at the cost of a write to disk for each call.
 - **May calls come in bursts?** They're spread evenly, so a limit of 1,000 a day gives a tile every
   95 seconds, and most viewers time out. Bursts would need the count to be saved.
-- **Should each viewer have a share?** None has. One who asks for 300 new tiles at once keeps the
-  others waiting for half a minute. Regions are held in memory and have no quota, so one who adds
-  the largest can use up about 100 MB a minute, until regions can't be added or shown.
-- **What is a ring through both poles?** It's the side that's narrower at the poles, even if that's
-  the larger one. So the whole world, drawn as on a flat map, is refused or is just a line along the
-  180th meridian. The alternatives are to go by area, or by the way that the ring runs.
 
 ## Rules that must always hold
 1. No piece of my polygon spans more than 180 degrees of longitude, or crosses the 180th meridian.
@@ -38,6 +22,15 @@
 8. A saved region never changes, so its tiles stay the same while I page through them.
 
 ## Other rules
+- There are no accounts, so anyone who can reach the service can read, add and delete any region.
+- No viewer has a share of the upstream's calls, or a quota of regions. One who asks for 300 new
+  tiles at once keeps the others waiting for half a minute, and one who keeps adding the largest
+  regions can fill the memory, until regions can't be added or shown.
+- A region is one ring, with no holes. It's the side that holds no pole, whichever way the ring
+  runs. If each side holds one, it's the smaller side, or the northern one if they're equal.
+- A ring through both poles is the side that's narrower at the poles, even if that's the larger one.
+- A polygon that's still over 180 degrees wide once it's cut at the 180th meridian is cut at the
+  prime meridian too.
 - Positions are rounded to 0.0000001 degrees, about a centimetre. So is a corner that's made by a
   cut. A box is rounded outward, and holds its part of the polygon as it was before that rounding.
 - Cutting moves an edge by two centimetres or so at most. For that, an edge that's still over 150
@@ -56,7 +49,8 @@
 - A cover is all the tiles under the pieces' boxes, so it can have some that the polygon doesn't
   touch. A box that ends exactly on a tile's border doesn't take the tile beyond.
 - A tile, or the upstream's 404 or 204 for it, is kept for an hour, or until the copies outgrow a
-  32nd of the memory limit. Failures aren't kept.
+  32nd of the memory limit. Failures aren't kept. Copies are only in memory, so they're fetched
+  again after a restart.
 - Only a picture is a tile: a 200 or 203 that's a PNG, or is labelled as an image, as plain bytes or
   not at all. If the upstream doesn't say how long it is, it has to be a whole PNG. Any other 2xx,
   such as a maintenance page, is a failure, and gives 503.

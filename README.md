@@ -30,6 +30,11 @@ Add a shipping lane across the Pacific, and then get its pieces and its tiles:
 
 The cover is `{"columns":2,"tiles":[{"z":2,"x":3,"y":1},{"z":2,"x":0,"y":1}],"next":null}`.
 
+An edge goes the short way round, so the four corners of a flat map don't make the whole world. This
+polygon covers the whole map, which ends at about 85 degrees:
+
+    [[-180, -86], [-60, -86], [60, -86], [180, -86], [180, 86], [60, 86], [-60, 86], [-180, 86]]
+
 ## Routes
 
 | Route | What it does |

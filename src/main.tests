@@ -290,6 +290,15 @@ test "a harbour on the seam is listed and fetched at both ends of the map, at a 
   })
 }
 
+test "README.md's polygon covers the whole map" {
+  world =
+    "[[-180, -86], [-60, -86], [60, -86], [180, -86], [180, 86], [60, 86], [-60, 86], [-180, 86]]"
+  with_server(() => {
+    cover = anonymous().get("/regions/{add_region(world).text_at("id")}/cover/3")
+    expect cover.int_at("columns") == 8 and cover.int_at("tiles.size") == 64
+  })
+}
+
 test "a cover needs a region, a zoom and a cursor that exist" {
   with_server(() => {
     path = "/regions/{add_region(lane).text_at("id")}/cover"
