@@ -15,24 +15,35 @@ const upstream_limit = 4  // calls in any second
 const hold_after_start = 1s
 
 // It allows `limit` calls in any `period`. Each tile's picture is its own path, and it has none
-// past zoom 20. Its first calls each take one of `lags` to reach it, as if slow to connect.
+// past zoom 20. Its first calls each take one of `lags` to reach it, as if slow to connect, and
+// each asks for one of `pauses`, unless that's 0s.
 shared type FakeUpstream {
   limit: Int = upstream_limit,
   period: Duration = 1s,
   lags: List<Duration> = [],
+  pauses: List<Duration> = [],
   calls: List<Moment> = [],
+  paused: List<(Moment, Moment)> = [],
 }
 
 FakeUpstream is Peers {
   fn respond(edit self, request: PeerRequest) -> FakeResponse {
     lag = @lags.get(@calls.size) else 0s
+    pause = @pauses.get(@calls.size) else 0s
     @calls.push(request.at + lag)
     for first in @calls {
       expect @calls.count(at => first <= at < first + @period) <= @limit
     }
 
+    for (from, until) in @paused { expect not from < request.at < until }
+
     // A delay can end up to a millisecond early, and no reply may come before its call has arrived.
     delay_ms = if lag > 0s { lag.ms() + 1 } else { 0 }
+    if pause > 0s {
+      @paused.push((request.at + 1ms * delay_ms, request.at + lag + pause))
+      return FakeResponse { status: 429, headers: [("retry-after", "{pause.seconds()}")], delay_ms }
+    }
+
     ["GET", z, x, y] = request.route else panic("only tiles are asked for")
     if z.to_int() is some(zoom) and zoom > 20 { return FakeResponse { status: 404, delay_ms } }
     FakeResponse { headers: [("content-type", "image/png")], body: "{z}/{x}/{y}", delay_ms }
@@ -535,6 +546,22 @@ test "when the upstream asks for a pause, it gets one" {
 
     [refused, served] = since.outgoing_calls("GET") else panic("there were two calls")
     expect served.at - refused.at >= 10_000
+  })
+}
+
+// Expects a 503 at once, and returns the seconds that it says to wait.
+fn refusal_of(path: Str) -> Int {
+  began = Clock.monotonic()
+  reply = anonymous().get(path)
+  expect reply.status() == 503 and Clock.monotonic() - began < 100ms
+  reply.header("retry-after").to_int() else panic("it's a number of seconds")
+}
+
+test "a viewer is told how long the upstream's pause is"
+    with Peers = FakeUpstream { pauses: [600s] } {
+  with_server(() => {
+    expect anonymous().get("/tiles/3/0/0").status() == 503
+    expect 590 <= refusal_of("/tiles/3/1/0") <= 600
   })
 }
 
