@@ -565,6 +565,40 @@ test "a viewer is told how long the upstream's pause is"
   })
 }
 
+test "a viewer who's refused can come back when they're told, and not a second sooner" (seed: u64) {
+  var rng = random.new(seed)
+  pause = 1s * rng.between(40, [60, 3600, 86_400][rng.below(3)])
+  Peers.pauses = [pause]
+  with_server(() => {
+    expect anonymous().get("/tiles/3/0/0").header("retry-after") == "{pause.seconds()}"
+    wait(1ms * rng.below(9000))
+
+    page = "/regions/{add_region(lane).text_at("id")}/tiles/2"
+    told = 1s * refusal_of(if rng.chance(0.5) { page } else { "/tiles/3/1/0" })
+    left = Peers.calls[0] + pause - Clock.now()
+    expect left <= told < left + 1.01s
+
+    wait(told, jumps: 2)
+    expect time_to_serve(1) < 100ms
+  })
+}
+
+test "a viewer is refused as soon as a pause is too long for them, wherever they are in line"
+    with Peers = FakeUpstream { limit: 1, period: 6s, pauses: [0s, 0s, 0s, 20s] } {
+  with_settings(["UPSTREAM_LIMIT=1", "UPSTREAM_PERIOD=6s"], () => {
+    wait(6s)
+    began = Clock.monotonic()
+    replies = tasks.map_index(6, x => {
+      wait(if x == 5 { 17s } else { 1ms * x })
+      reply = anonymous().get("/tiles/5/{x}/0")
+      (reply.status(), (Clock.monotonic() - began).seconds() / 6)
+    })
+
+    // The pause comes after three periods. Only the viewer who came late can wait for its end.
+    expect replies == [(200, 0), (200, 1), (200, 2), (503, 3), (503, 3), (200, 6)]
+  })
+}
+
 test "viewers whose turn is too far off time out, and cost the upstream nothing" {
   with_server(() => {
     began = Clock.monotonic()
