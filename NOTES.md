@@ -66,6 +66,9 @@
 - The upstream has 10 seconds to send a tile, and after that counts as down.
 - If a tile can't be fetched, its whole page fails: with 503 if the upstream is down or busy, 504
   after 30 seconds, or 500 if it refuses the call or the tile is over 1 MiB. It's also 503 as soon
-  as it's clear that the tile's turn won't come in those 30 seconds.
+  as it's clear that the limit or a pause leaves no room in those 30 seconds.
+- While the limit is used up or calls are paused, a 503 for tiles has a Retry-After, which is the
+  seconds until a call can be made, rounded up. Calls that are still open are taken to end now.
+- The gap between two calls is kept a fiftieth longer, so that the upstream doesn't see it shorter.
 - A name has 1 to 200 characters, a request's body is at most 1 MiB, and one address may make 600
   changes a minute.

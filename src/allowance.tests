@@ -1,6 +1,8 @@
 import sim
 
-with Allowance = Ledger(WindowLimit { n: 2, per: 1m })
+with Allowance = Ledger(WindowLimit { n: 2, per: 1m }, 0s)
+
+const hold_after_start = 1s
 
 fn call_for(time: Duration) {
   _call = wait_for_room()
@@ -23,7 +25,7 @@ test "a call that's still open counts, however long it takes" {
     () => call_for(5m),
     () => call_for(9m),
     () => {
-      _ = tasks.sleep(1m)
+      _ = tasks.sleep(1m + hold_after_start)
       expect_room_after(5m)
     },
   )
@@ -39,8 +41,20 @@ test "a call that never left makes room at once" {
 
 test "a caller who gives up waiting takes no room, and doesn't hold up the line" {
   for _ in 0..2 { call_for(0s) }
-  _ = tasks.within(10s, () => { expect wait_for_room() fails :timed_out })
+  tasks.cancel_when(() => { expect wait_for_room() fails _ }, () => { _ = tasks.sleep(10s) })
   expect_room_after(50s)
+}
+
+test "a caller who can't wait until there's room fails at once" {
+  for _ in 0..2 { call_for(0s) }
+  _ = tasks.within(59s, () => { expect wait_for_room() fails _ })
+  expect_room_after(1m)
+}
+
+test "a pause holds up calls, and a shorter one doesn't end it" {
+  Allowance.pause(20s)
+  Allowance.pause(5s)
+  expect_room_after(20s)
 }
 
 test "a call that's cut off by a panic still counts, and then makes room" {

@@ -26,8 +26,10 @@ fn add_routes(edit router: http.Router<()>) {
 }
 
 fn main() {
-  claim before Ledger.new(limit) {
-    any TileServer.from_settings() returned server { limit == server.limit }
+  claim before Ledger.new(limit, spacing) {
+    any TileServer.from_settings() returned server {
+      limit == server.limit and spacing == server.spacing
+    }
   }
 
   system.private_file_modes()  // so that this machine's other users can't read what it saves
@@ -38,7 +40,8 @@ fn main() {
 
   // Check the settings first, since opening the data may upgrade it, and that can't be undone.
   http_config.validate(host)
-  with saved_state.Store = database.open(), Allowance = Ledger(tile_server.limit) {
+  with saved_state.Store = database.open(),
+      Allowance = Ledger(tile_server.limit, tile_server.spacing) {
     tile_cache = TileCache(tile_server)
     cores.each(config.core_count(port), _ => {
       with settings.Given = settings.give(copy tile_cache), Http = client.new_pool() {
@@ -47,7 +50,7 @@ fn main() {
           port,
           http_config,
           auth.no_sign_in,
-          http.coded_errors,
+          tiles.errors,
           add_routes,
           store: database.upkeep(),
         )

@@ -5,6 +5,7 @@ import settings
 import tasks
 import server/http { Anyone, Request, Response }
 import server/verbs { Verbs }
+import ./allowance { Allowance }
 import ./covers { Cover }
 import ./grid { Tile, Zoom }
 import ./regions
@@ -18,6 +19,17 @@ pub fn add_routes(edit router: http.Router<()>) {
     group.read("GET /regions/:id/tiles/:zoom", fetch_cover)
     group.read("GET /tiles/:z/:x/:y", show_tile)
   })
+}
+
+// Tells a viewer who's refused tiles when the upstream can next be called. The header is set here,
+// since `error.with_retry_after` says a day at most.
+pub fn errors(request: Request, failure: error.Error) -> Response {
+  response = http.coded_errors(request, failure)
+  if failure.status != 503 or not request.route().contains("/tiles/") { return response }
+
+  wait = Allowance.time_until_room()
+  if wait == 0s { return response }
+  response.header("retry-after", "{wait.round_up(1s).seconds()}")
 }
 
 fn show_tile(_: Anyone, z: Int, x: Int, y: Int) -> Response {

@@ -3,10 +3,9 @@ import error
 import json { Json }
 import rate_limit { WindowLimit }
 import settings
-import tasks
 import web
 import server/cached
-import ./allowance
+import ./allowance { Allowance }
 import ./grid { Tile }
 
 pub const max_tile_bytes = 1 << 20
@@ -16,8 +15,11 @@ const most_calls = 0x7fff_ffff  // that a WindowLimit can count
 pub data Image is Json { content_type: Text, data: List<u8> }
 
 // `limit` is what the upstream allows, and `spacing` is the least time between two calls.
-pub type TileServer { api: web.Client, pub readonly limit: WindowLimit, spacing: Duration }
-  claim @api.max_rate is some(rate) and rate.n == 1 and rate.per == @spacing
+pub type TileServer {
+  api: web.Client,
+  pub readonly limit: WindowLimit,
+  pub readonly spacing: Duration,
+}
 
 pub fn TileServer.from_settings() -> TileServer {
   // Both `limit` and one call for each spacing are within the limit that was set.
@@ -46,9 +48,7 @@ pub fn TileServer.from_settings() -> TileServer {
 fn TileServer.new(site: web.Site, limit: WindowLimit) -> TileServer {
   claim result.limit == limit and result.spacing.micros() * limit.n >= limit.per.micros()
 
-  spacing = spacing_for(limit.n, limit.per)
-  max_rate = WindowLimit { n: 1, per: spacing }
-  TileServer { api: web.Client { site, max_rate }, limit, spacing }
+  TileServer { api: web.Client { site }, limit, spacing: spacing_for(limit.n, limit.per) }
 }
 
 // Calls are spread evenly and never sent in a burst, because a restart forgets how many were made.
@@ -63,8 +63,8 @@ fn spacing_for(calls: Int, period: Duration) -> Duration {
 
 fn TileServer.fetch(self, tile: Tile) -> Image? fails error.Error {
   // Each call waits for its own turn. A redirect or a resend by the client wouldn't.
-  claim before web.Client.send(client, _, request) {
-    client.max_rate == @api.max_rate and request.max_redirects == 0 and request.effect is :once
+  claim before web.Client.send(_, _, request) {
+    request.max_redirects == 0 and request.effect is :once
   }
 
   claim never uses Http except [web.Client.send]
@@ -83,15 +83,25 @@ fn TileServer.fetch(self, tile: Tile) -> Image? fails error.Error {
   picture_in(sent.require_success(call))
 }
 
-// The allowance keeps to the limit, and then the client spreads the calls and obeys a Retry-After.
 fn TileServer.send(self, path: Url, request: web.Request) -> web.SendResult {
   claim before web.Client.send(_, _, _) { allowance.wait_for_room returned _ }
   claim web.Client.send.calls.size <= 1
 
   call = allowance.wait_for_room() catch reason { return :not_sent(:no_turn(reason)) }
   sent = @api.send(path, request)
+  if pause_asked_by(sent) is some(pause) {
+    Allowance.pause(pause)
+    Log.line("the upstream asked for a pause of {pause}")
+  }
+
   if sent is :not_sent(_) { call.withdraw() }
   sent
+}
+
+fn pause_asked_by(sent: web.SendResult) -> Duration? {
+  if sent.status() is not some(429 | 503) { return none }
+  asked = web.retry_wait(sent)
+  if asked > 0s { asked } else if sent.status() == 429 { 1s } else { none }
 }
 
 const png_start: [u8; 8] = [0x89, 'P', 'N', 'G', '\r', '\n', 0x1a, '\n']
@@ -119,22 +129,12 @@ fn may_be_picture(content_type: Str) -> Bool {
 }
 
 // Copies of recent tiles. Callers who want the same new tile at once share one fetch.
-pub type TileCache { server: TileServer, first_call_at: MonotonicTime }
+pub type TileCache { server: TileServer }
 
-// Call this once the data is open, which shows that the process before this one has ended.
-pub fn TileCache.new(server: TileServer) -> TileCache {
-  // That process's last calls may have arrived close together, if some were slow to connect.
-  hold = max(server.spacing, min(server.limit.per, 1s))
-  TileCache { server, first_call_at: Clock.monotonic() + hold }
-}
+pub fn TileCache.new(server: TileServer) -> TileCache { TileCache { server } }
 
 // Returns none if the upstream says that it has no such tile.
 pub fn TileCache.image(self, tile: Tile) -> Image? fails error.Error {
-  hold = @first_call_at - Clock.monotonic()
-  if hold > 0s and tasks.sleep(hold) is not :woke {
-    fail error.unavailable("the upstream can't be called so soon after a start")
-  }
-
   // A `cached.Source` couldn't wait for the allowance. A tile is the same for every viewer.
   cached.any_answer("tiles", 1h, tile, () => @server.fetch(tile))
 }

@@ -11,11 +11,11 @@ with Network = fake_net.new_fake_network(fake_net.no_faults),
   Net, Dns = fake_net.FakeNet {},
   Tls = tls.Off {}
 
-// Returns the request that the upstream got, and the outcome of the fetch.
-fn fetch_given(reply: [u8]) -> (Text, Text) {
+// Returns the request that the upstream got, the outcome of the fetch, and the pause that follows.
+fn fetch_given(reply: [u8]) -> (Text, Text, Duration) {
   server = TileServer(web.site("http://127.0.0.1:8000/osm"), WindowLimit { n: 1000, per: 1s })
-  with Http = client.new_pool(), Allowance = Ledger(server.limit) {
-    tasks.all(
+  with Http = client.new_pool(), Allowance = Ledger(server.limit, server.spacing) {
+    (request, outcome) = tasks.all(
       () => fakes.serve_once(8000, reply),
       () => {
         _ = tasks.sleep(10ms)  // so that the fake is listening
@@ -24,11 +24,13 @@ fn fetch_given(reply: [u8]) -> (Text, Text) {
         "{image.content_type} {image.data.utf8_lossy()}"
       },
     )
+
+    (request, outcome, Allowance.time_until_room())
   }
 }
 
 test "a tile is asked for by its zoom, column and row" {
-  (request, outcome) =
+  (request, outcome, _) =
     fetch_given("HTTP/1.1 200 OK\r\ncontent-type: image/webp\r\ncontent-length: 3\r\n\r\nsea")
   expect request.starts_with("GET /osm/3/7/2.png ")
   expect outcome == "image/webp sea"
@@ -42,6 +44,21 @@ test "only a 404 or a 204 means that there's no tile" {
   // The client library gives 500 for what trying again won't mend, such as a wrong URL or key.
   refusal = each(301, 400, 403)
   expect fetch_given("HTTP/1.1 {refusal} No\r\ncontent-length: 0\r\n\r\n").1 == "error 500"
+}
+
+test "a 429 pauses calls, and so does a 503 that says for how long" {
+  (status, header, pause) = each(
+    (429, "retry-after: 600", 600s),
+    (503, "retry-after: 600", 600s),
+    (429, "retry-after: 0", 1s),
+    (429, "retry-after: soon", 1s),
+    (429, "server: tiles", 1s),
+    (503, "server: tiles", 0s),
+    (500, "retry-after: 600", 0s),
+  )
+
+  reply = "HTTP/1.1 {status} No\r\n{header}\r\ncontent-length: 0\r\n\r\n"
+  expect fetch_given(reply).2.round_up(1s) == pause
 }
 
 test "a tile that's cut short or too large is an error" {
