@@ -452,6 +452,16 @@ test "nor do slow calls just before a restart"
   })
 }
 
+test "nor do they if the period is longer than a start's hold"
+    with Peers = FakeUpstream { limit: 10, period: 5s, lags: [3s, 2500ms, 2s, 1500ms, 1s, 500ms] } {
+  with_settings(["UPSTREAM_LIMIT=10", "UPSTREAM_PERIOD=5s"], () => {
+    _ = time_to_serve(6)
+    kill()
+    start([])
+    _ = time_to_serve(12)
+  })
+}
+
 test "the limit is kept however long each call takes to arrive" (seed: u64) {
   var rng = random.new(seed)
   limit = rng.between(1, 8)
