@@ -482,6 +482,57 @@ test "the limit is kept however long each call takes to arrive" (seed: u64) {
   })
 }
 
+type Upset = crash | lose_power | stop | hang_up
+
+// Viewers each ask for a new tile, and after a while they or the service are cut off.
+fn upset_viewers(viewers: Size, row: Int, upset: Upset, after: Duration) {
+  viewer = anonymous().with_timeout(if upset is :hang_up { after } else { 1m })
+  _ = tasks.all(
+    () => tasks.map_index(viewers, x => viewer.get("/tiles/6/{x}/{row}")),
+    () => {
+      wait(after)
+      match upset {
+        :crash => kill()
+        :lose_power => power_loss()
+        :stop => scenarios.send_sigterm()
+        :hang_up => return
+      }
+
+      start([])
+    },
+  )
+}
+
+test "the limit is kept, whenever the service or its viewers are cut off" (seed: u64) {
+  var rng = random.new(seed)
+  limit = rng.between(1, 6)
+  period = [500ms, 2s, 3s, 8s][rng.below(4)]
+  longest = [1s, 4s, 9900ms][rng.below(3)]
+  Peers.limit = limit
+  Peers.period = period
+
+  // Quick calls that follow slow ones are what crowds the upstream.
+  Peers.lags = List.filled_by(6 * limit, _ => 1ms * rng.below(longest.ms()) * rng.below(2))
+  with_settings(["UPSTREAM_LIMIT={limit}", "UPSTREAM_PERIOD={period}"], () => {
+    for row in 0..6 {
+      upset_viewers(2 * limit, row, Upset.all[rng.below(4)], 1ms * rng.between(1, 4000))
+    }
+
+    // All of the room comes back.
+    wait(10s + period + period / 20)
+    Peers.lags = []
+    expect time_to_serve(limit) < 1s + period
+  })
+}
+
+test "the limit is kept if a viewer hangs up while their call is on the way"
+    with Peers = FakeUpstream { limit: 1, lags: [2s] } {
+  with_settings(["UPSTREAM_LIMIT=1"], () => {
+    upset_viewers(1, 0, :hang_up, 1500ms)
+    _ = time_to_serve(1)
+  })
+}
+
 // A minute's calls are spread evenly, so no second has more than ten.
 test "a limit of 600 a minute isn't taken for 600 a second"
     with Peers = FakeUpstream { limit: 10 } {
