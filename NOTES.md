@@ -54,10 +54,13 @@
 - Only a picture is a tile: a 200 or 203 that's a PNG, or is labelled as an image, as plain bytes or
   not at all. If the upstream doesn't say how long it is, it has to be a whole PNG. Any other 2xx,
   such as a maintenance page, is a failure, and gives 503.
-- Viewers who want the same new tile at once share one fetch. One who asks just as that fetch ends
-  may cause a second, which waits its turn like any other.
+- Viewers who want the same new tile at once share one fetch. One who asks just as that fetch ends,
+  or whose fetch was begun for a viewer who then hangs up, may cause a second, which waits its turn.
 - A call counts toward the upstream's limit until a period after its reply, since it may have
-  arrived at any time until then. So a slow upstream gets fewer calls than it allows.
+  arrived at any time until then. So a slow upstream gets fewer calls than it allows. One that
+  we cut off before its reply counts until a period after its 10 seconds are up.
+- A call that has been sent goes on if its viewer hangs up, or if another tile fails its page. That
+  page's error, or a stop, waits for it.
 - After a start, the first call waits for the gap between two calls. It waits at least a second, or
   a whole period if that's shorter.
 - Calls to the upstream are counted by each process, so give two services half of its limit each.

@@ -5,13 +5,14 @@ with Allowance = Ledger(WindowLimit { n: 2, per: 1m }, 0s)
 const hold_after_start = 1s
 
 fn call_for(time: Duration) {
-  _call = wait_for_room()
+  call = wait_for_room()
   _ = tasks.sleep(time)
+  call.end(:over)
 }
 
 fn expect_room_after(time: Duration) {
   began = Clock.monotonic()
-  wait_for_room().withdraw()
+  wait_for_room().end(:never_left)
   expect time <= Clock.monotonic() - began < time + 10ms
 }
 
@@ -35,7 +36,7 @@ test "a call that never left makes room at once" {
   call_for(1s)
   call = wait_for_room()
   _ = tasks.sleep(1s)
-  call.withdraw()
+  call.end(:never_left)
   expect_room_after(0s)
 }
 
@@ -57,7 +58,7 @@ test "a pause holds up calls, and a shorter one doesn't end it" {
   expect_room_after(20s)
 }
 
-test "a call that's cut off by a panic still counts, and then makes room" {
+test "a call that's cut off by a panic counts until a period after its deadline" {
   sim.allow_panics(2)
   for _ in 0..2 {
     tasks.isolated(() => {
@@ -66,7 +67,7 @@ test "a call that's cut off by a panic still counts, and then makes room" {
     }) catch _ {}
   }
 
-  expect_room_after(1m)
+  expect_room_after(10s + 1m)
 }
 
 test "callers get room in the order that they came" {

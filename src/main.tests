@@ -533,6 +533,19 @@ test "the limit is kept if a viewer hangs up while their call is on the way"
   })
 }
 
+test "a call goes on if its viewer hangs up, so its tile is kept and its pause is obeyed"
+    with Peers = FakeUpstream { lags: [2s, 2s], pauses: [0s, 600s] } {
+  with_server(() => {
+    for row in 0..2 {
+      upset_viewers(1, row, :hang_up, 1500ms)
+      wait(2s)
+    }
+
+    expect anonymous().get("/tiles/6/0/0").status() == 200
+    expect 590 <= refusal_of("/tiles/6/0/1") <= 600
+  })
+}
+
 // A minute's calls are spread evenly, so no second has more than ten.
 test "a limit of 600 a minute isn't taken for 600 a second"
     with Peers = FakeUpstream { limit: 10 } {

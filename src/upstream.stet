@@ -3,6 +3,7 @@ import error
 import json { Json }
 import rate_limit { WindowLimit }
 import settings
+import tasks
 import web
 import server/cached
 import ./allowance { Allowance }
@@ -88,14 +89,24 @@ fn TileServer.send(self, path: Url, request: web.Request) -> web.SendResult {
   claim web.Client.send.calls.size <= 1
 
   call = allowance.wait_for_room() catch reason { return :not_sent(:no_turn(reason)) }
-  sent = @api.send(path, request)
+
+  // The call goes on if its viewer hangs up, since only its reply shows that it has arrived, and
+  // that may ask for a pause.
+  timed = web.Request { ..copy request, timeout: call.time_left() }
+  sent = tasks.uncanceled(tasks.deadline_left(), () => @api.send(path, timed))
   if pause_asked_by(sent) is some(pause) {
     Allowance.pause(pause)
     Log.line("the upstream asked for a pause of {pause}")
   }
 
-  if sent is :not_sent(_) { call.withdraw() }
+  call.end(ending_of(sent))
   sent
+}
+
+table ending_of(sent: web.SendResult) -> allowance.Ending {
+  :not_sent(_)               => :never_left
+  :timed_out or :canceled(_) => :cut_off
+  else                       => :over
 }
 
 fn pause_asked_by(sent: web.SendResult) -> Duration? {
@@ -135,6 +146,20 @@ pub fn TileCache.new(server: TileServer) -> TileCache { TileCache { server } }
 
 // Returns none if the upstream says that it has no such tile.
 pub fn TileCache.image(self, tile: Tile) -> Image? fails error.Error {
-  // A `cached.Source` couldn't wait for the allowance. A tile is the same for every viewer.
-  cached.any_answer("tiles", 1h, tile, () => @server.fetch(tile))
+  var late: Image?? = none
+  copy_of(tile, () => {
+    image = @server.fetch(tile)
+    if tasks.is_canceled() { late = some(image) }
+    image
+  }) catch failure {
+    // The cache drops a canceled task's answer, but this one is whole, and it cost a call. Keeping
+    // it only waits if another viewer has begun to fetch it again.
+    image = late else fail failure
+    tasks.uncanceled(1s, () => copy_of(tile, () => image))
+  }
+}
+
+// A `cached.Source` couldn't wait for the allowance. A tile is the same for every viewer.
+fn copy_of(tile: Tile, fetch: fn() -> Image? fails error.Error) -> Image? fails error.Error {
+  cached.any_answer("tiles", 1h, tile, fetch)
 }
