@@ -1,10 +1,6 @@
 # Notes
 
 ## Open questions
-- **Should the count of upstream calls outlast a restart?** It isn't saved, so rule 6 has a gap. A
-  restart forgets a Retry-After. With a period of over a second, it can also let a few calls too
-  many through, if those just before it took over a second to connect. Saving the count would close
-  both, at the cost of a write to disk for each call.
 - **May calls come in bursts?** They're spread evenly, so a limit of 1,000 a day gives a tile every
   95 seconds, and most viewers time out. Bursts would need the count to be saved.
 
@@ -15,8 +11,8 @@
 4. The columns for a span are all on the map, and none comes twice. There are as many as the span
    has, or 2^z if it's wider than the world. Across the seam they're at both ends, with none between.
 5. Every point of my region is on one of the tiles that I'm given, and I'm given no tile twice.
-6. The upstream is never called more often than it allows, nor for a tile that we had a copy of
-   when it was asked for.
+6. The upstream is never called more often than it allows, however often the service is restarted,
+   nor for a tile that we had a copy of when it was asked for.
 7. A region that I was told is saved is still there after a crash, and one that I was told is
    deleted stays deleted.
 8. A saved region never changes, so its tiles stay the same while I page through them.
@@ -58,15 +54,17 @@
   or whose fetch was begun for a viewer who then hangs up, may cause a second, which waits its turn.
 - A call counts toward the upstream's limit until a period after its reply, since it may have
   arrived at any time until then. So a slow upstream gets fewer calls than it allows. One that
-  we cut off before its reply counts until a period after its 10 seconds are up.
+  we cut off before its reply, as by crashing, counts until a period after its 10 seconds are up.
+- A call is saved before it's sent. If it can't be, it isn't sent, and the viewer gets 503.
 - A call that has been sent goes on if its viewer hangs up, or if another tile fails its page. That
   page's error, or a stop, waits for it.
 - After a start, the first call waits for the gap between two calls. It waits at least a second, or
   a whole period if that's shorter.
-- Calls to the upstream are counted by each process, so give two services half of its limit each.
+- Calls to the upstream are counted for each data folder, so give two services half of its limit each.
   A Retry-After on a 429 or a 503 pauses all calls until that time, for a day at most, or until a
   restart. A 429 without one pauses them for a second.
-- The upstream has 10 seconds to send a tile, and after that counts as down.
+- The upstream has 10 seconds to send a tile, and after that counts as down. Any time that the call
+  is held up by its save comes out of those.
 - If a tile can't be fetched, its whole page fails: with 503 if the upstream is down or busy, 504
   after 30 seconds, or 500 if it refuses the call or the tile is over 1 MiB. It's also 503 as soon
   as it's clear that the limit or a pause leaves no room in those 30 seconds.

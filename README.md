@@ -16,7 +16,7 @@ There are no accounts, so anyone who can reach it can read, add and delete regio
 | `UPSTREAM_URL` | required | The tile server. A tile is fetched from `URL/z/x/y.png` |
 | `UPSTREAM_LIMIT`, `UPSTREAM_PERIOD` | `10`, `1s` | It allows this many calls in any such period. They're spread evenly |
 | `HOST`, `PORT` | `127.0.0.1`, `8080` | Where to listen |
-| `DATA` | `data` | The folder for the stored regions |
+| `DATA` | `data` | The folder for the stored regions and the count of calls |
 
 Add a shipping lane across the Pacific, and then get its pieces and its tiles:
 
@@ -89,7 +89,7 @@ Each proof is about calls that return, so none says that a request can't fail.
   zoom 30 to those that go round the world. That a cover starts at the region's west, and that
   `columns` counts just the columns that it has.
 - That the upstream's limit is kept, with many viewers, several cores, long and short periods,
-  restarts, and slow or dropped connections. NOTES.md has the cases where a restart can break it.
+  restarts, and slow or dropped connections.
 - That a picture that broke off, or a message from the upstream, isn't served or kept as a tile.
 - That a tile with a copy isn't fetched again, and that the copies stay within their share of
   memory.

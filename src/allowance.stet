@@ -1,7 +1,8 @@
 // Keeps to the upstream's limit, however long a call takes to reach it, and to its pauses.
 //
 // The upstream counts a call when it arrives, which may be at any time until its reply comes. So
-// here a call counts from before it's sent until a whole period after it has ended.
+// here a call is saved before it's sent, and counts until a whole period after it has ended.
+import error
 import rate_limit { WindowLimit }
 import semaphore { Semaphore }
 import tasks
@@ -12,12 +13,28 @@ const longest_call = 10s
 pub locked port Allowance = Ledger {
   line_up,
   time_until_room,
-  time_until_call,
+  time_until_gap_ends,
   time_left,
+  book,
   begin,
   end,
   pause,
+  saves,
+  to_save,
+  note_save,
 }
+
+// What outlasts the process. Its times are by the ledger's clock, which read `saved_at` when the
+// machine's read `machine_time`.
+pub data Saved {
+  calls: Tally = Tally(),
+  saved_at: Moment = Moment.epoch(),
+  machine_time: Moment = Moment.epoch(),
+}
+
+// The ledger's changes are numbered. These are the latest that was made, the latest that a save has
+// been tried for, and the latest that's on disk.
+pub data Saves { made: Int = 1, tried: Int = 0, saved: Int = 0 }
 
 // Its times are by `now`, and not by the machine's clock.
 pub type Ledger {
@@ -27,32 +44,36 @@ pub type Ledger {
   started_at: Moment,
   started: MonotonicTime,
   open: Map<Int, Moment> = Map(),  // each call's deadline, by its id
-  ended: Tally = Tally(),
+  booked: Int? = none,             // the open call that hasn't been sent yet
+  ended: Tally,
   next_id: Int = 0,
   next_call_at: Moment,
   paused_until: Moment = Moment.epoch(),
+  progress: Saves = Saves {},
 }
 
-// Call this once the data is open, which shows that the process before this one has ended.
-pub fn Ledger.new(limit: WindowLimit, spacing: Duration) -> Ledger {
-  started_at = Clock.now()
-
-  // That process's last calls may have arrived close together, if some were slow to connect.
-  hold = max(spacing, min(limit.per, 1s))
+pub fn Ledger.new(limit: WindowLimit, spacing: Duration, saved: Saved) -> Ledger {
+  // Only the machine's clock can say how long we were down. If it went back, no time has passed.
+  started_at = saved.saved_at + max(Clock.now() - saved.machine_time, 0s)
   Ledger {
     limit,
     spacing,
     line: Semaphore.new(1),
     started_at,
     started: Clock.monotonic(),
-    next_call_at: started_at + hold,
+    ended: saved.calls,
+
+    // This keeps the gap after the last process's last call, even if it saved no count.
+    next_call_at: started_at + max(spacing, min(limit.per, 1s)),
   }
 }
 
 // This runs steadily, even if the machine's clock is changed.
 fn Ledger.now(self) -> Moment { @started_at + (Clock.monotonic() - @started) }
 
-const call_ended = tasks.Notify.new()
+const changed = tasks.Notify.new()
+
+// for the whole line, which is too long to wake at each change
 const room_lost = tasks.Notify.new()
 
 // A call that's `:cut_off` may still be on its way, so it's taken to end at its deadline.
@@ -63,26 +84,77 @@ pub unique type Call { id: Int } cleanup Allowance.end(id, :cut_off)
 
 pub fn Call.time_left(self) -> Duration { Allowance.time_left(@id) }
 
-pub fn Call.end(take self, ending: Ending) { Allowance.end(@id, ending) }
+// It waits for the save, so that a restart just after the viewer's reply finds the call ended.
+pub fn Call.end(take self, ending: Ending) {
+  Allowance.end(@id, ending)
+  _ = wait_for_save(longest_call)
+}
 
-// Callers are served in the order that they came. Wherever one is in line, it fails as soon as it's
-// clear that there will be no room before its deadline.
-pub fn wait_for_room() -> Call fails tasks.CancelReason {
+// Returns a call that's counted on disk, and should be sent at once. Callers are served in the
+// order that they came. Wherever one is in line, it fails as soon as it's clear that there will be
+// no room before its deadline.
+pub fn wait_for_room() -> Call fails error.Error {
   tasks.cancel_when(
     () => semaphore.with_permit_from(request => Allowance.line_up(request), take_turn),
     () => {
       _ = room_lost.wait_until(() => Allowance.time_until_room() > tasks.deadline_left())
     },
-  )
+  ) catch tasks.CancelReason(_) {
+    fail error.unavailable("the upstream can't be called in time")
+  }
 }
 
-fn take_turn() -> Call fails tasks.CancelReason {
+fn take_turn() -> Call fails error.Error | tasks.CancelReason {
   loop {
-    if tasks.cancel_reason() is some(reason) { fail reason }
-    if Allowance.begin() is some(call) { return call }
-
     // Room comes sooner than that if an open call turns out never to have left.
-    _ = call_ended.wait_until(Allowance.time_until_call(), () => Allowance.time_until_call() == 0s)
+    _ = changed.wait_until(Allowance.time_until_room(), () => Allowance.time_until_room() == 0s)
+    if tasks.cancel_reason() is some(reason) { fail reason }
+    call = Allowance.book() else continue
+
+    is_saved = wait_for_save(call.time_left())
+    if tasks.cancel_reason() is some(reason) { fail reason }
+    if not is_saved {
+      fail error.unavailable("the count of the upstream's calls can't be saved")
+    }
+
+    // The gap is waited out last, so that a slow save can't shorten the next one. A pause may have
+    // begun meanwhile, and then the call is booked again when that's over.
+    while Allowance.time_until_room() == 0s and call.time_left() > 0s {
+      if tasks.cancel_reason() is some(reason) { fail reason }
+      if Allowance.begin() { return call }
+      _ = tasks.sleep(Allowance.time_until_gap_ends())
+    }
+  }
+}
+
+// Returns whether all of the changes so far are on disk.
+fn wait_for_save(timeout: Duration) -> Bool {
+  change = Allowance.saves().made
+  _ = changed.wait_until(timeout, () => Allowance.saves().tried >= change)
+  Allowance.saves().saved >= change
+}
+
+// Saves the ledger at the start, whenever it changes, and once more when this task is canceled. No
+// call can be made unless this is running.
+pub fn keep_saved(save: fn(Saved) fails error.Error) {
+  loop {
+    saves = Allowance.saves()
+    retry_after = if saves.saved < saves.made { 1s } else { forever }
+    _ = changed.wait_until(retry_after, () => Allowance.saves().made > saves.tried)
+
+    is_last = tasks.is_canceled()
+    (change, record) = Allowance.to_save()
+
+    // The store logs why.
+    is_saved = {
+      as_cleanup(() => save(record))
+      true
+    } catch _ {
+      false
+    }
+
+    Allowance.note_save(change, is_saved)
+    if is_last { return }
   }
 }
 
@@ -95,39 +167,53 @@ fn Ledger.line_up(edit self, request: semaphore.Request) -> semaphore.Response {
 pub fn Ledger.time_until_room(self) -> Duration {
   now = @now()
   var calls = copy @ended
-  calls.add(@open.size, now, @limit.per)
+  calls.add(@open.size - if @booked is none { 0 } else { 1 }, now, @limit.per)
   max(calls.time_until_room(@limit, now), @paused_until - now)
 }
 
-fn Ledger.time_until_call(self) -> Duration { max(@time_until_room(), @next_call_at - @now()) }
+fn Ledger.time_until_gap_ends(self) -> Duration { max(@next_call_at - @now(), 0s) }
 
 fn Ledger.time_left(self, id: Int) -> Duration {
   deadline = @open.get(id) else return 0s
   deadline - @now()
 }
 
-fn Ledger.begin(edit self) -> Call? {
-  if @time_until_call() > 0s { return none }
+// Only the first in line books a call, so nobody can take its room before it's sent.
+fn Ledger.book(edit self) -> Call? {
+  if @time_until_room() > 0s { return none }
+  @next_id +%= 1
+  @open[@next_id] = max(@now(), @next_call_at) + longest_call
+  @booked = @next_id
+  @note_change()
+  Call { id: @next_id }
+}
+
+// Returns whether the booked call may be sent now.
+fn Ledger.begin(edit self) -> Bool {
+  if @time_until_room() > 0s or @time_until_gap_ends() > 0s { return false }
+  @booked = none
 
   // The margin is for a call that takes a moment longer to leave than the next one does.
   @next_call_at = @now() + @spacing + @spacing / 50
-  @next_id +%= 1
-  @open[@next_id] = @now() + longest_call
   @warn_the_line()
-  Call { id: @next_id }
+  true
 }
 
 fn Ledger.end(edit self, id: Int, ending: Ending) {
   deadline = @open.swap_remove(id) else return
   now = @now()
   @ended.forget_through(now - @limit.per)
-  match ending {
-    :never_left => {}
-    :over => @ended.add(1, now, @limit.per)
-    :cut_off => @ended.add(1, max(now, deadline), @limit.per)
+  if @booked == id {
+    @booked = none
+  } else {
+    match ending {
+      :never_left => {}
+      :over => @ended.add(1, now, @limit.per)
+      :cut_off => @ended.add(1, max(now, deadline), @limit.per)
+    }
   }
 
-  call_ended.wake_all()
+  @note_change()
   @warn_the_line()
 }
 
@@ -139,4 +225,25 @@ pub fn Ledger.pause(edit self, time: Duration) {
 
 fn Ledger.warn_the_line(self) {
   if @time_until_room() > 0s { room_lost.wake_all() }
+}
+
+fn Ledger.note_change(edit self) {
+  @progress.made += 1
+  changed.wake_all()
+}
+
+fn Ledger.saves(self) -> Saves { @progress }
+
+// Returns the latest change's number, and the record that has it. If the process dies, that cuts
+// off its open calls, so they're saved as ending at their deadlines.
+fn Ledger.to_save(self) -> (Int, Saved) {
+  var calls = copy @ended
+  for _, deadline in @open { calls.add(1, deadline, @limit.per) }
+  (@progress.made, Saved { calls, saved_at: @now(), machine_time: Clock.now() })
+}
+
+fn Ledger.note_save(edit self, change: Int, is_saved: Bool) {
+  @progress.tried = change
+  if is_saved { @progress.saved = change }
+  changed.wake_all()
 }

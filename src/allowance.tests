@@ -1,8 +1,14 @@
 import sim
 
-with Allowance = Ledger(WindowLimit { n: 2, per: 1m }, 0s)
+const limit = WindowLimit { n: 2, per: 1m }
 
-const hold_after_start = 1s
+with Allowance = Ledger(limit, 0s, Saved {})
+
+// Runs `f` once the hold after the start is over, with a disk on which every save works.
+fn while_saving(f: fn() fails error.Error) {
+  _ = tasks.sleep(1s)
+  tasks.cancel_when(f, () => keep_saved(_ => {}))
+}
 
 fn call_for(time: Duration) {
   call = wait_for_room()
@@ -17,66 +23,122 @@ fn expect_room_after(time: Duration) {
 }
 
 test "a call counts until a period after it has ended" {
-  tasks.all(() => call_for(10s), () => call_for(5s))
-  expect_room_after(55s)
+  while_saving(() => {
+    tasks.all(() => call_for(10s), () => call_for(5s))
+    expect_room_after(55s)
+  })
 }
 
 test "a call that's still open counts, however long it takes" {
-  tasks.all(
-    () => call_for(5m),
-    () => call_for(9m),
-    () => {
-      _ = tasks.sleep(1m + hold_after_start)
-      expect_room_after(5m)
-    },
-  )
+  while_saving(() => {
+    tasks.all(
+      () => call_for(5m),
+      () => call_for(9m),
+      () => {
+        _ = tasks.sleep(1m)
+        expect_room_after(5m)
+      },
+    )
+  })
 }
 
 test "a call that never left makes room at once" {
-  call_for(1s)
-  call = wait_for_room()
-  _ = tasks.sleep(1s)
-  call.end(:never_left)
-  expect_room_after(0s)
+  while_saving(() => {
+    call_for(1s)
+    call = wait_for_room()
+    _ = tasks.sleep(1s)
+    call.end(:never_left)
+    expect_room_after(0s)
+  })
 }
 
 test "a caller who gives up waiting takes no room, and doesn't hold up the line" {
-  for _ in 0..2 { call_for(0s) }
-  tasks.cancel_when(() => { expect wait_for_room() fails _ }, () => { _ = tasks.sleep(10s) })
-  expect_room_after(50s)
+  while_saving(() => {
+    for _ in 0..2 { call_for(0s) }
+    tasks.cancel_when(() => { expect wait_for_room() fails _ }, () => { _ = tasks.sleep(10s) })
+    expect_room_after(50s)
+  })
 }
 
 test "a caller who can't wait until there's room fails at once" {
-  for _ in 0..2 { call_for(0s) }
-  _ = tasks.within(59s, () => { expect wait_for_room() fails _ })
-  expect_room_after(1m)
+  while_saving(() => {
+    for _ in 0..2 { call_for(0s) }
+    _ = tasks.within(59s, () => { expect wait_for_room() fails _ })
+    expect_room_after(1m)
+  })
 }
 
 test "a pause holds up calls, and a shorter one doesn't end it" {
-  Allowance.pause(20s)
-  Allowance.pause(5s)
-  expect_room_after(20s)
+  while_saving(() => {
+    Allowance.pause(20s)
+    Allowance.pause(5s)
+    expect_room_after(20s)
+  })
 }
 
 test "a call that's cut off by a panic counts until a period after its deadline" {
-  sim.allow_panics(2)
-  for _ in 0..2 {
-    tasks.isolated(() => {
-      _call = wait_for_room() catch _ { return }
-      panic("on purpose")
-    }) catch _ {}
-  }
+  while_saving(() => {
+    sim.allow_panics(2)
+    for _ in 0..2 {
+      tasks.isolated(() => {
+        _call = wait_for_room() catch _ { return }
+        panic("on purpose")
+      }) catch _ {}
+    }
 
-  expect_room_after(10s + 1m)
+    expect_room_after(10s + 1m)
+  })
 }
 
 test "callers get room in the order that they came" {
-  began = Clock.monotonic()
-  minutes = tasks.map_index(6, nth => {
-    _ = tasks.sleep(1ms * nth)
-    call_for(0s)
-    (Clock.monotonic() - began).seconds() / 60
-  })
+  while_saving(() => {
+    began = Clock.monotonic()
+    minutes = tasks.map_index(6, nth => {
+      _ = tasks.sleep(1ms * nth)
+      call_for(0s)
+      (Clock.monotonic() - began).seconds() / 60
+    })
 
-  expect minutes == [0, 0, 1, 1, 2, 2]
+    expect minutes == [0, 0, 1, 1, 2, 2]
+  })
+}
+
+// The first save of a call takes this long, and the others take no time.
+fn with_slow_save(time: Duration, f: fn() fails error.Error) {
+  _ = tasks.sleep(1s)
+  tasks.cancel_when(f, () => {
+    var is_first = true
+    keep_saved(record => {
+      if record.calls != Tally() and replace(edit is_first, false) { _ = tasks.sleep(time) }
+    })
+  })
+}
+
+test "a call isn't let out until it's saved, and a slow save doesn't shorten the next gap"
+    with Allowance = Ledger(limit, 100ms, Saved {}) {
+  with_slow_save(3s, () => {
+    began = Clock.monotonic()
+    times = tasks.map_index(2, _ => {
+      _call = wait_for_room()
+      Clock.monotonic() - began
+    })
+
+    expect times[0] >= 3s and times[1] - times[0] >= 100ms
+  })
+}
+
+test "a pause that begins while a call is being saved holds that call up too" {
+  with_slow_save(3s, () => {
+    tasks.all(
+      () => expect_room_after(21s),
+      () => {
+        _ = tasks.sleep(1s)
+        Allowance.pause(20s)
+      },
+    )
+  })
+}
+
+test "a save that hangs fails its call" {
+  with_slow_save(1h, () => { expect wait_for_room() fails error.Error { status: 503, .. } })
 }

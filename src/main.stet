@@ -22,11 +22,12 @@ claim never uses TileServer.fetch except [TileCache.image]
 fn add_routes(edit router: http.Router<()>) {
   regions.add_routes(edit router)
   tiles.add_routes(edit router)
+  router.background(() => allowance.keep_saved(state.save_allowance))
   router.health("/healthz", () => true)
 }
 
 fn main() {
-  claim before Ledger.new(limit, spacing) {
+  claim before Ledger.new(limit, spacing, _) {
     any TileServer.from_settings() returned server {
       limit == server.limit and spacing == server.spacing
     }
@@ -40,21 +41,23 @@ fn main() {
 
   // Check the settings first, since opening the data may upgrade it, and that can't be undone.
   http_config.validate(host)
-  with saved_state.Store = database.open(),
-      Allowance = Ledger(tile_server.limit, tile_server.spacing) {
+  with saved_state.Store = database.open() {
+    ledger = Ledger(tile_server.limit, tile_server.spacing, database.state().allowance)
     tile_cache = TileCache(tile_server)
-    cores.each(config.core_count(port), _ => {
-      with settings.Given = settings.give(copy tile_cache), Http = client.new_pool() {
-        http.serve(
-          host,
-          port,
-          http_config,
-          auth.no_sign_in,
-          tiles.errors,
-          add_routes,
-          store: database.upkeep(),
-        )
-      }
-    })
+    with Allowance = take ledger {
+      cores.each(config.core_count(port), _ => {
+        with settings.Given = settings.give(copy tile_cache), Http = client.new_pool() {
+          http.serve(
+            host,
+            port,
+            http_config,
+            auth.no_sign_in,
+            tiles.errors,
+            add_routes,
+            store: database.upkeep(),
+          )
+        }
+      })
+    }
   }
 }

@@ -546,6 +546,41 @@ test "a call goes on if its viewer hangs up, so its tile is kept and its pause i
   })
 }
 
+test "no call is made while the count can't be saved, but all else is served" {
+  with_server(() => {
+    path = "/regions/{add_region(lane).text_at("id")}"
+    expect anonymous().get("/tiles/3/0/0").status() == 200
+
+    scenarios.set_disk_fault(each(:full, :error))
+    for x in 1..8 { expect anonymous().get("/tiles/3/{x}/0").status() == 503 }
+    for served in ["/tiles/3/0/0", path, "{path}/cover/2"] {
+      expect anonymous().get(served).status() == 200
+    }
+
+    expect Peers.calls.size == 1
+
+    // The calls that weren't made took no room.
+    scenarios.set_disk_fault(:ok)
+    wait(2s)
+    expect time_to_serve(upstream_limit) < 1s
+  })
+}
+
+test "whatever fails, the limit is kept" with Peers = FakeUpstream { limit: 2, period: 20s } {
+  with_settings(["UPSTREAM_LIMIT=2", "UPSTREAM_PERIOD=20s"], () => {
+    // A clock that jumps forward just before a crash can't be told from time that passed.
+    _ = simulate(except: [:clock_jump], () => {
+      tasks.map_index(3, x => anonymous().get("/tiles/3/{x}/0"))
+    })
+
+    power_loss()
+    start([])
+    _ = tasks.map_index(3, x => anonymous().get("/tiles/3/{x}/1"))
+    wait(1m)
+    _ = time_to_serve(2)
+  })
+}
+
 // A minute's calls are spread evenly, so no second has more than ten.
 test "a limit of 600 a minute isn't taken for 600 a second"
     with Peers = FakeUpstream { limit: 10 } {
@@ -663,7 +698,7 @@ test "a viewer is refused as soon as a pause is too long for them, wherever they
     wait(6s)
     began = Clock.monotonic()
     replies = tasks.map_index(6, x => {
-      wait(if x == 5 { 17s } else { 1ms * x })
+      wait(if x == 5 { 17s } else { 10ms * x })
       reply = anonymous().get("/tiles/5/{x}/0")
       (reply.status(), (Clock.monotonic() - began).seconds() / 6)
     })

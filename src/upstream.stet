@@ -84,11 +84,11 @@ fn TileServer.fetch(self, tile: Tile) -> Image? fails error.Error {
   picture_in(sent.require_success(call))
 }
 
-fn TileServer.send(self, path: Url, request: web.Request) -> web.SendResult {
+fn TileServer.send(self, path: Url, request: web.Request) -> web.SendResult fails error.Error {
   claim before web.Client.send(_, _, _) { allowance.wait_for_room returned _ }
   claim web.Client.send.calls.size <= 1
 
-  call = allowance.wait_for_room() catch reason { return :not_sent(:no_turn(reason)) }
+  call = allowance.wait_for_room()
 
   // The call goes on if its viewer hangs up, since only its reply shows that it has arrived, and
   // that may ask for a pause.
