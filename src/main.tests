@@ -666,11 +666,18 @@ fn refusal_of(path: Str) -> Int {
   reply.header("retry-after").to_int() else panic("it's a number of seconds")
 }
 
-test "a viewer is told how long the upstream's pause is"
-    with Peers = FakeUpstream { pauses: [600s] } {
-  with_server(() => {
+test "a viewer is told how long the upstream's pause is, and it outlasts a restart"
+    with Peers = FakeUpstream { limit: 10, pauses: [600s] } {
+  with_settings([], () => {
     expect anonymous().get("/tiles/3/0/0").status() == 503
     expect 590 <= refusal_of("/tiles/3/1/0") <= 600
+
+    kill()
+    start([])
+    expect 580 <= refusal_of("/tiles/3/2/0") <= 600 and Peers.calls.size == 1
+
+    wait(600s)
+    expect anonymous().get("/tiles/3/2/0").status() == 200
   })
 }
 
