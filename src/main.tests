@@ -681,6 +681,42 @@ test "a viewer is told how long the upstream's pause is, and it outlasts a resta
   })
 }
 
+test "a pause of any length lasts that long, however often the service is restarted" (seed: u64) {
+  var rng = random.new(seed)
+  pause = 1s * rng.between(1, [20, 3600, 86_400, 40 * 86_400][rng.below(4)])
+  Peers.pauses = [pause]
+  with_server(() => {
+    expect anonymous().get("/tiles/3/0/0").header("retry-after") == "{pause.seconds()}"
+    for row in 0..4 {
+      upset_viewers(2, row, Upset.all[rng.below(4)], 1ms * rng.between(1, 2000))
+      wait(pause / 5, jumps: 2)
+    }
+
+    wait(max(Peers.calls[0] + pause - Clock.now(), 0s), jumps: 2)
+    expect time_to_serve(1) < if pause < 1m { 12s } else { 100ms }
+  })
+}
+
+test "a pause that couldn't be saved when it came is saved once it can be"
+    with Peers = FakeUpstream { lags: [2s], pauses: [600s] } {
+  with_server(() => {
+    _ = tasks.all(
+      () => anonymous().get("/tiles/3/0/0"),
+      () => {
+        wait(2s)
+        scenarios.set_disk_fault(:full)
+      },
+    )
+
+    wait(10s)
+    scenarios.set_disk_fault(:ok)
+    wait(5s)
+    power_loss()
+    start([])
+    expect 570 <= refusal_of("/tiles/3/1/0") <= 585
+  })
+}
+
 test "a viewer who's refused can come back when they're told, and not a second sooner" (seed: u64) {
   var rng = random.new(seed)
   pause = 1s * rng.between(40, [60, 3600, 86_400][rng.below(3)])

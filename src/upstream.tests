@@ -67,6 +67,18 @@ test "a 429 pauses calls, and so does a 503 that says for how long" {
   expect fetch_given(reply).2.round_up(1s) == pause
 }
 
+test "a pause is obeyed, whatever is wrong with the body that it comes with" {
+  rest = each(
+    "content-length: 9\r\n\r\nslow",
+    "transfer-encoding: chunked\r\n\r\nslow down",
+    "content-encoding: gzip\r\ncontent-length: 4\r\n\r\nslow",
+    "content-length: {max_tile_bytes + 1}\r\n\r\n",
+  )
+
+  reply = "HTTP/1.1 {each(429, 503)} No\r\nretry-after: 600\r\n{rest}"
+  expect fetch_given(reply).2.round_up(1s) == 600s
+}
+
 test "a tile that's cut short or too large is an error" {
   head = "HTTP/1.1 200 OK\r\ncontent-length:"
   expect fetch_given("{head} 9\r\n\r\nsea").1 == "error 503"
