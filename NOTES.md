@@ -1,6 +1,11 @@
 # Notes
 
 ## Open questions
+- **Should a pause have a longest length?** It was a day. Rule 6 now says never, so any Retry-After
+  is obeyed in full, and a restart doesn't end it. If an upstream sends years by mistake, the only
+  way out that keeps the regions is to start once with the clock set past its end.
+- **What if a Retry-After can't be read?** The HTTP client gives us no headers if they're malformed,
+  or if the reply's gzip is damaged. Such a 429 pauses calls for a second, and such a 503 doesn't.
 - **May calls come in bursts?** They're spread evenly, so a limit of 1,000 a day gives a tile every
   95 seconds, and most viewers time out. Bursts would need the count to be saved.
 
@@ -11,8 +16,9 @@
 4. The columns for a span are all on the map, and none comes twice. There are as many as the span
    has, or 2^z if it's wider than the world. Across the seam they're at both ends, with none between.
 5. Every point of my region is on one of the tiles that I'm given, and I'm given no tile twice.
-6. The upstream is never called more often than it allows, however often the service is restarted,
-   nor for a tile that we had a copy of when it was asked for.
+6. The upstream is never called more often than it allows, or during a pause that it asked for,
+   however often the service is restarted. Only a pause that arrived just as the service crashed
+   may be lost. Nor is it called for a tile that we had a copy of when it was asked for.
 7. A region that I was told is saved is still there after a crash, and one that I was told is
    deleted stays deleted.
 8. A saved region never changes, so its tiles stay the same while I page through them.
@@ -61,8 +67,8 @@
 - After a start, the first call waits for the gap between two calls. It waits at least a second, or
   a whole period if that's shorter.
 - Calls to the upstream are counted for each data folder, so give two services half of its limit each.
-  A Retry-After on a 429 or a 503 pauses all calls until that time, for a day at most, or until a
-  restart. A 429 without one pauses them for a second.
+  A Retry-After on a 429 or a 503 pauses all calls until that time, however far off it is.
+  A 429 without one pauses them for a second.
 - The upstream has 10 seconds to send a tile, and after that counts as down. Any time that the call
   is held up by its save comes out of those.
 - If a tile can't be fetched, its whole page fails: with 503 if the upstream is down or busy, 504

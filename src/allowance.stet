@@ -28,6 +28,7 @@ pub locked port Allowance = Ledger {
 // machine's read `machine_time`.
 pub data Saved {
   calls: Tally = Tally(),
+  paused_until: Moment = Moment.epoch(),
   saved_at: Moment = Moment.epoch(),
   machine_time: Moment = Moment.epoch(),
 }
@@ -48,7 +49,7 @@ pub type Ledger {
   ended: Tally,
   next_id: Int = 0,
   next_call_at: Moment,
-  paused_until: Moment = Moment.epoch(),
+  paused_until: Moment,
   progress: Saves = Saves {},
 }
 
@@ -62,6 +63,7 @@ pub fn Ledger.new(limit: WindowLimit, spacing: Duration, saved: Saved) -> Ledger
     started_at,
     started: Clock.monotonic(),
     ended: saved.calls,
+    paused_until: saved.paused_until,
 
     // This keeps the gap after the last process's last call, even if it saved no count.
     next_call_at: started_at + max(spacing, min(limit.per, 1s)),
@@ -220,6 +222,7 @@ fn Ledger.end(edit self, id: Int, ending: Ending) {
 // It never shortens an earlier pause.
 pub fn Ledger.pause(edit self, time: Duration) {
   @paused_until = max(@paused_until, @now() + time)
+  @note_change()
   @warn_the_line()
 }
 
@@ -239,7 +242,8 @@ fn Ledger.saves(self) -> Saves { @progress }
 fn Ledger.to_save(self) -> (Int, Saved) {
   var calls = copy @ended
   for _, deadline in @open { calls.add(1, deadline, @limit.per) }
-  (@progress.made, Saved { calls, saved_at: @now(), machine_time: Clock.now() })
+  record = Saved { calls, paused_until: @paused_until, saved_at: @now(), machine_time: Clock.now() }
+  (@progress.made, record)
 }
 
 fn Ledger.note_save(edit self, change: Int, is_saved: Bool) {

@@ -71,7 +71,8 @@ fn TileServer.fetch(self, tile: Tile) -> Image? fails error.Error {
   claim never uses Http except [web.Client.send]
   claim never uses web.Client.send except [TileServer.send]
 
-  call = web.Request { max_body: max_tile_bytes, decompress: true }
+  // Without `truncate_body`, a 429 whose body breaks off would lose its Retry-After.
+  call = web.Request { max_body: max_tile_bytes, truncate_body: true, decompress: true }
 
   // The upstream may close an idle connection just as it's reused. The client would then send a GET
   // again without waiting for a turn, so it's told not to, and the second try is made here.
@@ -111,7 +112,12 @@ table ending_of(sent: web.SendResult) -> allowance.Ending {
 
 fn pause_asked_by(sent: web.SendResult) -> Duration? {
   if sent.status() is not some(429 | 503) { return none }
-  asked = web.retry_wait(sent)
+  asked = if sent is :response(reply) {
+    reply.retry_after(Clock.now(), forever) else 0s
+  } else {
+    0s
+  }
+
   if asked > 0s { asked } else if sent.status() == 429 { 1s } else { none }
 }
 
@@ -121,6 +127,7 @@ const png_end: [u8; 8] = ['I', 'E', 'N', 'D', 0xae, 0x42, 0x60, 0x82]
 // What this returns is kept for an hour, so it fails for anything but a whole picture.
 fn picture_in(response: web.Response) -> Image fails error.Error {
   if response.status is not 200 | 203 { fail error.unavailable("the upstream's tile isn't ready") }
+  if response.truncated { fail error.other("the upstream's tile is too large") }
 
   // If only the connection's closing marked the body's end, the picture has to show it too.
   data = response.full_body()

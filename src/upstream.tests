@@ -56,6 +56,7 @@ test "a 429 pauses calls, and so does a 503 that says for how long" {
   (status, header, pause) = each(
     (429, "retry-after: 600", 600s),
     (503, "retry-after: 600", 600s),
+    (429, "retry-after: 2592000", 24h * 30),
     (429, "retry-after: 0", 1s),
     (429, "retry-after: soon", 1s),
     (429, "server: tiles", 1s),
@@ -67,11 +68,10 @@ test "a 429 pauses calls, and so does a 503 that says for how long" {
   expect fetch_given(reply).2.round_up(1s) == pause
 }
 
-test "a pause is obeyed, whatever is wrong with the body that it comes with" {
+test "a pause is obeyed, even if the body that it comes with breaks off or is too large" {
   rest = each(
     "content-length: 9\r\n\r\nslow",
     "transfer-encoding: chunked\r\n\r\nslow down",
-    "content-encoding: gzip\r\ncontent-length: 4\r\n\r\nslow",
     "content-length: {max_tile_bytes + 1}\r\n\r\n",
   )
 
@@ -79,10 +79,19 @@ test "a pause is obeyed, whatever is wrong with the body that it comes with" {
   expect fetch_given(reply).2.round_up(1s) == 600s
 }
 
+test "a pause is a second if the reply's gzip is damaged, which hides its headers from us" {
+  head = "HTTP/1.1 429 No\r\nretry-after: 600\r\ncontent-encoding: gzip\r\n"
+  expect fetch_given("{head}content-length: 4\r\n\r\nslow").2.round_up(1s) == 1s
+}
+
 test "a tile that's cut short or too large is an error" {
   head = "HTTP/1.1 200 OK\r\ncontent-length:"
   expect fetch_given("{head} 9\r\n\r\nsea").1 == "error 503"
-  expect fetch_given("{head} {max_tile_bytes + 1}\r\n\r\n").1 == "error 500"
+
+  largest = "~".repeat(max_tile_bytes)
+  expect fetch_given("{head} {largest.size}\r\n\r\n{largest}").1 == "image/png {largest}"
+  expect fetch_given("{head} {largest.size + 1}\r\n\r\n{largest}~").1 == "error 500"
+  expect fetch_given("HTTP/1.0 200 OK\r\n\r\n{largest}~").1 == "error 500"
 }
 
 // A PNG of one pixel.
