@@ -590,6 +590,27 @@ test "a limit of 600 a minute isn't taken for 600 a second"
   })
 }
 
+// Runs a scene in which the service and the upstream have the same limit.
+fn with_limit(limit: Int, period: Duration, scene: fn()) {
+  Peers.limit = limit
+  Peers.period = period
+  with_settings(["UPSTREAM_LIMIT={limit}", "UPSTREAM_PERIOD={period}"], scene)
+}
+
+fn gaps_between_calls() -> List<Duration> {
+  List.filled_by(Peers.calls.size - 1, at => Peers.calls[at + 1] - Peers.calls[at])
+}
+
+test "a daily limit gives a page of tiles straight away" {
+  with_limit(each(1000, 30_000), 24h, () => {
+    began = Clock.monotonic()
+    page = anonymous().get("/regions/{add_region(lane).text_at("id")}/tiles/6")
+    expect page.status() == 200 and page.int_at("tiles.size") == 16
+    expect Clock.monotonic() - began < 4s
+    expect Peers.calls.size == 16 and gaps_between_calls().all(gap => gap >= 100ms)
+  })
+}
+
 test "a period can be under a second" with Peers = FakeUpstream { limit: 2, period: 100ms } {
   with_settings(["UPSTREAM_LIMIT=2", "UPSTREAM_PERIOD=100ms"], () => {
     expect 1s <= time_to_serve(21) < 2s
