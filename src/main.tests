@@ -611,6 +611,25 @@ test "a daily limit gives a page of tiles straight away" {
   })
 }
 
+test "any limit can be used up promptly, and then comes back on time" (seed: u64) {
+  var rng = random.new(seed)
+  limit = rng.between(1, 12)
+  period = [2m, 1h, 24h, 24h * 30, 24h * 365][rng.below(5)]
+  with_limit(limit, period, () => {
+    expect time_to_serve(limit) < 1s + 105ms * limit
+    expect gaps_between_calls().all(gap => 100ms <= gap < 105ms)
+
+    wait(1s * rng.below(period.seconds() / 2), jumps: 2)
+    if rng.chance(0.5) { upset_viewers(2, 0, Upset.all[rng.below(4)], 1s) }
+    told = 1s * refusal_of("/tiles/3/0/0")
+    left = Peers.calls[0] + period - Clock.now()
+    expect left <= told <= left + period / 20
+
+    wait(told, jumps: 2)
+    expect anonymous().get("/tiles/3/0/0").status() == 200
+  })
+}
+
 test "a period can be under a second" with Peers = FakeUpstream { limit: 2, period: 100ms } {
   with_settings(["UPSTREAM_LIMIT=2", "UPSTREAM_PERIOD=100ms"], () => {
     expect 1s <= time_to_serve(21) < 2s
