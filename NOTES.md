@@ -6,8 +6,6 @@
   way out that keeps the regions is to start once with the clock set past its end.
 - **What if a Retry-After can't be read?** The HTTP client gives us no headers if they're malformed,
   or if the reply's gzip is damaged. Such a 429 pauses calls for a second, and such a 503 doesn't.
-- **May calls come in bursts?** They're spread evenly, so a limit of 1,000 a day gives a tile every
-  95 seconds, and most viewers time out. Bursts would need the count to be saved.
 
 ## Rules that must always hold
 1. No piece of my polygon spans more than 180 degrees of longitude, or crosses the 180th meridian.
@@ -64,8 +62,7 @@
 - A call is saved before it's sent. If it can't be, it isn't sent, and the viewer gets 503.
 - A call that has been sent goes on if its viewer hangs up, or if another tile fails its page. That
   page's error, or a stop, waits for it.
-- After a start, the first call waits for the gap between two calls. It waits at least a second, or
-  a whole period if that's shorter.
+- After a start, the first call waits a second, or a whole period if that's shorter.
 - Calls to the upstream are counted for each data folder, so give two services half of its limit each.
   A Retry-After on a 429 or a 503 pauses all calls until that time, however far off it is.
   A 429 without one pauses them for a second.
@@ -76,6 +73,7 @@
   as it's clear that the limit or a pause leaves no room in those 30 seconds.
 - While the limit is used up or calls are paused, a 503 for tiles has a Retry-After, which is the
   seconds until a call can be made, rounded up. Calls that are still open are taken to end now.
-- The gap between two calls is kept a fiftieth longer, so that the upstream doesn't see it shorter.
+- While the limit has room, the gap between calls is the period divided by the limit, but a tenth of
+  a second at most. It's kept a fiftieth longer, so that the upstream doesn't see it shorter.
 - A name has 1 to 200 characters, a request's body is at most 1 MiB, and one address may make 600
   changes a minute.

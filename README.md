@@ -14,7 +14,7 @@ There are no accounts, so anyone who can reach it can read, add and delete regio
 | Setting | Default | Meaning |
 |-|-|-|
 | `UPSTREAM_URL` | required | The tile server. A tile is fetched from `URL/z/x/y.png` |
-| `UPSTREAM_LIMIT`, `UPSTREAM_PERIOD` | `10`, `1s` | It allows this many calls in any such period. They're spread evenly |
+| `UPSTREAM_LIMIT`, `UPSTREAM_PERIOD` | `10`, `1s` | It allows this many calls in any such period. They can all be made early in a long one, ten a second |
 | `HOST`, `PORT` | `127.0.0.1`, `8080` | Where to listen |
 | `DATA` | `data` | The folder for the stored regions and the count of calls |
 

@@ -66,7 +66,7 @@ pub fn Ledger.new(limit: WindowLimit, spacing: Duration, saved: Saved) -> Ledger
     paused_until: saved.paused_until,
 
     // This keeps the gap after the last process's last call, even if it saved no count.
-    next_call_at: started_at + max(spacing, min(limit.per, 1s)),
+    next_call_at: started_at + min(limit.per, 1s),
   }
 }
 

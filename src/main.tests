@@ -674,10 +674,13 @@ test "restarts don't get round a limit with a long period"
     with Peers = FakeUpstream { limit: 3, period: 1m } {
   with_settings(["UPSTREAM_LIMIT=3", "UPSTREAM_PERIOD=1m"], () => {
     for x in 0..5 {
-      expect anonymous().get("/tiles/5/{x}/0").status() == 200
+      expect anonymous().get("/tiles/5/{x}/0").status() == if x < 3 { 200 } else { 503 }
       kill()
       start([])
     }
+
+    wait(1m)
+    _ = time_to_serve(3)
   })
 }
 
@@ -800,7 +803,7 @@ test "viewers whose turn is too far off time out, and cost the upstream nothing"
 
       // Once the next turn is past a viewer's deadline, they're told at once that we're busy.
       if status != 200 {
-        expect took > 29.7s and status == if took < 30s { 503 } else { 504 }
+        expect took > 29.25s and status == if took < 30s { 503 } else { 504 }
       }
 
       status
@@ -814,8 +817,8 @@ test "viewers who hang up before their turn use up none of the limit"
     with Peers = FakeUpstream { limit: 3, period: 1m } {
   with_settings(["UPSTREAM_LIMIT=3", "UPSTREAM_PERIOD=1m"], () => {
     wait(20s)
-    _ = tasks.map_index(9, x => anonymous().with_timeout(1s).get("/tiles/5/{x}/1"))
-    expect Peers.calls.size == 1 and time_to_serve(1) < 22s
+    _ = tasks.map_index(9, x => anonymous().with_timeout(50ms).get("/tiles/5/{x}/1"))
+    expect Peers.calls.size == 1 and time_to_serve(2) < 1s
   })
 }
 

@@ -11,6 +11,7 @@ import ./grid { Tile }
 
 pub const max_tile_bytes = 1 << 20
 const longest_period = 24h * 365
+const longest_spacing = 100ms
 const most_calls = 0x7fff_ffff  // that a WindowLimit can count
 
 pub data Image is Json { content_type: Text, data: List<u8> }
@@ -23,7 +24,6 @@ pub type TileServer {
 }
 
 pub fn TileServer.from_settings() -> TileServer {
-  // Both `limit` and one call for each spacing are within the limit that was set.
   claim if succeeds {
     any settings.int(limit_name, _, _) returned calls {
       any settings.duration(period_name) returned period {
@@ -31,7 +31,8 @@ pub fn TileServer.from_settings() -> TileServer {
           and period_name == "UPSTREAM_PERIOD"
           and result.limit.n <= (calls else 10)
           and result.limit.per == (period else 1s)
-          and result.spacing.micros() * (calls else 10) >= (period else 1s).micros()
+          and (result.spacing == 100ms
+            or result.spacing.micros() * (calls else 10) >= (period else 1s).micros())
       }
     }
   }
@@ -47,19 +48,19 @@ pub fn TileServer.from_settings() -> TileServer {
 }
 
 fn TileServer.new(site: web.Site, limit: WindowLimit) -> TileServer {
-  claim result.limit == limit and result.spacing.micros() * limit.n >= limit.per.micros()
+  claim result.limit == limit
+  claim result.spacing == 100ms or result.spacing.micros() * limit.n >= limit.per.micros()
 
   TileServer { api: web.Client { site }, limit, spacing: spacing_for(limit.n, limit.per) }
 }
 
-// Calls are spread evenly and never sent in a burst, because a restart forgets how many were made.
-// This way, a new process doesn't have to wait out a long period.
+// Calls are spread over a short period, but a long one's may all be made early in it.
 fn spacing_for(calls: Int, period: Duration) -> Duration {
   require calls >= 1, 0s < period <= longest_period
-  claim result.micros() * calls >= period.micros()
-  claim (result.micros() - 1) * calls < period.micros()
+  claim result <= 100ms and (result.micros() - 1) * calls < period.micros()
+  claim result == 100ms or result.micros() * calls >= period.micros()
 
-  1us * period.micros().ceil_div(calls)
+  min(1us * period.micros().ceil_div(calls), longest_spacing)
 }
 
 fn TileServer.fetch(self, tile: Tile) -> Image? fails error.Error {
