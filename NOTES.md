@@ -63,6 +63,10 @@
 - A call that has been sent goes on if its viewer hangs up, or if another tile fails its page. That
   page's error, or a stop, waits for it.
 - After a start, the first call waits a second, or a whole period if that's shorter.
+- Room comes back late by up to a 32nd of a period, and never early.
+- After a restart with another limit or period, the saved calls count until the new period after
+  their ends. If it's shorter, their room can be late by a 32nd of the old one. If it's longer, the
+  last calls count again even if their old period was over.
 - Calls to the upstream are counted for each data folder, so give two services half of its limit each.
   A Retry-After on a 429 or a 503 pauses all calls until that time, however far off it is.
   A 429 without one pauses them for a second.

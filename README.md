@@ -35,6 +35,18 @@ polygon covers the whole map, which ends at about 85 degrees:
 
     [[-180, -86], [-60, -86], [60, -86], [180, -86], [180, 86], [60, 86], [-60, 86], [-180, 86]]
 
+## The upstream's limit
+
+The count of calls, and any pause that the upstream asks for, are saved in `DATA`. They outlast a
+stop, a crash or a power failure. If there will be no room within a viewer's 30 seconds, a request
+for a new tile gets 503 at once, and its Retry-After says when to come back. Copies of tiles, covers
+and regions are still served.
+
+**The machine's clock says how long the service was down,** and if it went back past the last save,
+no time has passed. So a clock that's set back can only add to a wait, by at most the time since
+that save. One that's set forward while the service is down shortens the wait by as much, which can
+break the limit or a pause.
+
 ## Routes
 
 | Route | What it does |

@@ -630,6 +630,117 @@ test "any limit can be used up promptly, and then comes back on time" (seed: u64
   })
 }
 
+fn statuses_of(tiles: [Str]) -> List<Int> {
+  tiles.map(tile => anonymous().get("/tiles/{tile}").status())
+}
+
+fn restart_with_limit(limit: Int, period: Duration) {
+  kill()
+  Peers.limit = limit
+  Peers.period = period
+  start(["UPSTREAM_LIMIT={limit}", "UPSTREAM_PERIOD={period}"])
+}
+
+test "a limit that's used up refuses new tiles, even after a crash, until it's raised" {
+  with_limit(3, 1h, () => {
+    expect statuses_of(["3/0/0", "3/1/0", "3/2/0"]) == [200, 200, 200]
+    expect 3500 <= refusal_of("/tiles/3/3/0") <= 3800
+
+    path = "/regions/{add_region(lane).text_at("id")}"
+    for served in ["/tiles/3/0/0", path, "{path}/cover/2"] {
+      expect anonymous().get(served).status() == 200
+    }
+
+    if each(false, true) { kill() } else { power_loss() }
+    start([])
+    expect 3500 <= refusal_of("/tiles/3/3/0") <= 3800 and Peers.calls.size == 3
+
+    restart_with_limit(5, 1h)
+    expect statuses_of(["3/3/0", "3/4/0", "3/5/0"]) == [200, 200, 503]
+  })
+}
+
+test "calls that were never answered count after a crash, but not for ever" {
+  with_limit(2, 1h, () => {
+    since = checkpoint()
+    set_peer("upstream", :stall)
+    upset_viewers(2, 0, each(:crash, :lose_power), 2s)
+    set_peer("upstream", :ok)
+    expect 3600 <= refusal_of("/tiles/3/0/0") <= 3610 and since.outgoing_calls("GET").size == 2
+
+    kill()
+    wait(3610s, jumps: 2)
+    start([])
+    _ = time_to_serve(2)
+  })
+}
+
+test "calls count toward a lower limit, and toward a longer or a shorter period" {
+  (limit, period, minutes) = each((1, 1h, 60), (2, 1h, 50), (3, 24h, 24 * 60 - 20), (2, 15m, 5))
+  with_limit(3, 1h, () => {
+    for x in 0..3 {
+      if x > 0 { wait(10m, jumps: 2) }
+      expect anonymous().get("/tiles/3/{x}/0").status() == 200
+    }
+
+    // The fake would hold the new limit against the calls that were made under the old one.
+    Peers.calls.clear()
+    restart_with_limit(limit, period)
+    expect 60 * minutes - 2 <= refusal_of("/tiles/3/3/0") <= 60 * minutes
+  })
+}
+
+test "a page that outruns the limit keeps the tiles that it got, so asking again gets further" {
+  with_limit(1, 1m, () => {
+    set_peer("upstream", :slow(500ms))
+    path = "/regions/{add_region(lane).text_at("id")}/tiles/2"
+    refused = anonymous().get(path)
+    expect refused.status() == 503 and refused.header("retry-after") == "60"
+
+    wait(60s)
+    expect anonymous().get(path).int_at("tiles.size") == 2 and Peers.calls.size == 2
+  })
+}
+
+// The count or a pause has an hour to run when this calls `scene`.
+fn with_an_hour_to_wait(scene: fn()) {
+  is_paused = each(false, true)
+  if is_paused { Peers.pauses = [1h] }
+  with_limit(if is_paused { 1000 } else { 1 }, 1h, () => {
+    _ = anonymous().get("/tiles/3/0/0")
+    scene()
+  })
+}
+
+test "a clock that's changed while the service runs changes no wait, even after a stop" {
+  change = each(-48h, 48h)
+  with_an_hour_to_wait(() => {
+    scenarios.move_clock(change)
+    wait(100s)
+    expect 3499 <= refusal_of("/tiles/3/1/0") <= 3500
+    start([])
+    expect 3498 <= refusal_of("/tiles/3/1/0") <= 3500
+  })
+}
+
+test "the clock says how long the service was down, and if it went back, no time has passed" {
+  (change, left) = each((-24h * 400, 3600), (-1m, 3560), (0s, 3500), (10m, 2900))
+  with_an_hour_to_wait(() => {
+    kill()
+    wait(100s)
+    scenarios.move_clock(change)
+    start([])
+    expect left - 1 <= refusal_of("/tiles/3/1/0") <= left
+
+    // It's trusted again once the start has been saved, which is done in the background.
+    wait(1s)
+    kill()
+    wait(99s)
+    start([])
+    expect left - 102 <= refusal_of("/tiles/3/1/0") <= left - 100
+  })
+}
+
 test "a period can be under a second" with Peers = FakeUpstream { limit: 2, period: 100ms } {
   with_settings(["UPSTREAM_LIMIT=2", "UPSTREAM_PERIOD=100ms"], () => {
     expect 1s <= time_to_serve(21) < 2s
