@@ -45,7 +45,8 @@ and regions are still served.
 **The machine's clock says how long the service was down,** and if it went back past the last save,
 no time has passed. So a clock that's set back can only add to a wait, by at most the time since
 that save. One that's set forward while the service is down shortens the wait by as much, which can
-break the limit or a pause.
+break the limit or a pause. A change while it's running has no effect, unless the service crashes
+within a second of it.
 
 ## Routes
 

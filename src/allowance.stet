@@ -19,6 +19,7 @@ pub locked port Allowance = Ledger {
   begin,
   end,
   pause,
+  check_clock,
   saves,
   to_save,
   note_save,
@@ -51,6 +52,7 @@ pub type Ledger {
   next_call_at: Moment,
   paused_until: Moment,
   progress: Saves = Saves {},
+  clock_offset: Duration = 0s,  // how far ahead the machine's clock was, when it last jumped
 }
 
 pub fn Ledger.new(limit: WindowLimit, spacing: Duration, saved: Saved) -> Ledger {
@@ -75,7 +77,7 @@ fn Ledger.now(self) -> Moment { @started_at + (Clock.monotonic() - @started) }
 
 const changed = tasks.Notify.new()
 
-// for the whole line, which is too long to wake at each change
+// The whole line waits on this one, since it can be too long to wake at each change.
 const room_lost = tasks.Notify.new()
 
 // A call that's `:cut_off` may still be on its way, so it's taken to end at its deadline.
@@ -136,28 +138,25 @@ fn wait_for_save(timeout: Duration) -> Bool {
   Allowance.saves().saved >= change
 }
 
-// Saves the ledger at the start, whenever it changes, and once more when this task is canceled. No
-// call can be made unless this is running.
+// Saves the ledger at the start and whenever it changes, and tries a failed save again each second.
+// No call can be made unless this is running.
 pub fn keep_saved(save: fn(Saved) fails error.Error) {
   loop {
-    saves = Allowance.saves()
-    retry_after = if saves.saved < saves.made { 1s } else { forever }
-    _ = changed.wait_until(retry_after, () => Allowance.saves().made > saves.tried)
-
-    is_last = tasks.is_canceled()
-    (change, record) = Allowance.to_save()
-
-    // The store logs why.
-    is_saved = {
-      as_cleanup(() => save(record))
-      true
-    } catch _ {
-      false
-    }
-
-    Allowance.note_save(change, is_saved)
-    if is_last { return }
+    _ = changed.wait_until(1s, () => Allowance.saves().tried < Allowance.saves().made)
+    is_stopping = tasks.is_canceled()
+    Allowance.check_clock()
+    if Allowance.saves().saved < Allowance.saves().made { try_to_save(save) }
+    if is_stopping { return }
   }
+}
+
+fn try_to_save(save: fn(Saved) fails error.Error) {
+  (change, record) = Allowance.to_save()
+  as_cleanup(() => save(record)) catch _ {
+    return Allowance.note_save(change, is_saved: false)  // The store has logged why.
+  }
+
+  Allowance.note_save(change, is_saved: true)
 }
 
 fn Ledger.line_up(edit self, request: semaphore.Request) -> semaphore.Response {
@@ -233,6 +232,14 @@ fn Ledger.warn_the_line(self) {
 fn Ledger.note_change(edit self) {
   @progress.made += 1
   changed.wake_all()
+}
+
+// If the machine's clock jumps, that's saved, or the next start would take it for time spent down.
+fn Ledger.check_clock(edit self) {
+  offset = Clock.now() - @now()
+  if (offset - @clock_offset).abs() < 100ms { return }
+  @clock_offset = offset
+  @note_change()
 }
 
 fn Ledger.saves(self) -> Saves { @progress }

@@ -712,13 +712,13 @@ fn with_an_hour_to_wait(scene: fn()) {
   })
 }
 
-test "a clock that's changed while the service runs changes no wait, even after a stop" {
+test "a clock that's changed while the service runs changes no wait, even after a restart" {
   change = each(-48h, 48h)
   with_an_hour_to_wait(() => {
     scenarios.move_clock(change)
     wait(100s)
     expect 3499 <= refusal_of("/tiles/3/1/0") <= 3500
-    start([])
+    upset_viewers(0, 0, each(:stop, :crash, :lose_power), 0s)
     expect 3498 <= refusal_of("/tiles/3/1/0") <= 3500
   })
 }
