@@ -835,6 +835,13 @@ test "a viewer is told how long the upstream's pause is, and it outlasts a resta
   })
 }
 
+test "the viewer whose call brought a pause is told all of it, even if it's over a day"
+    with Peers = FakeUpstream { pauses: [24h * 40] } {
+  with_server(() => {
+    expect anonymous().get("/tiles/3/0/0").header("retry-after") == "3456000"
+  })
+}
+
 test "a pause of any length lasts that long, however often the service is restarted" (seed: u64) {
   var rng = random.new(seed)
   pause = 1s * rng.between(1, [20, 3600, 86_400, 40 * 86_400][rng.below(4)])

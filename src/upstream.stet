@@ -96,12 +96,15 @@ fn TileServer.send(self, path: Url, request: web.Request) -> web.SendResult fail
   // that may ask for a pause.
   timed = web.Request { ..copy request, timeout: call.time_left() }
   sent = tasks.uncanceled(tasks.deadline_left(), () => @api.send(path, timed))
-  if pause_asked_by(sent) is some(pause) {
-    Allowance.pause(pause)
-    Log.line("the upstream asked for a pause of {pause}")
+  asked = pause_asked_by(sent)
+  if asked is some(pause) { Allowance.pause(pause) }
+  call.end(ending_of(sent))
+
+  // The client's own error would tell the viewer to wait a day at most.
+  if asked is some(pause) {
+    fail error.unavailable("the upstream asked for a pause of {pause}")
   }
 
-  call.end(ending_of(sent))
   sent
 }
 
