@@ -49,7 +49,7 @@ def service(tile_at, **settings):
     ) as program:
         try:
             assert program.stdout.readline().startswith(b"ready"), "the service didn't start"
-            yield
+            yield program
         finally:
             program.terminate()
             upstream.shutdown()
