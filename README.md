@@ -83,9 +83,12 @@ Each proof is about calls that return, so none says that a request can't fail.
   in order, whatever the limits. Every page but the last is full, and its `next` is accepted as a
   `from`. The proof ends at the list for the stored region, before images are added and it's
   written as JSON.
-- **The upstream.** No route reaches it except through the code that keeps the copies, and then a
-  rate limiter that's set no faster than `UPSTREAM_LIMIT` and `UPSTREAM_PERIOD` allow. That the
-  cache and the limiter do their jobs is only tested.
+- **The upstream.** No route reaches it except through the code that keeps the copies, and then the
+  allowance, which is set no higher than `UPSTREAM_LIMIT` in `UPSTREAM_PERIOD`. That lets a call out
+  only after waiting for a save and being told that it worked. Its tally of calls loses none that's
+  added, takes none to have ended early, and has room just when it holds fewer than the limit in the
+  last period. That the right calls and times go into the tally and onto the disk is only tested,
+  and so are pauses and the cache.
 - **Saved regions.** No route edits one. That's also checked at every write.
 
 ## What's only tested
@@ -101,8 +104,11 @@ Each proof is about calls that return, so none says that a request can't fail.
 - That every point of a region is on one of its tiles, for regions from a few centimetres across at
   zoom 30 to those that go round the world. That a cover starts at the region's west, and that
   `columns` counts just the columns that it has.
-- That the upstream's limit is kept, with many viewers, several cores, long and short periods,
-  restarts, and slow or dropped connections.
+- That the upstream's limit and its pauses are kept, with many viewers, several cores, long and
+  short periods, slow or dropped connections, viewers who hang up, stops, crashes, power failures, a
+  failing disk, new settings and a changed clock.
+- That room comes back at most a twentieth of a period late, that the count stays small at a million
+  calls a month, the gap between calls, and the Retry-After that a viewer is given.
 - That a picture that broke off, or a message from the upstream, isn't served or kept as a tile.
 - That a tile with a copy isn't fetched again, and that the copies stay within their share of
   memory.

@@ -109,6 +109,9 @@ pub fn wait_for_room() -> Call fails error.Error {
 }
 
 fn take_turn() -> Call fails error.Error | tasks.CancelReason {
+  claim if succeeds { last Allowance.begin() returned true }
+  claim if succeeds { last wait_for_save(_) returned true }
+
   loop {
     // Room comes sooner than that if an open call turns out never to have left.
     _ = changed.wait_until(Allowance.time_until_room(), () => Allowance.time_until_room() == 0s)
