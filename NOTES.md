@@ -4,8 +4,13 @@
 - **Should a pause have a longest length?** It was a day. Rule 6 now says never, so any Retry-After
   is obeyed in full, and a restart doesn't end it. If an upstream sends years by mistake, the only
   way out that keeps the regions is to start once with the clock set past its end.
-- **What if a Retry-After can't be read?** The HTTP client gives us no headers if they're malformed,
-  or if the reply's gzip is damaged. Such a 429 pauses calls for a second, and such a 503 doesn't.
+- **What if a pause can't be read, or saved?** Rule 6 can't be kept then. The HTTP client gives us
+  no headers if they're malformed, or if the reply's gzip is damaged. Such a 429 pauses calls for a
+  second, and such a 503 doesn't. A pause that comes while the disk is failing is obeyed, and saved
+  when it can be, but it's lost if the service ends before that.
+- **What about calls that were made before the count was saved?** Data from an earlier version has
+  no count, so it starts from none. With a long period, lower the limit for the first one by what
+  has been used. Restoring a backup likewise forgets the calls and pauses that came after it.
 
 ## Rules that must always hold
 1. No piece of my polygon spans more than 180 degrees of longitude, or crosses the 180th meridian.
@@ -67,9 +72,9 @@
 - After a restart with another limit or period, the saved calls count until the new period after
   their ends. If it's shorter, their room can be late by a 32nd of the old one. If it's longer, the
   last calls count again even if their old period was over.
-- Calls to the upstream are counted for each data folder, so give two services half of its limit each.
-  A Retry-After on a 429 or a 503 pauses all calls until that time, however far off it is.
-  A 429 without one pauses them for a second.
+- Each data folder has its own count of calls, so give two services half of the limit each.
+- A Retry-After on a 429 or a 503 pauses all calls until that time, however far off it is. A 429
+  without one pauses them for a second.
 - The upstream has 10 seconds to send a tile, and after that counts as down. Any time that the call
   is held up by its save comes out of those.
 - If a tile can't be fetched, its whole page fails: with 503 if the upstream is down or busy, 504
