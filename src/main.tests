@@ -453,7 +453,11 @@ test "nor do slow calls just before a restart"
 }
 
 test "nor do they if the period is longer than a start's hold"
-    with Peers = FakeUpstream { limit: 10, period: 5s, lags: [3s, 2500ms, 2s, 1500ms, 1s, 500ms] } {
+    with Peers = FakeUpstream {
+      limit: 10,
+      period: 5s,
+      lags: List.filled_by(6, nth => 3s - 102ms * nth),
+    } {
   with_settings(["UPSTREAM_LIMIT=10", "UPSTREAM_PERIOD=5s"], () => {
     _ = time_to_serve(6)
     kill()
