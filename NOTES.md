@@ -1,16 +1,7 @@
 # Notes
 
 ## Open questions
-- **Should a pause have a longest length?** It was a day. Rule 6 now says never, so any Retry-After
-  is obeyed in full, and a restart doesn't end it. If an upstream sends years by mistake, the only
-  way out that keeps the regions is to start once with the clock set past its end.
-- **What if a pause can't be read, or saved?** Rule 6 can't be kept then. The HTTP client gives us
-  no headers if they're malformed, or if the reply's gzip is damaged. Such a 429 pauses calls for a
-  second, and such a 503 doesn't. A pause that comes while the disk is failing is obeyed, and saved
-  when it can be, but it's lost if the service ends before that.
-- **What about calls that were made before the count was saved?** Data from an earlier version has
-  no count, so it starts from none. With a long period, lower the limit for the first one by what
-  has been used. Restoring a backup likewise forgets the calls and pauses that came after it.
+None.
 
 ## Rules that must always hold
 1. No piece of my polygon spans more than 180 degrees of longitude, or crosses the 180th meridian.
@@ -18,13 +9,20 @@
 3. A piece's box contains every point of the piece, even where an edge bulges toward a pole.
 4. The columns for a span are all on the map, and none comes twice. There are as many as the span
    has, or 2^z if it's wider than the world. Across the seam they're at both ends, with none between.
-5. Every point of my region is on one of the tiles that I'm given, and I'm given no tile twice.
+5. With either fit, every point of my region is on one of the tiles that I'm given, and I'm given no
+   tile twice.
 6. The upstream is never called more often than it allows, or during a pause that it asked for,
-   however often the service is restarted. Only a pause that arrived just as the service crashed
-   may be lost. Nor is it called for a tile that we had a copy of when it was asked for.
+   however often the service is restarted. A pause is obeyed in full, however long. Only one that
+   can't be read or saved, or that arrived just as the service crashed, may be lost. Old data and
+   restored backups don't know of calls that they never recorded. Nor is the upstream called for a
+   tile that we had a copy of when it was asked for.
 7. A region that I was told is saved is still there after a crash, and one that I was told is
    deleted stays deleted.
 8. A saved region never changes, so its tiles stay the same while I page through them.
+9. With `fit=shape`, I'm never given a tile that's more than 10 centimetres on the ground from my
+   region, and my request spends no upstream call on one. A top or bottom tile is taken to reach
+   the pole.
+10. A count is exactly the number of tiles that I get by paging through that cover.
 
 ## Other rules
 - There are no accounts, so anyone who can reach the service can read, add and delete any region.
@@ -47,12 +45,21 @@
 - An edge between opposite meridians passes over the nearer pole. A corner on a pole becomes two in
   a piece, one on each edge's meridian.
 - A ring may cross or overlap itself, and whatever it winds round is inside. Its pieces may then
-  overlap. A spike with no width that lies exactly along a cut is a piece of its own.
+  overlap. Ground that it winds round twice is inside, but where it winds once each way, they
+  cancel. A spike with no width that lies exactly along a cut is a piece of its own.
 - Only a piece's corners are projected. Its edges are still great circles, which curve on the map.
 - The map ends at about 85.05 degrees north and south. Whatever is beyond is projected onto that
-  edge, and covered by the row of tiles there.
-- A cover is all the tiles under the pieces' boxes, so it can have some that the polygon doesn't
+  edge, and covered by the row of tiles there, at the longitudes where it lies.
+- A box cover is all the tiles under the pieces' boxes, so it can have some that the polygon doesn't
   touch. A box that ends exactly on a tile's border doesn't take the tile beyond.
+- A shape cover is those of the box cover's tiles that any point of the region's inside or edges is
+  on, even a spike with no width. One that the region only meets on its border is listed. Whether a
+  tile is listed never depends on the page, its limit or a restart.
+- A ring that passes through a pole touches that row of tiles from the meridian that it arrives by
+  to the one that it leaves by. So neither fit has an empty column.
+- A page of `/cover`, a count or its refusal comes within two seconds, for any region and zoom.
+- A box count is always given. So is a shape count up to zoom 8, and up to zoom 16 if the ring
+  crosses no meridian more than 20 times.
 - A tile, or the upstream's 404 or 204 for it, is kept for an hour, or until the copies outgrow a
   32nd of the memory limit. Failures aren't kept. Copies are only in memory, so they're fetched
   again after a restart.
@@ -75,6 +82,9 @@
 - Each data folder has its own count of calls, so give two services half of the limit each.
 - A Retry-After on a 429 or a 503 pauses all calls until that time, however far off it is. A 429
   without one pauses them for a second.
+- A pause can't be read if the reply's headers are malformed or its gzip is damaged. Such a 429
+  pauses calls for a second, and such a 503 doesn't. A pause that comes while the disk is failing is
+  obeyed, and saved when it can be, but it's lost if the service ends before that.
 - The upstream has 10 seconds to send a tile, and after that counts as down. Any time that the call
   is held up by its save comes out of those.
 - If a tile can't be fetched, its whole page fails: with 503 if the upstream is down or busy, 504
