@@ -5,13 +5,14 @@ import ./globe { half_turn }
 import ./grid { Columns, Span, Tile, Zoom }
 import ./pieces { Bounds, Piece }
 import ./polygons { Polygon }
+import ./rows { Rows }
 
 // Its tiles are in order by column from the west, and then by row from the north. There can be far
 // too many to list, so each is found from the one before.
 pub type Cover { pub readonly columns: Columns, blocks: List<Block> }
   claim every block in @blocks { block.is_within(@columns) }
 
-// The tiles under one piece's box. Blocks can overlap.
+// The tiles under one piece's box. Blocks can overlap, and are kept in order of their first rows.
 data Block { columns: Span, rows: Span }
 
 fn Block.under(box: Bounds, zoom: Zoom) -> Block {
@@ -51,7 +52,8 @@ fn Cover.under(pieces: [Piece], west: Int, zoom: Zoom) -> Cover {
     result.has(tile) == (tile.z == zoom and any piece in pieces { takes(piece.bounds, tile) })
   }
 
-  blocks = pieces.map(piece => Block.under(piece.bounds, zoom))
+  var blocks = pieces.map(piece => Block.under(piece.bounds, zoom))
+  blocks.sort_by_int(block => block.rows.first)
   first = grid.column_span(zoom, west, west).first
   Cover { columns: columns_reaching(blocks, first, zoom), blocks }
 }
@@ -81,6 +83,17 @@ fn Cover.is_under_box(self, x: Int, y: Int) -> Bool {
   @blocks.any(block => block.columns.has(x) and block.rows.has(y))
 }
 
+fn Cover.rows_under_boxes(self, x: Int) -> Rows {
+  claim every y: Int { result.has(y) == @is_under_box(x, y) }
+
+  var rows = Rows()
+  for block in @blocks {
+    if block.columns.has(x) { rows.add(block.rows) }
+  }
+
+  rows
+}
+
 // `next` is where the following page starts.
 pub data Page { tiles: List<Tile>, next: Tile? }
 
@@ -93,7 +106,8 @@ pub fn Cover.page(self, from: Tile?, limit: Size) -> Page {
 
   claim result.tiles.size <= limit and (result.tiles.size == limit or result.next is none)
 
-  var tiles = List<Tile>(), next: Tile? = from else @first_from(0, 0)
+  var column = @column_at(if from is some(tile) { @position_of(tile) } else { 0 })
+  var tiles = List<Tile>(), next = @first_from(edit column, from?.y else 0)
   while tiles.size < limit {
     invariant if next is some(tile) { @has(tile) and not @is_passed(tile, from) }
     invariant every tile: Tile {
@@ -102,8 +116,7 @@ pub fn Cover.page(self, from: Tile?, limit: Size) -> Page {
 
     tile = next else break
     tiles.push(tile)
-    position = @columns.position_of(tile.x) else panic("a cover's tile is in one of its columns")
-    next = @first_from(position, tile.y + 1)
+    next = @first_from(edit column, tile.y + 1)
   }
 
   Page { tiles, next }
@@ -147,46 +160,36 @@ pub proof fn pages_give_each_tile_once(cover: Cover, pages: [Page], tile: Tile) 
   }
 }
 
-// Returns the first tile from this row on, in the column at this position or else a later one. A
-// polygon is connected, so no column is empty, and this looks at no more than two.
-fn Cover.first_from(self, position: Size, row: Int) -> Tile? {
-  claim if result is some(first) { @has(first) and @is_from(first, position, row) }
+fn Cover.position_of(self, tile: Tile) -> Size {
+  @columns.position_of(tile.x) else panic("a cover's tile is in one of its columns")
+}
+
+// The column that a page has reached. Finding its rows is costly, so that's done once.
+data Column { position: Size, rows: Rows }
+
+fn Cover.column_at(self, position: Size) -> Column {
+  Column { position, rows: @rows_under_boxes(@columns.at(position)) }
+}
+
+// Returns the first tile from this row on, in this column or else a later one, and moves `column`
+// there. A polygon is connected, so no column is empty, and this looks at no more than two.
+fn Cover.first_from(self, edit column: Column, row: Int) -> Tile? {
+  claim if result is some(first) { @has(first) and @is_from(first, old column.position, row) }
   claim every tile: Tile {
-    if @has(tile) and @is_from(tile, position, row) {
+    if @has(tile) and @is_from(tile, old column.position, row) {
       result is some(first) and not @is_before(tile, first)
     }
   }
 
-  for at in position..@columns.count {
-    invariant every tile: Tile {
-      if @has(tile) and @is_from(tile, position, row) { @is_from(tile, at, 0) }
-    }
-
-    x = @columns.at(at)
-    if @first_row_from(x, if at == position { row } else { 0 }) is some(y) {
-      return Tile { z: @columns.zoom, x, y }
-    }
+  var found = column.rows.first_from(row)
+  while found is none and column.position + 1 < @columns.count {
+    column = @column_at(column.position + 1)
+    found = column.rows.first_from(0)
   }
 
-  none
+  Tile { z: @columns.zoom, x: @columns.at(column.position), y: try found }
 }
 
 spec fn Cover.is_from(self, tile: Tile, position: Int, row: Int) -> Bool {
   @columns.position_of(tile.x) is some(at) and (at > position or (at == position and tile.y >= row))
-}
-
-fn Cover.first_row_from(self, x: Int, row: Int) -> Int? {
-  claim if result is some(y) { y >= row and @is_under_box(x, y) }
-  claim every y: Int {
-    if y >= row and @is_under_box(x, y) { result is some(first) and first <= y }
-  }
-
-  var first: Int? = none
-  for block in @blocks {
-    if not block.columns.has(x) or block.rows.last < row { continue }
-    y = max(block.rows.first, row)
-    first = min(first else y, y)
-  }
-
-  first
 }

@@ -23,6 +23,8 @@ pub data Span { first: Int, last: Int } where first <= last
 
 pub fn Span.has(self, index: Int) -> Bool { @first <= index <= @last }
 
+pub fn Span.size(self) -> Int { @last - @first + 1 }
+
 // The columns that cover a span, from west to east. There can be a billion, so they aren't listed.
 pub type Columns { pub readonly zoom: Zoom, pub readonly first: Int, pub readonly count: Int }
   claim 0 <= @first < 1 << @zoom and 1 <= @count <= 1 << @zoom

@@ -1,0 +1,37 @@
+// Some of the rows of one column of tiles. There can be a billion, so they're kept as spans.
+import ./grid { Span }
+
+// The spans go from north to south, with a gap between each and the next.
+pub type Rows { spans: List<Span> = [] }
+  claim every j in 0..@spans.size {
+    every i in 0..j { @spans[i].last + 1 < @spans[j].first }
+  }
+
+pub fn Rows.new() -> Rows { Rows {} }
+
+pub fn Rows.has(self, y: Int) -> Bool { @spans.any(span => span.has(y)) }
+
+// Spans may overlap, but have to be added in the order of their first rows.
+pub fn Rows.add(edit self, span: Span) {
+  require @spans.is_empty() or @spans[@spans.size - 1].first <= span.first
+  claim every y: Int { @has(y) == ((old self).has(y) or span.has(y)) }
+
+  if edit @spans.last() is some(last) and span.first <= last.last + 1 {
+    last = Span { first: last.first, last: max(last.last, span.last) }
+  } else {
+    @spans.push(span)
+  }
+}
+
+// Returns the first of them from this row on.
+pub fn Rows.first_from(self, row: Int) -> Int? {
+  claim if result is some(y) { y >= row and @has(y) }
+  claim every y: Int {
+    if y >= row and @has(y) { result is some(first) and first <= y }
+  }
+
+  at = try @spans.find_where(span => span.last >= row)
+  max(@spans[at].first, row)
+}
+
+pub fn Rows.count(self) -> Int { @spans.sum(span => span.size()) }

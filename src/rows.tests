@@ -1,0 +1,28 @@
+type Row = Int where 0 <= it < 24
+
+fn in_order(ends: [(Row, Row)]) -> List<Span> {
+  ends.map(((a, b)) => Span { first: min(a, b), last: max(a, b) }).sorted_by(span => span.first)
+}
+
+fn rows_of(spans: [Span]) -> Rows {
+  var rows = Rows()
+  for span in spans { rows.add(span) }
+  rows
+}
+
+test "spans that overlap or meet are joined" {
+  expect rows_of(in_order([(1, 4), (2, 3), (5, 5), (7, 9), (9, 12)])).spans
+    == in_order([(1, 5), (7, 12)])
+}
+
+test "rows agree with a plain list" (ends: List<(Row, Row)>) {
+  spans = in_order(ends)
+  rows = rows_of(spans)
+  plain = List.filled_by(24, y => Int(y)).filter(y => spans.any(span => span.has(y)))
+
+  expect rows.count() == plain.size
+  for y in -1..=24 {
+    expect rows.has(y) == plain.has(y)
+    expect rows.first_from(y) == plain.filter(other => other >= y).min()
+  }
+}
