@@ -68,6 +68,7 @@ within a second of it.
 | `DELETE /regions/:id` | Removes it |
 | `GET /regions/:id/cover/:zoom` | Lists the covering tiles at a zoom from 0 to 30, by column from the region's west, and then by row from the north. `limit` is 1,000 at most |
 | `GET /regions/:id/tiles/:zoom` | The same, and fetches each tile's `image`: its `content_type` and base64 `data`, or null if the upstream has none. `limit` is 16, up to 32 |
+| `GET /regions/:id/count/:zoom` | Returns the cover's `columns`, and exactly how many `tiles` its pages list in all. It never calls the upstream |
 | `GET /tiles/:z/:x/:y` | Returns one tile as the upstream sent it |
 | `GET /healthz` | Says whether the service is ready |
 

@@ -193,3 +193,26 @@ fn Cover.first_from(self, edit column: Column, row: Int) -> Tile? {
 spec fn Cover.is_from(self, tile: Tile, position: Int, row: Int) -> Bool {
   @columns.position_of(tile.x) is some(at) and (at > position or (at == position and tile.y >= row))
 }
+
+// Returns how many tiles the cover has.
+pub fn Cover.count(self) -> Int {
+  var total = 0, x = 0
+  while x < grid.tiles_across(@columns.zoom) {
+    band = @band_from(x)
+    total += band.size() * @rows_under_boxes(x).count()
+    x = band.last + 1
+  }
+
+  total
+}
+
+// Returns the columns from this one on that are under just the same boxes.
+fn Cover.band_from(self, x: Int) -> Span {
+  var last = grid.tiles_across(@columns.zoom) - 1
+  for block in @blocks {
+    if block.columns.first > x { last = min(last, block.columns.first - 1) }
+    if block.columns.last >= x { last = min(last, block.columns.last) }
+  }
+
+  Span { first: x, last }
+}

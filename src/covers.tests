@@ -84,6 +84,7 @@ test "pages of any size hold each tile of the cover once" (seed: u64) {
   }
 
   expect Set.of(tiles.map(tile => tile.x)).size == cover.columns.count
+  expect cover.count() == tiles.size
 }
 
 // These are the usual formulas for a tile, before they're rounded down.

@@ -301,12 +301,37 @@ test "a harbour on the seam is listed and fetched at both ends of the map, at a 
   })
 }
 
+const world =
+  "[[-180, -86], [-60, -86], [60, -86], [180, -86], [180, 86], [60, 86], [-60, 86], [-180, 86]]"
+
 test "README.md's polygon covers the whole map" {
-  world =
-    "[[-180, -86], [-60, -86], [60, -86], [180, -86], [180, 86], [60, 86], [-60, 86], [-180, 86]]"
   with_server(() => {
-    cover = anonymous().get("/regions/{add_region(world).text_at("id")}/cover/3")
+    path = "/regions/{add_region(world).text_at("id")}"
+    cover = anonymous().get("{path}/cover/3")
     expect cover.int_at("columns") == 8 and cover.int_at("tiles.size") == 64
+    expect anonymous().get("{path}/count/30").body
+      == `{"columns":1073741824,"tiles":1152921504606846976}`
+  })
+}
+
+test "a count needs a region and a zoom that exist, like a cover" {
+  with_server(() => {
+    id = add_region(lane).text_at("id")
+    for (region, zoom) in [("nobody", "2"), (id[..], "31"), (id[..], "-1"), (id[..], "x")] {
+      count = anonymous().get("/regions/{region}/count/{zoom}")
+      expect count.status() == 404
+      expect count.body == anonymous().get("/regions/{region}/cover/{zoom}").body
+    }
+  })
+}
+
+test "a count is given during a pause, and calls nobody"
+    with Peers = FakeUpstream { pauses: [600s] } {
+  with_server(() => {
+    path = "/regions/{add_region(lane).text_at("id")}"
+    expect anonymous().get("/tiles/3/0/0").status() == 503
+    expect anonymous().get("{path}/count/10").body == `{"columns":279,"tiles":13962}`
+    expect Peers.calls.size == 1
   })
 }
 

@@ -8,11 +8,13 @@ import server/verbs { Verbs }
 import ./allowance { Allowance }
 import ./covers { Cover }
 import ./grid { Tile, Zoom }
+import ./polygons { Polygon }
 import ./regions
 import ./upstream { Image, TileCache }
 
 pub fn add_routes(edit router: http.Router<()>) {
   router.read("GET /regions/:id/cover/:zoom", list_cover)
+  router.read("GET /regions/:id/count/:zoom", count_cover)
 
   // These wait for the upstream, and a page of the largest tiles is 45 MB of JSON.
   router.with(http.Options { time_limit: 30s, cpu: 1s }, group => {
@@ -54,6 +56,18 @@ fn list_cover(
   wanted: WantedList,
 ) -> TilePage<Tile> {
   page_of_cover(request, id, zoom, wanted.from, wanted.limit)
+}
+
+data TileCount is Json { columns: Int, tiles: Int }
+
+fn count_cover(_: Anyone, request: Request, id: Str, zoom: Zoom) -> TileCount {
+  polygon = regions.find(request, id).polygon
+  request.compute(() => count_of(polygon, zoom))
+}
+
+fn count_of(polygon: Polygon, zoom: Zoom) -> TileCount {
+  cover = Cover.of(polygon, zoom)
+  TileCount { columns: cover.columns.count, tiles: cover.count() }
 }
 
 type BatchSize = Int where 1 <= it <= 32
