@@ -53,6 +53,21 @@ fn with_bulge(
   range
 }
 
+// A great circle that misses the poles. At any longitude, the tangent of its latitude is
+// `cos_part` times the longitude's cosine, plus `sin_part` times its sine.
+pub data Circle { cos_part: F64, sin_part: F64 }
+
+pub const equator = Circle { cos_part: 0.0, sin_part: 0.0 }
+
+// The arc mustn't run along a meridian.
+pub fn circle_through(from: Point, to: Point) -> Circle {
+  (x, y, z) = normal(from, to)
+  Circle {
+    cos_part: (y * sin(from.lon) - x * cos(from.lon)) / z,
+    sin_part: -(x * sin(from.lon) + y * cos(from.lon)) / z,
+  }
+}
+
 // Whether the ends are over 150 degrees apart. Moving one of them then moves the middle of the arc
 // by twice as much or more, with no limit as they near 180.
 pub fn is_nearly_half_a_circle(from: Point, to: Point) -> Bool {

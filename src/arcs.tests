@@ -96,3 +96,16 @@ test "the area from the equator has a sign" {
   expect area_from_equator(at(90.0, 45.0), at(0.0, 0.0)).is_near(-pi / 4.0, 1e-12)
   expect area_from_equator(at(135.0, 0.0), at(-135.0, -45.0)).is_near(-pi / 4.0, 1e-12)
 }
+
+test "an arc's circle holds it, however close or nearly opposite its ends are" (seed: u64) {
+  var rng = random.new(seed)
+  small = model.random_small_ring(edit rng, reach: random_scale(edit rng, 6))
+  for (from, to) in model.edges_of(small) + model.edges_of(model.random_long_triangle(edit rng)) {
+    if (to.lon - from.lon) % half_turn == 0 or from.is_pole() or to.is_pole() { continue }
+    circle = circle_through(from, to)
+    axis = model.Vector { x: circle.cos_part, y: circle.sin_part, z: -1.0 }
+
+    // That's a hundredth of the margin that a shape is given.
+    expect Arc(from, to).walk(8).all(place => place.dot(axis).abs() < 1e-14 * axis.dot(axis).sqrt())
+  }
+}
