@@ -1,8 +1,9 @@
-import math { pi }
 import random
 import ./exact { Arc }
 import ./globe { Point }
-import ./model { edges_of, random_point, random_ring, random_scale, random_small_ring, ring }
+import ./model {
+  column_at, edges_of, random_point, random_ring, random_scale, random_small_ring, ring, row_at,
+}
 
 fn cover_of(positions: [(F64, F64)], zoom: Zoom) -> Cover {
   Cover.of(Polygon.of(ring(positions)), zoom)
@@ -85,14 +86,6 @@ test "pages of any size hold each tile of the cover once" (seed: u64) {
 
   expect Set.of(tiles.map(tile => tile.x)).size == cover.columns.count
   expect cover.count() == tiles.size
-}
-
-// These are the usual formulas for a tile, before they're rounded down.
-fn column_at(lon: F64, zoom: Zoom) -> F64 { (lon + 180.0) / 360.0 * F64(1 << zoom) }
-
-fn row_at(lat: F64, zoom: Zoom) -> F64 {
-  angle = lat.clamp(-85.05112877, 85.05112877).to_radians()
-  (1.0 - (angle.tan() + 1.0 / angle.cos()).ln() / pi) / 2.0 * F64(1 << zoom)
 }
 
 // A place on a border may be on the tile at either side.

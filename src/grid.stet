@@ -111,6 +111,11 @@ pub fn row_span(zoom: Zoom, south: Latitude, north: Latitude) -> Span {
   span_between(zoom, min(depth(north), map_depth - 1), depth(south), map_depth)
 }
 
+// Returns the row of the latitude that has this tangent.
+pub fn row_at(zoom: Zoom, tangent: F64) -> Int {
+  min(mercator.depth_at_tangent(tangent), map_depth - 1) >> (mercator.depth_bits - zoom)
+}
+
 fn span_between(zoom: Zoom, start: Int, end: Int, size: Int) -> Span {
   require size >= 1 << 30
   claim result.fits(zoom, start, end, size)

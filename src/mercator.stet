@@ -17,11 +17,17 @@ pub fn height(lat: Latitude) -> F64 {
 }
 
 // So many steps from the map's top to its bottom that `depth` rounds nothing.
-pub const map_depth = 1 << 54
+pub const depth_bits = 54
+pub const map_depth = 1 << depth_bits
 pub type Depth = Int where 0 <= it <= map_depth
 
 // Returns how far down the map a latitude is. It's a whole number, so finding its row is exact.
 pub fn depth(lat: Latitude) -> Depth {
   ((1.0 - height(lat)) / 2.0 * F64(map_depth)).to_int(0, map_depth)
     else panic("a height is on the map")
+}
+
+// The same, for the latitude that has this tangent.
+pub fn depth_at_tangent(tangent: F64) -> Depth {
+  ((1.0 - tangent.asinh() / pi) / 2.0 * F64(map_depth)).to_int_clamped(0, map_depth)
 }

@@ -1,5 +1,6 @@
 // A plain model of the globe for tests. It works on vectors in space, and calls none of the code
 // that it checks.
+import math { pi }
 import random
 import ./globe { Point }
 
@@ -30,6 +31,14 @@ pub fn Vector.cross(self, other: Vector) -> Vector {
     y: @z * other.x - @x * other.z,
     z: @x * other.y - @y * other.x,
   }
+}
+
+// These are the usual formulas for a tile, before they're rounded down.
+pub fn column_at(lon: F64, zoom: Int) -> F64 { (lon + 180.0) / 360.0 * F64(1 << zoom) }
+
+pub fn row_at(lat: F64, zoom: Int) -> F64 {
+  angle = lat.clamp(-85.05112877, 85.05112877).to_radians()
+  (1.0 - (angle.tan() + 1.0 / angle.cos()).ln() / pi) / 2.0 * F64(1 << zoom)
 }
 
 pub fn ring(positions: [(F64, F64)]) -> List<Point> { positions.map(((lon, lat)) => at(lon, lat)) }

@@ -2,7 +2,7 @@
 import ./grid { Span }
 
 // The spans go from north to south, with a gap between each and the next.
-pub type Rows { spans: List<Span> = [] }
+pub type Rows { pub readonly spans: List<Span> = [] }
   claim every j in 0..@spans.size {
     every i in 0..j { @spans[i].last + 1 < @spans[j].first }
   }
