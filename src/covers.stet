@@ -1,4 +1,5 @@
-// The tiles that cover a polygon, which are those under its pieces' boxes.
+// The tiles that cover a polygon: those under its pieces' boxes, or just the ones of those that it
+// touches.
 import ./cutting
 import ./footprints { takes, takes_column, takes_row }
 import ./globe { half_turn }
@@ -6,10 +7,13 @@ import ./grid { Columns, Span, Tile, Zoom }
 import ./pieces { Bounds, Piece }
 import ./polygons { Polygon }
 import ./rows { Rows }
+import ./shapes { Shape }
+
+pub type Fit = box | shape
 
 // Its tiles are in order by column from the west, and then by row from the north. There can be far
-// too many to list, so each is found from the one before.
-pub type Cover { pub readonly columns: Columns, blocks: List<Block> }
+// too many to list, so each is found from the one before. A box cover has no `shape`.
+pub type Cover { pub readonly columns: Columns, blocks: List<Block>, shape: Shape? = none }
   claim every block in @blocks { block.is_within(@columns) }
 
 // The tiles under one piece's box. Blocks can overlap, and are kept in order of their first rows.
@@ -36,13 +40,20 @@ spec fn Block.is_within(self, columns: Columns) -> Bool {
     and every x in @columns.first..=@columns.last { columns.position_of(x) is not none }
 }
 
-pub fn Cover.of(polygon: Polygon, zoom: Zoom) -> Cover {
+pub fn Cover.of(polygon: Polygon, zoom: Zoom, fit: Fit) -> Cover {
   claim every tile: Tile {
     result.has(tile)
-      == (tile.z == zoom and any piece in cutting.cut(polygon) { takes(piece.bounds, tile) })
+      == (tile.z == zoom
+        and any piece in cutting.cut(polygon) { takes(piece.bounds, tile) }
+        and (fit is :box or Shape.of(polygon.outline(), zoom).rows_in(tile.x).has(tile.y)))
   }
 
-  Cover.under(cutting.cut(polygon), polygon.outline().extent().west, zoom)
+  outline = polygon.outline()
+  boxes = Cover.under(cutting.cut(polygon), outline.extent().west, zoom)
+  match fit {
+    :box => boxes
+    :shape => Cover { ..boxes, shape: Shape.of(outline, zoom) }
+  }
 }
 
 // Its columns start at `west`.
@@ -77,6 +88,7 @@ pub fn Cover.has(self, tile: Tile) -> Bool {
   tile.z == @columns.zoom
     and @columns.position_of(tile.x) is not none
     and @is_under_box(tile.x, tile.y)
+    and (@shape is not some(shape) or shape.rows_in(tile.x).has(tile.y))
 }
 
 fn Cover.is_under_box(self, x: Int, y: Int) -> Bool {
@@ -168,7 +180,10 @@ fn Cover.position_of(self, tile: Tile) -> Size {
 data Column { position: Size, rows: Rows }
 
 fn Cover.column_at(self, position: Size) -> Column {
-  Column { position, rows: @rows_under_boxes(@columns.at(position)) }
+  x = @columns.at(position)
+  var rows = @rows_under_boxes(x)
+  if @shape is some(shape) { rows = rows.shared_with(shape.rows_in(x)) }
+  Column { position, rows }
 }
 
 // Returns the first tile from this row on, in this column or else a later one, and moves `column`

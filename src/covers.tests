@@ -4,9 +4,10 @@ import ./globe { Point }
 import ./model {
   column_at, edges_of, random_point, random_ring, random_scale, random_small_ring, ring, row_at,
 }
+import ./touching { Ground }
 
-fn cover_of(positions: [(F64, F64)], zoom: Zoom) -> Cover {
-  Cover.of(Polygon.of(ring(positions)), zoom)
+fn cover_of(positions: [(F64, F64)], zoom: Zoom, fit: Fit = :box) -> Cover {
+  Cover.of(Polygon.of(ring(positions)), zoom, fit)
 }
 
 fn Cover.all(self) -> List<(Int, Int)> { @page(none, 10_000).tiles.map(tile => (tile.x, tile.y)) }
@@ -38,7 +39,7 @@ test "a tile that only the last millimetres before the seam are on is in the cov
   sliver = [(179.9999998, 0.0), (-179.9999992, side * 0.0000017), (-179.9999992, 0.0)]
   rows = if side > 0.0 { [(1 << 29) - 2, (1 << 29) - 1] } else { [1 << 29, (1 << 29) + 1] }
   last_column = (1 << 30) - 1
-  expect cover_of(sliver, 30).all().filter(tile => tile.0 == last_column)
+  expect cover_of(sliver, 30, each(Fit.all)).all().filter(tile => tile.0 == last_column)
     == rows.map(row => (last_column, row))
 }
 
@@ -50,18 +51,65 @@ test "an edge that meets the seam on the equator doesn't take the row beyond it"
 
 test "a spike along a cut is in the cover, even at the region's eastern end" {
   mast = [(175.0, 1.0), (-175.0, 1.0), (180.0, 4.0), (180.0, 50.0), (180.0, 4.0)]
-  expect cover_of(mast, 3).all() == [(7, 3), (0, 2), (0, 3)]
+  expect cover_of(mast, 3, each(Fit.all)).all() == [(7, 3), (0, 2), (0, 3)]
 
   at_the_end = [(170.0, 1.0), (-90.0, 2.0), (0.0, 1.0), (0.0, -9.0), (0.0, 1.0), (-90.0, 1.0)]
-  expect cover_of(at_the_end, 2).all() == [(3, 1), (0, 1), (1, 1), (2, 1), (2, 2)]
+  expect cover_of(at_the_end, 2, each(Fit.all)).all() == [(3, 1), (0, 1), (1, 1), (2, 1), (2, 2)]
 }
 
 test "a corner on a pole is covered between its edges' meridians, whatever its own longitude" {
   expect cover_of([(-50.0, 89.9), (20.0, 90.0), (-40.0, 89.8)], 3).all() == [(2, 0), (3, 0)]
 }
 
+test "a shape follows an edge's bulge" {
+  band = [(-60.0, 60.0), (60.0, 60.0), (60.0, 61.0), (-60.0, 61.0)]
+  expect cover_of(band, 4).all().size == 18
+  expect cover_of(band, 4, :shape).all()
+    == [(5, 3), (5, 4), (6, 3), (7, 2), (7, 3), (8, 2), (8, 3), (9, 3), (10, 3), (10, 4)]
+}
+
+test "a shape round a pole holds that pole" {
+  cap = [(10.0, 65.0), (130.0, 65.0), (-110.0, 65.0)]
+  box = cover_of(cap, 3).all()
+  shape = cover_of(cap, 3, :shape).all()
+  expect box.size == 24 and shape.size == 19
+  expect shape == box.filter(((x, y)) => y <= 1 or (y == 2 and x is 1 | 4 | 6))
+}
+
+test "what's beyond the map's top is on its top row, at the longitudes where it lies" {
+  arm = [(10.0, 70.0), (20.0, 70.0), (20.0, 87.0), (100.0, 87.0), (100.0, 88.0), (10.0, 88.0)]
+  expect cover_of(arm, 3).all().size == 6
+  expect cover_of(arm, 3, :shape).all() == [(4, 0), (4, 1), (5, 0), (6, 0)]
+}
+
+test "ground that's wound round twice is inside, but once each way cancels" {
+  var loops: List<(F64, F64)> = [
+    (-50.0, -50.0),
+    (50.0, -50.0),
+    (50.0, 50.0),
+    (-50.0, 50.0),
+    (-50.0, -50.0),
+  ]
+  loops.extend([(-30.0, -30.0), (30.0, -30.0), (30.0, 30.0), (-30.0, 30.0), (-30.0, -30.0)])
+  box = cover_of(loops, 4).all()
+  expect box.size == 48 and box.all(((x, y)) => 5 <= x <= 10 and 4 <= y <= 11)
+
+  twice = cover_of(loops, 4, :shape).all()
+  expect twice.size == 44 and twice == box.filter(((x, y)) => not (x is 5 | 10 and y is 4 | 11))
+
+  loops.swap(6, 8)
+  canceled = cover_of(loops, 4, :shape).all()
+  expect canceled.size == 40
+    and canceled == twice.filter(((x, y)) => not (x is 7 | 8 and y is 7 | 8))
+}
+
+test "a shape whose edges are on tiles' borders takes no tile that its box doesn't" {
+  octant = [(0.0, 0.0), (90.0, 0.0), (0.0, 90.0)]
+  expect cover_of(octant, 2, :shape).all() == [(2, 0), (2, 1)]
+}
+
 test "a page of the deepest zoom costs no more than its own tiles" {
-  cover = cover_of([(0.0, 10.0), (120.0, 10.0), (-120.0, 10.0)], 30)
+  cover = cover_of([(0.0, 10.0), (120.0, 10.0), (-120.0, 10.0)], 30, each(Fit.all))
   expect cover.columns.count == 1 << 30
   expect cover.page(none, 2).next == Tile { z: 30, x: 0, y: 2 }
 }
@@ -69,7 +117,9 @@ test "a page of the deepest zoom costs no more than its own tiles" {
 test "pages of any size hold each tile of the cover once" (seed: u64) {
   var rng = random.new(seed)
   zoom = rng.below(5)
-  cover = Cover.of(Polygon.of(random_ring(edit rng)) catch _ { return }, zoom)
+  polygon = Polygon.of(random_ring(edit rng)) catch _ { return }
+  fit = each(Fit.all)
+  (cover, ground) = (Cover.of(polygon, zoom, fit), Ground(polygon))
 
   var page = cover.page(none, 1), tiles = copy page.tiles
   while page.next is some(from) {
@@ -79,13 +129,18 @@ test "pages of any size hold each tile of the cover once" (seed: u64) {
 
   for x in 0..1 << zoom {
     for y in 0..1 << zoom {
-      expected = if cover.is_under_box(x, y) { 1 } else { 0 }
-      expect tiles.count(tile => tile == Tile { z: zoom, x, y }) == expected
+      tile = Tile { z: zoom, x, y }
+      is_listed = match fit {
+        :box => cover.is_under_box(x, y)
+        :shape => ground.touches(tile) else (cover.is_under_box(x, y) and cover.has(tile))
+      }
+
+      expect tiles.count(other => other == tile) == Int(is_listed) and cover.has(tile) == is_listed
     }
   }
 
   expect Set.of(tiles.map(tile => tile.x)).size == cover.columns.count
-  expect cover.count() == tiles.size
+  if fit is :box { expect cover.count() == tiles.size }
 }
 
 // A place on a border may be on the tile at either side.
@@ -94,7 +149,10 @@ fn Cover.shows(self, place: model.Vector) -> Bool {
 
   // A pole has no longitude of its own, so any tile in the row at that edge shows it.
   if place.x.hypot(place.y) < 1e-14 {
-    return @blocks.any(block => block.rows.has(if place.z > 0.0 { 0 } else { across - 1 }))
+    y = if place.z > 0.0 { 0 } else { across - 1 }
+    return @blocks.any(block => {
+      [block.columns.first, block.columns.last].any(x => @has(Tile { z: @columns.zoom, x, y }))
+    })
   }
 
   x = column_at(place.lon(), @columns.zoom)
@@ -109,7 +167,7 @@ fn Cover.shows(self, place: model.Vector) -> Bool {
 test "every point of a polygon's edges is on a tile of its cover" (seed: u64) {
   var rng = random.new(seed)
   corners = List.filled_by(3 + rng.below(5), _ => random_point(edit rng))
-  cover = Cover.of(Polygon.of(corners), rng.below(13))
+  cover = Cover.of(Polygon.of(corners), rng.below(13), each(Fit.all))
   for (from, to) in edges_of(corners) {
     expect Arc(from, to).walk(50).all(place => cover.shows(place))
   }
@@ -118,11 +176,25 @@ test "every point of a polygon's edges is on a tile of its cover" (seed: u64) {
 test "every point inside a piece is on a tile of the cover" (seed: u64) {
   var rng = random.new(seed)
   polygon = Polygon.of(random_ring(edit rng)) catch _ { return }
-  cover = Cover.of(polygon, rng.below(13))
+  cover = Cover.of(polygon, rng.below(13), :box)
   for piece in cutting.cut(polygon) {
     for _ in 0..40 {
       point = random_point(edit rng)
       if model.winding(piece.corners, point) != 0 { expect cover.shows(model.vector_of(point)) }
+    }
+  }
+}
+
+test "every point that the pieces wind round, all told, is on a tile of the shape cover" (
+  seed: u64,
+) {
+  var rng = random.new(seed)
+  polygon = Polygon.of(random_ring(edit rng)) catch _ { return }
+  (cover, pieces) = (Cover.of(polygon, rng.below(31), :shape), cutting.cut(polygon))
+  for _ in 0..40 {
+    point = random_point(edit rng)
+    if pieces.sum(piece => model.winding(piece.corners, point)) != 0 {
+      expect cover.shows(model.vector_of(point))
     }
   }
 }
@@ -132,8 +204,9 @@ test "every point of a small region's edges is on a tile of its cover, at a deep
   corners = random_small_ring(edit rng, reach: random_scale(edit rng, 6))
   polygon = Polygon.of(corners) catch _ { return }
   places = edges_of(corners).flat_map(((from, to)) => Arc(from, to).walk(20))
+  fit = each(Fit.all)
   for zoom in [13 + rng.below(17), 30] {
-    cover = Cover.of(polygon, zoom)
+    cover = Cover.of(polygon, zoom, fit)
     expect places.all(place => cover.shows(place))
   }
 }
@@ -159,7 +232,7 @@ test "a small region's list has each column of its span, and no row that it does
   var rng = random.new(seed)
   zoom = rng.between(13, 30)
   corners = random_small_ring(edit rng, reach: rng.between(1, 12) << (30 - zoom))
-  cover = Cover.of(Polygon.of(corners) catch _ { return }, zoom)
+  cover = Cover.of(Polygon.of(corners) catch _ { return }, zoom, each(Fit.all))
   page = cover.page(none, 100_000)
   expect page.next is none
 

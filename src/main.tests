@@ -272,10 +272,10 @@ test "a region's cover is listed in pages, from west to east across the seam" {
 }
 
 // Returns the tiles of every page, as "x/y".
-fn follow_pages(path: Str, limit: Int) -> List<Text> {
+fn follow_pages(path: Str, limit: Int, fit: Str = "box") -> List<Text> {
   var tiles = List<Text>(), from = ""
   loop {
-    page = anonymous().get("{path}?limit={limit}&from={from}")
+    page = anonymous().get("{path}?fit={fit}&limit={limit}&from={from}")
     for at in 0..page.int_at("tiles.size") {
       tiles.push("{page.int_at("tiles.{at}.x")}/{page.int_at("tiles.{at}.y")}")
     }
@@ -283,6 +283,64 @@ fn follow_pages(path: Str, limit: Int) -> List<Text> {
     if page.json_at("next") == "null" { return tiles }
     from = page.text_at("next")
   }
+}
+
+const lane_by_shape: List<Text> = ["14/5", "14/6", "15/5", "0/5", "1/5", "2/5", "2/6"]
+
+test "a shape cover is listed in full pages, from one of its own tiles" {
+  with_server(() => {
+    path = "/regions/{add_region(lane).text_at("id")}/cover/4"
+    for limit in [1, 3, 1000] { expect follow_pages(path, limit, "shape") == lane_by_shape }
+    for (from, size, next) in [("", 3, `"4-0-5"`), ("4-0-5", 3, `"4-2-6"`), ("4-2-6", 1, "null")] {
+      page = anonymous().get("{path}?fit=shape&limit=3&from={from}")
+      expect page.int_at("columns") == 5 and page.int_at("tiles.size") == size
+      expect page.json_at("next") == next
+    }
+
+    refusal = anonymous().get("{path}?fit=shape&from=4-15-6")
+    expect refusal.status() == 400 and refusal.text_at("error") == "bad_cursor"
+
+    by_box = anonymous().get("{path}?fit=box&from=4-15-6")
+    expect by_box.status() == 200 and by_box.body == anonymous().get("{path}?from=4-15-6").body
+  })
+}
+
+test "a fit is box or shape, and nothing else" {
+  with_server(() => {
+    path = "/regions/{add_region(lane).text_at("id")}"
+    for route in ["cover", "tiles"] {
+      for fit in ["tight", "", "Shape", "1", "shape%20"] {
+        expect anonymous().get("{path}/{route}/4?fit={fit}").status() == 400
+      }
+    }
+
+    expect Peers.calls.is_empty()
+  })
+}
+
+test "a shape cover at the deepest zoom starts at the region's corner, and not its box's" {
+  with_server(() => {
+    path = "/regions/{add_region(lane).text_at("id")}/cover/30?limit=1"
+    page = anonymous().get("{path}&fit=shape")
+    expect page.int_at("columns") == 292_296_387 and page.int_at("tiles.0.x") == 954_437_176
+    expect 421_643_080 <= page.int_at("tiles.0.y") <= 421_643_086
+    expect anonymous().get(path).int_at("tiles.0.y") == 371_117_251
+  })
+}
+
+test "a shape's tiles spend no call on the rest of its box, and share its copies and its limit" {
+  with_limit(7, 1h, () => {
+    path = "/regions/{add_region(lane).text_at("id")}"
+    page = anonymous().get("{path}/tiles/4?fit=shape")
+    expect page.status() == 200 and page.int_at("tiles.size") == 7 and Peers.calls.size == 7
+    for at, tile in lane_by_shape {
+      expect "{page.int_at("tiles.{at}.x")}/{page.int_at("tiles.{at}.y")}" == tile
+      expect page.text_at("tiles.{at}.image.data") == codec.base64("4/{tile}.png")
+    }
+
+    expect anonymous().get("/tiles/4/0/5").status() == 200
+    expect anonymous().get("{path}/tiles/4").status() == 503 and Peers.calls.size == 7
+  })
 }
 
 test "a harbour on the seam is listed and fetched at both ends of the map, at a deep zoom" {
@@ -307,8 +365,11 @@ const world =
 test "README.md's polygon covers the whole map" {
   with_server(() => {
     path = "/regions/{add_region(world).text_at("id")}"
-    cover = anonymous().get("{path}/cover/3")
-    expect cover.int_at("columns") == 8 and cover.int_at("tiles.size") == 64
+    for query in ["", "?fit=shape"] {
+      cover = anonymous().get("{path}/cover/3{query}")
+      expect cover.int_at("columns") == 8 and cover.int_at("tiles.size") == 64
+    }
+
     expect anonymous().get("{path}/count/30").body
       == `{"columns":1073741824,"tiles":1152921504606846976}`
   })

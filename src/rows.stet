@@ -23,6 +23,20 @@ pub fn Rows.add(edit self, span: Span) {
   }
 }
 
+pub fn Rows.shared_with(self, other: Rows) -> Rows {
+  claim every y: Int { result.has(y) == (@has(y) and other.has(y)) }
+
+  var shared_rows = Rows(), i = 0, j = 0
+  while i < @spans.size and j < other.spans.size {
+    (ours, theirs) = (@spans[i], other.spans[j])
+    (first, last) = (max(ours.first, theirs.first), min(ours.last, theirs.last))
+    if first <= last { shared_rows.add(Span { first, last }) }
+    if ours.last < theirs.last { i += 1 } else { j += 1 }
+  }
+
+  shared_rows
+}
+
 // Returns the first of them from this row on.
 pub fn Rows.first_from(self, row: Int) -> Int? {
   claim if result is some(y) { y >= row and @has(y) }

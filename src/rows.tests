@@ -26,3 +26,12 @@ test "rows agree with a plain list" (ends: List<(Row, Row)>) {
     expect rows.first_from(y) == plain.filter(other => other >= y).min()
   }
 }
+
+test "shared rows are those that both have" (ours: List<(Row, Row)>, theirs: List<(Row, Row)>) {
+  // Long spans would soon fill every row.
+  [a, b] = [ours, theirs].map(ends => {
+    rows_of(in_order(ends.map(((first, more)) => (first, min(first + more % 3, 23)))))
+  }) else panic("there are two")
+
+  for y in 0..24 { expect a.shared_with(b).has(y) == (a.has(y) and b.has(y)) }
+}

@@ -6,7 +6,7 @@ import tasks
 import server/http { Anyone, Request, Response }
 import server/verbs { Verbs }
 import ./allowance { Allowance }
-import ./covers { Cover }
+import ./covers { Cover, Fit }
 import ./grid { Tile, Zoom }
 import ./polygons { Polygon }
 import ./regions
@@ -42,7 +42,7 @@ fn show_tile(_: Anyone, z: Int, x: Int, y: Int) -> Response {
 fn image_of(tile: Tile) -> Image? { settings.Given<TileCache>.get().image(tile) }
 
 type ListSize = Int where 1 <= it <= 1000
-data WantedList is http.Query { from: Text? = none, limit: ListSize = 1000 }
+data WantedList is http.Query { fit: Fit = :box, from: Text? = none, limit: ListSize = 1000 }
 
 // `columns` counts those of the whole cover, and `next` is the `from` of the following page.
 data TilePage<T> { columns: Int, tiles: List<T>, next: Text? }
@@ -55,7 +55,7 @@ fn list_cover(
   zoom: Zoom,
   wanted: WantedList,
 ) -> TilePage<Tile> {
-  page_of_cover(request, id, zoom, wanted.from, wanted.limit)
+  page_of_cover(request, id, zoom, wanted.fit, wanted.from, wanted.limit)
 }
 
 data TileCount is Json { columns: Int, tiles: Int }
@@ -66,12 +66,12 @@ fn count_cover(_: Anyone, request: Request, id: Str, zoom: Zoom) -> TileCount {
 }
 
 fn count_of(polygon: Polygon, zoom: Zoom) -> TileCount {
-  cover = Cover.of(polygon, zoom)
+  cover = Cover.of(polygon, zoom, :box)
   TileCount { columns: cover.columns.count, tiles: cover.count() }
 }
 
 type BatchSize = Int where 1 <= it <= 32
-data WantedBatch is http.Query { from: Text? = none, limit: BatchSize = 16 }
+data WantedBatch is http.Query { fit: Fit = :box, from: Text? = none, limit: BatchSize = 16 }
 
 // `image` is null if the upstream has no such tile.
 data FetchedTile { z: Int, x: Int, y: Int, image: Image? }
@@ -86,7 +86,7 @@ fn fetch_cover(
   zoom: Zoom,
   wanted: WantedBatch,
 ) -> TilePage<FetchedTile> {
-  page = page_of_cover(request, id, zoom, wanted.from, wanted.limit)
+  page = page_of_cover(request, id, zoom, wanted.fit, wanted.from, wanted.limit)
 
   // A page takes only a few places in the line for the upstream, so other viewers get their turns.
   tiles = tasks.map(page.tiles, max_tasks: 4, tile => {
@@ -100,16 +100,23 @@ fn page_of_cover(
   request: Request,
   id: Str,
   zoom: Zoom,
+  fit: Fit,
   from: Text?,
   limit: Size,
 ) -> TilePage<Tile> {
   claim if succeeds {
     any regions.find(_, asked) returned region {
-      asked == id and is_listing(result, Cover.of(region.polygon, zoom), from, limit)
+      asked == id and is_listing(result, Cover.of(region.polygon, zoom, fit), from, limit)
     }
   }
 
-  listing(Cover.of(regions.find(request, id).polygon, zoom), from, limit)
+  polygon = regions.find(request, id).polygon
+  match fit {
+    :box => listing(Cover.of(polygon, zoom, fit), from, limit)
+
+    // This can take long enough to hold up other viewers.
+    :shape => request.compute(() => listing(Cover.of(polygon, zoom, fit), from, limit))
+  }
 }
 
 fn listing(cover: Cover, from: Text?, limit: Size) -> TilePage<Tile> {
