@@ -209,16 +209,25 @@ spec fn Cover.is_from(self, tile: Tile, position: Int, row: Int) -> Bool {
   @columns.position_of(tile.x) is some(at) and (at > position or (at == position and tile.y >= row))
 }
 
-// Returns how many tiles the cover has.
+// Returns how many tiles the cover has. For a shape, ask `shapes.is_too_much_to_count` first.
 pub fn Cover.count(self) -> Int {
   var total = 0, x = 0
   while x < grid.tiles_across(@columns.zoom) {
     band = @band_from(x)
-    total += band.size() * @rows_under_boxes(x).count()
+    total += @count_in(band)
     x = band.last + 1
   }
 
   total
+}
+
+fn Cover.count_in(self, band: Span) -> Int {
+  rows = @rows_under_boxes(band.first)
+  if rows.spans.is_empty() { return 0 }
+  match @shape {
+    none => band.size() * rows.count()
+    some(shape) => shape.count_among(band, rows)
+  }
 }
 
 // Returns the columns from this one on that are under just the same boxes.

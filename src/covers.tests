@@ -140,7 +140,14 @@ test "pages of any size hold each tile of the cover once" (seed: u64) {
   }
 
   expect Set.of(tiles.map(tile => tile.x)).size == cover.columns.count
-  if fit is :box { expect cover.count() == tiles.size }
+  expect cover.count() == tiles.size
+}
+
+test "a count is as many as are listed, when a cover has hundreds of columns" (seed: u64) {
+  var rng = random.new(seed)
+  polygon = Polygon.of(random_ring(edit rng)) catch _ { return }
+  cover = Cover.of(polygon, rng.between(6, 8), each(Fit.all))
+  expect cover.count() == cover.page(none, 1 << 16).tiles.size
 }
 
 // A place on a border may be on the tile at either side.
@@ -234,7 +241,7 @@ test "a small region's list has each column of its span, and no row that it does
   corners = random_small_ring(edit rng, reach: rng.between(1, 12) << (30 - zoom))
   cover = Cover.of(Polygon.of(corners) catch _ { return }, zoom, each(Fit.all))
   page = cover.page(none, 100_000)
-  expect page.next is none
+  expect page.next is none and cover.count() == page.tiles.size
 
   var columns = page.tiles.map(tile => tile.x)
   columns.dedup()

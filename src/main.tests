@@ -276,8 +276,9 @@ fn follow_pages(path: Str, limit: Int, fit: Str = "box") -> List<Text> {
   var tiles = List<Text>(), from = ""
   loop {
     page = anonymous().get("{path}?fit={fit}&limit={limit}&from={from}")
-    for at in 0..page.int_at("tiles.size") {
-      tiles.push("{page.int_at("tiles.{at}.x")}/{page.int_at("tiles.{at}.y")}")
+    listed = json.parse(page.body)
+    for tile in listed.at("tiles").items() {
+      tiles.push("{tile.at("x").int()}/{tile.at("y").int()}")
     }
 
     if page.json_at("next") == "null" { return tiles }
@@ -308,7 +309,7 @@ test "a shape cover is listed in full pages, from one of its own tiles" {
 test "a fit is box or shape, and nothing else" {
   with_server(() => {
     path = "/regions/{add_region(lane).text_at("id")}"
-    for route in ["cover", "tiles"] {
+    for route in ["cover", "tiles", "count"] {
       for fit in ["tight", "", "Shape", "1", "shape%20"] {
         expect anonymous().get("{path}/{route}/4?fit={fit}").status() == 400
       }
@@ -339,7 +340,9 @@ test "a shape's tiles spend no call on the rest of its box, and share its copies
     }
 
     expect anonymous().get("/tiles/4/0/5").status() == 200
-    expect anonymous().get("{path}/tiles/4").status() == 503 and Peers.calls.size == 7
+    expect anonymous().get("{path}/tiles/4").status() == 503
+    expect anonymous().get("{path}/count/4?fit=shape").body == `{"columns":5,"tiles":7}`
+    expect Peers.calls.size == 7
   })
 }
 
@@ -372,6 +375,56 @@ test "README.md's polygon covers the whole map" {
 
     expect anonymous().get("{path}/count/30").body
       == `{"columns":1073741824,"tiles":1152921504606846976}`
+    expect anonymous().get("{path}/count/30?fit=shape").status() == 422
+    expect anonymous().get("{path}/count/31?fit=shape").status() == 404
+  })
+}
+
+test "a count is as many tiles as paging gives, and the same after a restart" {
+  sydney_to_los_angeles = "[[151.3, -34.15], [178.4, -18.35], [-157.9, 21.05], [-118.3, 33.45], "
+    + "[-118.3, 33.95], [-157.9, 21.55], [178.4, -17.85], [151.3, -33.65]]"
+  (polygon, fit, columns, tiles) = each(
+    (lane, "box", 279, 13_962),
+    (lane, "shape", 279, 1543),
+    (sydney_to_los_angeles[..], "box", 258, 31_144),
+    (sydney_to_los_angeles[..], "shape", 258, 891),
+  )
+
+  with_server(() => {
+    path = "/regions/{add_region(polygon).text_at("id")}"
+    count = anonymous().get("{path}/count/10?fit={fit}")
+    expect count.int_at("columns") == columns and count.int_at("tiles") == tiles
+
+    kill()
+    start([])
+    listed = follow_pages("{path}/cover/10", 1000, fit)
+    expect listed.size == tiles and Set.of(listed).size == tiles
+    expect anonymous().get("{path}/count/10?fit={fit}").body == count.body
+  })
+}
+
+test "a lane's shape is counted at zoom 16" {
+  with_server(() => {
+    count = anonymous().get("/regions/{add_region(lane).text_at("id")}/count/16?fit=shape")
+    expect count.int_at("columns") == 17_841 and 4_792_368 <= count.int_at("tiles") <= 4_792_373
+  })
+}
+
+test "a shape that's too much work to count is refused, but its box is counted and it's listed" {
+  with_server(() => {
+    path = "/regions/{add_region(lane).text_at("id")}"
+    refusal = anonymous().get("{path}/count/21?fit=shape")
+    expect refusal.status() == 422 and refusal.text_at("message").contains("try a lower zoom")
+    expect anonymous().get("{path}/count/21").status() == 200
+    expect anonymous().get("{path}/cover/21?fit=shape").status() == 200
+  })
+}
+
+test "a small region's shape is counted at the deepest zoom" {
+  with_server(() => {
+    path = "/regions/{add_region("[[1, 1], [1.00001, 1], [1, 1.00001]]").text_at("id")}"
+    expect anonymous().get("{path}/count/30?fit=shape").int_at("tiles")
+      == follow_pages("{path}/cover/30", 100, "shape").size
   })
 }
 
@@ -392,6 +445,7 @@ test "a count is given during a pause, and calls nobody"
     path = "/regions/{add_region(lane).text_at("id")}"
     expect anonymous().get("/tiles/3/0/0").status() == 503
     expect anonymous().get("{path}/count/10").body == `{"columns":279,"tiles":13962}`
+    expect anonymous().get("{path}/count/10?fit=shape").body == `{"columns":279,"tiles":1543}`
     expect Peers.calls.size == 1
   })
 }

@@ -101,6 +101,11 @@ fn stretched_at_poles(corners: [Point]) -> List<Point> {
   path
 }
 
+// Returns how far the edges go east and west in all. Passing through a pole counts for nothing.
+pub fn Outline.travel(self) -> Int {
+  @edges.sum(edge => if edge.is_along_pole() { 0 } else { edge.sweep.abs() })
+}
+
 // Longitudes that don't wrap. `east` is past 180 degrees if the polygon crosses the seam, and more
 // than a turn from `west` if it winds further than once round the world.
 pub data Extent { west: Int, east: Int } where -half_turn <= west < half_turn and west <= east

@@ -64,3 +64,9 @@ test "an edge over a pole leaves the region on the side of the other corners" {
   expect extent_of([(0.0, 80.0), (180.0, 80.0), (90.0, 60.0)]) == (0.0, 180.0)
   expect extent_of([(0.0, 80.0), (180.0, 80.0), (-90.0, 60.0)]) == (-180.0, 0.0)
 }
+
+test "an outline's travel is east and west together, but not through a pole" {
+  expect outline_of([(170.0, 0.0), (-170.0, 0.0), (175.0, 5.0)]).travel() == 400_000_000
+  expect outline_of([(10.0, 0.0), (40.0, 0.0), (-100.0, 90.0)]).travel() == 300_000_000
+  expect outline_of([(0.0, 80.0), (180.0, 80.0), (90.0, 60.0)]).travel() == half_turn
+}

@@ -1,5 +1,6 @@
 // The tiles that a polygon touches, found a column at a time.
-import ./grid { Span, Zoom }
+import ./globe { full_turn }
+import ./grid { Columns, Span, Zoom }
 import ./polygons { Outline }
 import ./rows { Rows }
 import ./stretches { Stretch }
@@ -40,4 +41,41 @@ fn filled(take strokes: List<Stroke>) -> Rows {
   }
 
   rows
+}
+
+// Returns how many tiles the polygon touches, of those in these columns and rows.
+pub fn Shape.count_among(self, columns: Span, rows: Rows) -> Int {
+  // Halving the columns saves looking through every stretch for each one.
+  near = @near(columns)
+  if columns.size() > 32 {
+    middle = columns.first + columns.size() / 2
+    return near.count_among(Span { first: columns.first, last: middle - 1 }, rows)
+      + near.count_among(Span { first: middle, last: columns.last }, rows)
+  }
+
+  var total = 0
+  for x in columns.first..columns.last + 1 { total += rows.shared_with(near.rows_in(x)).count() }
+  total
+}
+
+// Returns a shape that has the same rows in these columns, and no stretch that misses them.
+fn Shape.near(self, columns: Span) -> Shape {
+  west = stretches.border_lon(@zoom, columns.first)
+  east = stretches.border_lon(@zoom, columns.last + 1)
+  Shape { zoom: @zoom, stretches: @stretches.filter(stretch => stretch.meets(west, east)) }
+}
+
+const max_count_work = 1_500_000
+
+// Counting visits each column, and each edge in each column that it crosses. `travel` is the
+// outline's.
+pub fn is_too_much_to_count(travel: Int, columns: Columns) -> Bool {
+  // An edge goes under half a turn, and a region has 10,000 at most.
+  claim if columns.zoom <= 8 and travel <= 5000 * full_turn { not result }
+  claim if columns.zoom <= 16 and travel <= 20 * full_turn { not result }
+
+  crossed = travel.mul_div(grid.tiles_across(columns.zoom), full_turn, :floor)
+    else panic("a tile is at least a tick across")
+
+  columns.count + crossed > max_count_work
 }

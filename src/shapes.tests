@@ -95,3 +95,11 @@ test "edges that are nearly half a circle, or nearly on a meridian, agree with t
     for zoom in [rng.between(1, 29), 30] { check_along_edges(corners, zoom) }
   }
 }
+
+test "a count is refused when its columns and those that its edges cross are over 1,500,000" {
+  // At this zoom, a turn is 1,024 columns.
+  for (count, is_refused) in [(864, false), (865, true)] {
+    columns = Columns.covering(10, Span { first: 1, last: count })
+    expect is_too_much_to_count(1464 * full_turn, columns) == is_refused
+  }
+}

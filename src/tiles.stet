@@ -10,6 +10,7 @@ import ./covers { Cover, Fit }
 import ./grid { Tile, Zoom }
 import ./polygons { Polygon }
 import ./regions
+import ./shapes
 import ./upstream { Image, TileCache }
 
 pub fn add_routes(edit router: http.Router<()>) {
@@ -58,15 +59,24 @@ fn list_cover(
   page_of_cover(request, id, zoom, wanted.fit, wanted.from, wanted.limit)
 }
 
+data WantedCount is http.Query { fit: Fit = :box }
 data TileCount is Json { columns: Int, tiles: Int }
 
-fn count_cover(_: Anyone, request: Request, id: Str, zoom: Zoom) -> TileCount {
+fn count_cover(_: Anyone, request: Request, id: Str, zoom: Zoom, wanted: WantedCount) -> TileCount {
   polygon = regions.find(request, id).polygon
-  request.compute(() => count_of(polygon, zoom))
+  request.compute(() => count_of(polygon, zoom, wanted.fit))
 }
 
-fn count_of(polygon: Polygon, zoom: Zoom) -> TileCount {
-  cover = Cover.of(polygon, zoom, :box)
+fn count_of(polygon: Polygon, zoom: Zoom, fit: Fit) -> TileCount {
+  cover = Cover.of(polygon, zoom, fit)
+  if fit is :shape and shapes.is_too_much_to_count(polygon.outline().travel(), cover.columns) {
+    fail error.new(
+      422,
+      "this shape is too much work to count, so try a lower zoom",
+      code: "too_much_to_count",
+    )
+  }
+
   TileCount { columns: cover.columns.count, tiles: cover.count() }
 }
 
