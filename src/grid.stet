@@ -116,6 +116,15 @@ pub fn row_at(zoom: Zoom, tangent: F64) -> Int {
   min(mercator.depth_at_tangent(tangent), map_depth - 1) >> (mercator.depth_bits - zoom)
 }
 
+// Returns the tangents of the latitudes at the bottom and the top of these rows.
+pub fn tangents_of(zoom: Zoom, rows: Span) -> (F64, F64) {
+  row_depth = map_depth >> zoom
+  (
+    mercator.tangent_at_depth((rows.last + 1) * row_depth),
+    mercator.tangent_at_depth(rows.first * row_depth),
+  )
+}
+
 fn span_between(zoom: Zoom, start: Int, end: Int, size: Int) -> Span {
   require size >= 1 << 30
   claim result.fits(zoom, start, end, size)

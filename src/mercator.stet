@@ -31,3 +31,10 @@ pub fn depth(lat: Latitude) -> Depth {
 pub fn depth_at_tangent(tangent: F64) -> Depth {
   ((1.0 - tangent.asinh() / pi) / 2.0 * F64(map_depth)).to_int_clamped(0, map_depth)
 }
+
+// Returns the tangent of the latitude at a depth. The map's top and bottom reach the poles.
+pub fn tangent_at_depth(down: Depth) -> F64 {
+  if down == 0 { return F64.infinity() }
+  if down == map_depth { return -F64.infinity() }
+  ((1.0 - F64(down) / F64(map_depth) * 2.0) * pi).sinh()
+}

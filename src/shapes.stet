@@ -3,7 +3,7 @@ import ./globe { full_turn }
 import ./grid { Columns, Span, Zoom }
 import ./polygons { Outline }
 import ./rows { Rows }
-import ./stretches { Stretch }
+import ./stretches { Pass, Stretch }
 
 pub type Shape { zoom: Zoom, stretches: List<Stretch> }
 
@@ -11,21 +11,35 @@ pub fn Shape.of(outline: Outline, zoom: Zoom) -> Shape {
   Shape { zoom, stretches: stretches.of(outline) }
 }
 
-// The rows that a stretch touches in one column, and its winding at that column's western side.
-data Stroke { rows: Span, winding: Int }
-
 // Returns the rows of the column that the polygon touches, even if it's only on their borders.
 pub fn Shape.rows_in(self, x: Int) -> Rows {
   west = stretches.western_border(@zoom, x)
   east = stretches.western_border(@zoom, x + 1)
-  filled(@stretches.filter_map(stretch => {
-    if not stretch.meets(west.lon, east.lon) { return none }
-    (lowest, highest) = stretch.range_between(west, east)
-    Stroke {
-      rows: Span { first: grid.row_at(@zoom, highest), last: grid.row_at(@zoom, lowest) },
-      winding: stretch.winding_beside(west),
+  passes = @stretches.filter_map(stretch => stretch.pass_between(west, east))
+  filled(strokes_of(passes, @zoom))
+}
+
+// The rows that one or more passes touch, and the sum of their windings.
+data Stroke { rows: Span, winding: Int }
+
+// A page is slowest when thousands of edges share a few rows in each of its columns. So in a
+// crowded column a few strokes are remembered, and a pass that's within one is just added to it.
+fn strokes_of(passes: [Pass], zoom: Zoom) -> List<Stroke> {
+  room = if passes.size > 64 { 16 } else { 0 }
+  var strokes = List<Stroke>(), remembered = List<(F64, F64)>()
+  for pass in passes {
+    if remembered.find_where(((low, high)) => low < pass.lowest and pass.highest < high)
+        is some(at) {
+      strokes[at].winding += pass.winding
+      continue
     }
-  }))
+
+    rows = Span { first: grid.row_at(zoom, pass.highest), last: grid.row_at(zoom, pass.lowest) }
+    strokes.push(Stroke { rows, winding: pass.winding })
+    if remembered.size < room { remembered.push(grid.tangents_of(zoom, rows)) }
+  }
+
+  strokes
 }
 
 // No edge is on the rows between two strokes, so they're wholly inside or wholly outside. They're

@@ -50,6 +50,36 @@ test "every tile of a small map agrees with the model" (seed: u64) {
   }
 }
 
+test "a crowded column has the rows that its passes would give one by one" (seed: u64) {
+  var rng = random.new(seed)
+  zoom = rng.below(9)
+  passes = List.filled_by(100, _ => {
+    lowest = (rng.float() * 7.0 - 3.5).sinh()
+    Pass { lowest, highest: lowest + rng.float().powi(8), winding: rng.between(-1, 1) }
+  })
+
+  one_by_one = passes.flat_map(pass => strokes_of([pass], zoom))
+  expect filled(strokes_of(passes, zoom)) == filled(one_by_one)
+}
+
+test "a scribble with crowded columns agrees with the model" (seed: u64) {
+  var rng = random.new(seed)
+
+  // Its edges stay in a few lanes, so that there are rows between them.
+  corners = List.filled_by(90, at => {
+    lane = (at / 30 - 1) * 400_000_000
+    model.random_point_near(edit rng, (at % 2) * 600_000_000, lane, 30_000_000)
+  })
+
+  polygon = Polygon.of(corners)
+  (shape, ground) = (Shape.of(polygon.outline(), 5), Ground(polygon))
+  x = rng.between(15, 22)
+  rows = shape.rows_in(x)
+  for y in 9..23 {
+    if ground.touches(Tile { z: 5, x, y }) is some(touches) { expect rows.has(y) == touches }
+  }
+}
+
 // In the columns around some points of the edges, this checks the tiles beside those points, at the
 // ends of each span of rows, and just beyond them.
 fn check_along_edges(corners: [Point], zoom: Zoom) {

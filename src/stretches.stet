@@ -67,21 +67,21 @@ fn margin_at(tangent: F64) -> F64 { float_error * tangent.hypot(1.0) }
 // Whether any point of it is between these longitudes, or on one of them.
 pub fn Stretch.meets(self, west: Int, east: Int) -> Bool { @west.lon <= east and west <= @east.lon }
 
-// Returns its winding if it crosses the meridian that's just east of this one, or else 0.
-pub fn Stretch.winding_beside(self, meridian: Meridian) -> Int {
-  if @west.lon <= meridian.lon < @east.lon { @winding } else { 0 }
-}
+// The part of a stretch that's in one column, with its lowest and highest tangents. `winding` is
+// the stretch's if it crosses the meridian that's just east of the column's western border.
+pub data Pass { lowest: F64, highest: F64, winding: Int }
 
-// Returns its lowest and highest tangents between two meridians, given that it meets them.
-pub fn Stretch.range_between(self, west: Meridian, east: Meridian) -> (F64, F64) {
+pub fn Stretch.pass_between(self, west: Meridian, east: Meridian) -> Pass? {
+  if not @meets(west.lon, east.lon) { return none }
   entering = if west.lon <= @west.lon { @west.tangent } else { tangent_at(@circle, west) }
   leaving = if east.lon >= @east.lon { @east.tangent } else { tangent_at(@circle, east) }
 
   // On a steep circle the margin is a long way, and could run past the stretch's ends.
-  (
-    (min(entering, leaving) - @circle_margin).clamp(@lowest, @highest),
-    (max(entering, leaving) + @circle_margin).clamp(@lowest, @highest),
-  )
+  Pass {
+    lowest: (min(entering, leaving) - @circle_margin).clamp(@lowest, @highest),
+    highest: (max(entering, leaving) + @circle_margin).clamp(@lowest, @highest),
+    winding: if @west.lon <= west.lon < @east.lon { @winding } else { 0 },
+  }
 }
 
 fn tangent_at(circle: Circle, meridian: Meridian) -> F64 {

@@ -40,6 +40,7 @@ test "the outline crosses each meridian as often going east as going west" (seed
   var rng = random.new(seed)
   stretches = of((Polygon.of(random_ring(edit rng)) catch _ { return }).outline())
   for x in 0..64 {
-    expect stretches.sum(stretch => stretch.winding_beside(western_border(6, x))) == 0
+    (west, east) = (western_border(6, x), western_border(6, x + 1))
+    expect stretches.sum(stretch => stretch.pass_between(west, east)?.winding else 0) == 0
   }
 }

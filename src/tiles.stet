@@ -14,8 +14,11 @@ import ./shapes
 import ./upstream { Image, TileCache }
 
 pub fn add_routes(edit router: http.Router<()>) {
-  router.read("GET /regions/:id/cover/:zoom", list_cover)
-  router.read("GET /regions/:id/count/:zoom", count_cover)
+  // The costliest shapes take longer than a request is usually allowed.
+  router.with(http.Options { cpu: 2s }, group => {
+    group.read("GET /regions/:id/cover/:zoom", list_cover)
+    group.read("GET /regions/:id/count/:zoom", count_cover)
+  })
 
   // These wait for the upstream, and a page of the largest tiles is 45 MB of JSON.
   router.with(http.Options { time_limit: 30s, cpu: 1s }, group => {
