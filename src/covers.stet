@@ -1,12 +1,14 @@
 // The tiles that cover a polygon: those under its pieces' boxes, or just the ones of those that it
 // touches.
+part lemmas/covers
+
 import ./cutting
 import ./footprints { takes, takes_column, takes_row }
 import ./globe { half_turn }
 import ./grid { Columns, Span, Tile, Zoom }
 import ./pieces { Bounds, Piece }
 import ./polygons { Polygon }
-import ./rows { Rows }
+import ./rows { Rows, size_counts_each_row_once }
 import ./shapes { Shape }
 
 pub type Fit = box | shape
@@ -15,6 +17,7 @@ pub type Fit = box | shape
 // too many to list, so each is found from the one before. A box cover has no `shape`.
 pub type Cover { pub readonly columns: Columns, blocks: List<Block>, shape: Shape? = none }
   claim every block in @blocks { block.is_within(@columns) }
+  claim if @shape is some(shape) { shape.zoom == @columns.zoom }
 
 // The tiles under one piece's box. Blocks can overlap, and are kept in order of their first rows.
 data Block { columns: Span, rows: Span }
@@ -42,10 +45,10 @@ spec fn Block.is_within(self, columns: Columns) -> Bool {
 
 pub fn Cover.of(polygon: Polygon, zoom: Zoom, fit: Fit) -> Cover {
   claim every tile: Tile {
-    result.has(tile)
+    result.includes(tile)
       == (tile.z == zoom
         and any piece in cutting.cut(polygon) { takes(piece.bounds, tile) }
-        and (fit is :box or Shape.of(polygon.outline(), zoom).rows_in(tile.x).has(tile.y)))
+        and (fit is :box or Shape.of(polygon.outline(), zoom).touches(tile.x, tile.y)))
   }
 
   outline = polygon.outline()
@@ -59,8 +62,9 @@ pub fn Cover.of(polygon: Polygon, zoom: Zoom, fit: Fit) -> Cover {
 // Its columns start at `west`.
 fn Cover.under(pieces: [Piece], west: Int, zoom: Zoom) -> Cover {
   proved require -half_turn <= west < half_turn
+  claim result.columns.zoom == zoom and result.shape is none
   claim every tile: Tile {
-    result.has(tile) == (tile.z == zoom and any piece in pieces { takes(piece.bounds, tile) })
+    result.includes(tile) == (tile.z == zoom and any piece in pieces { takes(piece.bounds, tile) })
   }
 
   var blocks = pieces.map(piece => Block.under(piece.bounds, zoom))
@@ -85,10 +89,20 @@ fn columns_reaching(blocks: [Block], first: Int, zoom: Zoom) -> Columns {
 }
 
 pub fn Cover.has(self, tile: Tile) -> Bool {
+  claim result == @includes(tile)
+
   tile.z == @columns.zoom
     and @columns.position_of(tile.x) is not none
     and @is_under_box(tile.x, tile.y)
     and (@shape is not some(shape) or shape.rows_in(tile.x).has(tile.y))
+}
+
+pub spec fn Cover.includes(self, tile: Tile) -> Bool {
+  tile.z == @columns.zoom and @columns.position_of(tile.x) is not none and @holds(tile.x, tile.y)
+}
+
+spec fn Cover.holds(self, x: Int, y: Int) -> Bool {
+  @is_under_box(x, y) and (@shape is not some(shape) or shape.touches(x, y))
 }
 
 fn Cover.is_under_box(self, x: Int, y: Int) -> Bool {
@@ -110,7 +124,7 @@ fn Cover.rows_under_boxes(self, x: Int) -> Rows {
 pub data Page { tiles: List<Tile>, next: Tile? }
 
 pub fn Cover.page(self, from: Tile?, limit: Size) -> Page {
-  proved require if from is some(tile) { @has(tile) }
+  proved require if from is some(tile) { @includes(tile) }
   claim @is_page_from(from, result)
   claim every j in 0..result.tiles.size {
     every i in 0..j { @is_before(result.tiles[i], result.tiles[j]) }
@@ -121,7 +135,9 @@ pub fn Cover.page(self, from: Tile?, limit: Size) -> Page {
   var column = @column_at(if from is some(tile) { @position_of(tile) } else { 0 })
   var tiles = List<Tile>(), next = @first_from(edit column, from?.y else 0)
   while tiles.size < limit {
-    invariant if next is some(tile) { @has(tile) and not @is_passed(tile, from) }
+    invariant @has_column(column)
+    invariant if next is some(tile) { tile.x == @columns.at(column.position) }
+    invariant if next is some(tile) { @includes(tile) and not @is_passed(tile, from) }
     invariant every tile: Tile {
       tiles.count_of(tile) == if @is_between(tile, from, next) { 1 } else { 0 }
     }
@@ -136,14 +152,14 @@ pub fn Cover.page(self, from: Tile?, limit: Size) -> Page {
 
 // The page has each of the cover's tiles from `from` up to its `next` once, and nothing else.
 pub spec fn Cover.is_page_from(self, from: Tile?, page: Page) -> Bool {
-  (if page.next is some(next) { @has(next) and not @is_passed(next, from) } else { true })
+  (if page.next is some(next) { @includes(next) and not @is_passed(next, from) } else { true })
     and every tile: Tile {
       page.tiles.count_of(tile) == if @is_between(tile, from, page.next) { 1 } else { 0 }
     }
 }
 
 spec fn Cover.is_between(self, tile: Tile, from: Tile?, next: Tile?) -> Bool {
-  @has(tile) and not @is_passed(tile, from) and (next is none or @is_passed(tile, next))
+  @includes(tile) and not @is_passed(tile, from) and (next is none or @is_passed(tile, next))
 }
 
 spec fn Cover.is_passed(self, tile: Tile, cursor: Tile?) -> Bool {
@@ -172,6 +188,24 @@ pub proof fn pages_give_each_tile_once(cover: Cover, pages: [Page], tile: Tile) 
   }
 }
 
+// And they've had just as many tiles as `count` says.
+pub proof fn pages_list_as_many_as_are_counted(cover: Cover, pages: [Page]) {
+  require pages.size > 0 and cover.is_page_from(none, pages[0])
+  require every at in 1..pages.size {
+    pages[at - 1].next is not none and cover.is_page_from(pages[at - 1].next, pages[at])
+  }
+
+  require pages[pages.size - 1].next is none
+  claim pages.sum(page => page.tiles.size) == cover.size()
+
+  prove every tile: Tile { joined(pages).count_of(tile) == Int(cover.includes(tile)) } by {
+    pages_give_each_tile_once(cover, pages, tile)
+    joining_keeps_counts(pages, tile)
+  }
+
+  a_list_of_each_tile_has_its_size(cover, joined(pages))
+}
+
 fn Cover.position_of(self, tile: Tile) -> Size {
   @columns.position_of(tile.x) else panic("a cover's tile is in one of its columns")
 }
@@ -179,7 +213,15 @@ fn Cover.position_of(self, tile: Tile) -> Size {
 // The column that a page has reached. Finding its rows is costly, so that's done once.
 data Column { position: Size, rows: Rows }
 
+spec fn Cover.has_column(self, column: Column) -> Bool {
+  column.position < @columns.count and every y: Int {
+    column.rows.has(y) == @holds(@columns.at(column.position), y)
+  }
+}
+
 fn Cover.column_at(self, position: Size) -> Column {
+  claim result.position == position and @has_column(result)
+
   x = @columns.at(position)
   var rows = @rows_under_boxes(x)
   if @shape is some(shape) { rows = rows.shared_with(shape.rows_in(x)) }
@@ -189,15 +231,30 @@ fn Cover.column_at(self, position: Size) -> Column {
 // Returns the first tile from this row on, in this column or else a later one, and moves `column`
 // there. A polygon is connected, so no column is empty, and this looks at no more than two.
 fn Cover.first_from(self, edit column: Column, row: Int) -> Tile? {
-  claim if result is some(first) { @has(first) and @is_from(first, old column.position, row) }
+  proved require @has_column(column)
+  claim @has_column(column)
+  claim if result is some(first) { first.x == @columns.at(column.position) }
+  claim if result is some(first) {
+    @includes(first) and @is_from(first, old column.position, row)
+  }
+
   claim every tile: Tile {
-    if @has(tile) and @is_from(tile, old column.position, row) {
+    if @includes(tile) and @is_from(tile, old column.position, row) {
       result is some(first) and not @is_before(tile, first)
     }
   }
 
   var found = column.rows.first_from(row)
   while found is none and column.position + 1 < @columns.count {
+    invariant @has_column(column) and column.position >= old column.position
+    invariant found
+      == column.rows.first_from(if column.position == old column.position { row } else { 0 })
+    invariant every tile: Tile {
+      if @includes(tile) and @is_from(tile, old column.position, row) {
+        @is_from(tile, column.position, 0)
+      }
+    }
+
     column = @column_at(column.position + 1)
     found = column.rows.first_from(0)
   }
@@ -211,8 +268,12 @@ spec fn Cover.is_from(self, tile: Tile, position: Int, row: Int) -> Bool {
 
 // Returns how many tiles the cover has. For a shape, ask `shapes.is_too_much_to_count` first.
 pub fn Cover.count(self) -> Int {
+  claim result == @size()
+
   var total = 0, x = 0
   while x < grid.tiles_across(@columns.zoom) {
+    invariant 0 <= x <= 1 << @columns.zoom and total == @size_of_columns(0, x)
+
     band = @band_from(x)
     total += @count_in(band)
     x = band.last + 1
@@ -221,17 +282,57 @@ pub fn Cover.count(self) -> Int {
   total
 }
 
-fn Cover.count_in(self, band: Span) -> Int {
-  rows = @rows_under_boxes(band.first)
-  if rows.spans.is_empty() { return 0 }
-  match @shape {
-    none => band.size() * rows.count()
-    some(shape) => shape.count_among(band, rows)
+pub spec fn Cover.size(self) -> Int { @size_of_columns(0, 1 << @columns.zoom) }
+
+spec fn Cover.size_of_columns(self, from: Int, to: Int) -> Int {
+  range_list(from, to).sum(x => @size_of_column(x))
+}
+
+spec fn Cover.size_of_column(self, x: Int) -> Int {
+  range_list(0, 1 << @columns.zoom).count(y => @holds(x, y))
+}
+
+spec fn Cover.is_band(self, band: Span) -> Bool {
+  0 <= band.first and band.last < 1 << @columns.zoom and every block in @blocks {
+    every x in band.first..band.last + 1 { block.columns.has(x) == block.columns.has(band.first) }
   }
+}
+
+fn Cover.count_in(self, band: Span) -> Int {
+  proved require @is_band(band)
+  claim result == @size_of_columns(band.first, band.last + 1)
+
+  rows = @rows_under_boxes(band.first)
+  spec xs = range_list(band.first, band.last + 1)
+  spec ys = range_list(0, 1 << @columns.zoom)
+  prove rows.are_within(1 << @columns.zoom)
+  prove every x in xs {
+    every y: Int { @is_under_box(x, y) == rows.has(y) }
+  }
+
+  if @shape is some(shape) and not rows.spans.is_empty() {
+    prove every x in xs { @size_of_column(x) == shape.touched_among(x, rows) } by {
+      count_same(ys, y => @holds(x, y), y => rows.has(y) and shape.touches(x, y))
+    }
+
+    return shape.count_among(band, rows)
+  }
+
+  each_column = rows.count()
+  proof size_counts_each_row_once(rows, 1 << @columns.zoom)
+  prove every x in xs { @size_of_column(x) == each_column } by {
+    count_same(ys, y => @holds(x, y), y => rows.has(y))
+  }
+
+  proof sum_bounds(xs, x => @size_of_column(x), each_column, each_column)
+  band.size() * each_column
 }
 
 // Returns the columns from this one on that are under just the same boxes.
 fn Cover.band_from(self, x: Int) -> Span {
+  proved require 0 <= x < 1 << @columns.zoom
+  claim result.first == x and @is_band(result)
+
   var last = grid.tiles_across(@columns.zoom) - 1
   for block in @blocks {
     if block.columns.first > x { last = min(last, block.columns.first - 1) }

@@ -84,6 +84,27 @@ pub fn Stretch.pass_between(self, west: Meridian, east: Meridian) -> Pass? {
   }
 }
 
+// Leaving out the stretches that miss some columns makes no difference to any of those columns.
+pub proof fn others_make_no_pass(
+  all: [Stretch],
+  from: Int,
+  to: Int,
+  west: Meridian,
+  east: Meridian,
+) {
+  require from <= west.lon and east.lon <= to
+  claim identical(
+    all
+      .filter(stretch => stretch.meets(from, to))
+      .filter_map(stretch => stretch.pass_between(west, east)),
+    all.filter_map(stretch => stretch.pass_between(west, east)),
+  )
+
+  if all.size > 0 {
+    others_make_no_pass(all[..all.size - 1], from, to, west, east)
+  }
+}
+
 fn tangent_at(circle: Circle, meridian: Meridian) -> F64 {
   circle.cos_part * meridian.cos + circle.sin_part * meridian.sin
 }

@@ -71,6 +71,13 @@ fn count_cover(_: Anyone, request: Request, id: Str, zoom: Zoom, wanted: WantedC
 }
 
 fn count_of(polygon: Polygon, zoom: Zoom, fit: Fit) -> TileCount {
+  claim if succeeds {
+    result.tiles == Cover.of(polygon, zoom, fit).size()
+      and result.columns == Cover.of(polygon, zoom, fit).columns.count
+  }
+
+  claim if fit is :box { succeeds }
+
   cover = Cover.of(polygon, zoom, fit)
   if fit is :shape and shapes.is_too_much_to_count(polygon.outline().travel(), cover.columns) {
     fail error.new(
@@ -117,9 +124,19 @@ fn page_of_cover(
   from: Text?,
   limit: Size,
 ) -> TilePage<Tile> {
-  claim if succeeds {
+  claim if succeeds and fit is :box {
     any regions.find(_, asked) returned region {
       asked == id and is_listing(result, Cover.of(region.polygon, zoom, fit), from, limit)
+    }
+  }
+
+  // A proof can't follow a result back out of `compute`, so for a shape it ends at what's listed.
+  claim before listing(cover, start, size) {
+    any regions.find(_, asked) returned region {
+      asked == id
+        and identical(cover, Cover.of(region.polygon, zoom, fit))
+        and start == from
+        and size == limit
     }
   }
 
@@ -156,13 +173,20 @@ spec fn is_listing(reply: TilePage<Tile>, cover: Cover, from: Text?, limit: Size
 
 fn cursor_of(tile: Tile) -> Text { "{tile.z}-{tile.x}-{tile.y}" }
 
-fn read_cursor(cover: Cover, cursor: Str) -> Tile? {
+fn tile_named(cursor: Str) -> Tile? {
   [z, x, y] = cursor.split('-').list() else return none
-  tile = try Tile.at(try z.to_int(), try x.to_int(), try y.to_int())
+  Tile.at(try z.to_int(), try x.to_int(), try y.to_int())
+}
+
+fn read_cursor(cover: Cover, cursor: Str) -> Tile? {
+  tile = try tile_named(cursor)
   if cover.has(tile) { tile } else { none }
 }
 
 pub proof fn a_cursor_reads_back(cover: Cover, tile: Tile) {
-  require cover.has(tile)
-  claim read_cursor(cover, cursor_of(tile)) == tile
+  require cover.includes(tile)
+  claim tile_named(cursor_of(tile)) == tile
+
+  // Finding a shape's rows isn't proved to return.
+  claim if read_cursor(cover, cursor_of(tile)) returns found { found == tile }
 }
