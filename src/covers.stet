@@ -135,7 +135,6 @@ pub fn Cover.page(self, from: Tile?, limit: Size) -> Page {
   var column = @column_at(if from is some(tile) { @position_of(tile) } else { 0 })
   var tiles = List<Tile>(), next = @first_from(edit column, from?.y else 0)
   while tiles.size < limit {
-    invariant @has_column(column)
     invariant if next is some(tile) { tile.x == @columns.at(column.position) }
     invariant if next is some(tile) { @includes(tile) and not @is_passed(tile, from) }
     invariant every tile: Tile {
@@ -305,7 +304,6 @@ fn Cover.count_in(self, band: Span) -> Int {
   rows = @rows_under_boxes(band.first)
   spec xs = range_list(band.first, band.last + 1)
   spec ys = range_list(0, 1 << @columns.zoom)
-  prove rows.are_within(1 << @columns.zoom)
   prove every x in xs {
     every y: Int { @is_under_box(x, y) == rows.has(y) }
   }
@@ -320,10 +318,6 @@ fn Cover.count_in(self, band: Span) -> Int {
 
   each_column = rows.count()
   proof size_counts_each_row_once(rows, 1 << @columns.zoom)
-  prove every x in xs { @size_of_column(x) == each_column } by {
-    count_same(ys, y => @holds(x, y), y => rows.has(y))
-  }
-
   proof sum_bounds(xs, x => @size_of_column(x), each_column, each_column)
   band.size() * each_column
 }

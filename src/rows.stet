@@ -69,7 +69,6 @@ pub proof fn size_counts_each_row_once(rows: Rows, across: Int) {
   prove every span in rows.spans { rows.has(span.first) and rows.has(span.last) }
 
   sizes_add_up(rows.spans, across)
-  count_same(range_list(0, across), y => rows.has(y), y => is_in(rows.spans, y))
 }
 
 spec fn total_size(spans: [Span]) -> Int { spans.sum(span => span.last - span.first + 1) }
@@ -86,17 +85,13 @@ proof fn sizes_add_up(spans: [Span], across: Int) {
   require every span in spans { 0 <= span.first and span.last < across }
   claim total_size(spans) == range_list(0, across).count(y => is_in(spans, y))
 
-  if spans.size == 0 {
-    count_range(range_list(0, across), y => is_in(spans, y))
-  } else {
+  if spans.size > 0 {
     spec last = spans[spans.size - 1]
     spec others = spans[..spans.size - 1]
     sizes_add_up(others, last.first)
     range_list_join(0, last.first, across)
     range_list_join(last.first, last.last + 1, across)
     count_same(range_list(0, last.first), y => is_in(spans, y), y => is_in(others, y))
-    prove range_list(last.first, last.last + 1).count(y => is_in(spans, y))
-      == last.last - last.first + 1
     prove range_list(last.last + 1, across).count(y => is_in(spans, y)) == 0
   }
 }

@@ -85,12 +85,6 @@ pub fn Shape.count_among(self, columns: Span, rows: Rows) -> Int {
   near = @near(columns)
   prove every x in columns.first..columns.last + 1 {
     near.touched_among(x, rows) == @touched_among(x, rows)
-  } by {
-    count_same(
-      range_list(0, 1 << @zoom),
-      y => rows.has(y) and near.touches(x, y),
-      y => rows.has(y) and @touches(x, y),
-    )
   }
 
   if columns.size() > 32 {
@@ -109,7 +103,6 @@ pub fn Shape.count_among(self, columns: Span, rows: Rows) -> Int {
       y => touched.has(y),
       y => rows.has(y) and near.touches(x, y),
     )
-    prove touched.are_within(1 << @zoom)
     proof size_counts_each_row_once(touched, 1 << @zoom)
     total += touched.count()
   }

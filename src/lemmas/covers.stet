@@ -18,8 +18,6 @@ proof fn a_list_of_each_tile_has_its_size(cover: Cover, tiles: [Tile]) {
   require every tile: Tile { tiles.count_of(tile) == Int(cover.includes(tile)) }
   claim tiles.size == cover.size()
 
-  prove every tile in tiles { cover.includes(tile) } by { count_of_positive(tiles, tile) }
-
   columns_agree(cover, tiles, 1 << cover.columns.zoom)
 }
 
@@ -32,9 +30,6 @@ proof fn columns_agree(cover: Cover, tiles: [Tile], to: Int) {
   if to > 0 {
     columns_agree(cover, tiles, to - 1)
     rows_agree(cover, tiles, to - 1, 1 << cover.columns.zoom)
-    prove tiles.count(tile => tile.x < to)
-      == tiles.count(tile => tile.x < to - 1)
-        + tiles.count(tile => tile.x == to - 1 and tile.y < 1 << cover.columns.zoom)
   }
 }
 
