@@ -218,6 +218,32 @@ test "every point of a small region's edges is on a tile of its cover, at a deep
   }
 }
 
+// A run of empty columns could also keep a page busy for minutes.
+test "a shape's boxes take none of its tiles away, and leave no column empty, at any zoom" (
+  seed: u64,
+) {
+  var rng = random.new(seed)
+  corners = if rng.chance(0.7) {
+    random_ring(edit rng)
+  } else {
+    model.random_long_triangle(edit rng)
+  }
+
+  polygon = Polygon.of(corners) catch _ { return }
+  zoom = [rng.below(30), 30][rng.below(2)]
+  (cover, ground) = (Cover.of(polygon, zoom, :shape), Ground(polygon))
+  for place in edges_of(polygon.corners).flat_map(((from, to)) => Arc(from, to).walk(3)) {
+    x = column_at(place.lon(), zoom).to_int_clamped(0, (1 << zoom) - 1)
+    tile = Tile { z: zoom, x, y: row_at(place.lat(), zoom).to_int_clamped(0, (1 << zoom) - 1) }
+    if ground.touches(tile) == true { expect cover.has(tile) }
+  }
+
+  count = cover.columns.count
+  for position in [0, count - 1] + List.filled_by(20, _ => Int(rng.below(count))) {
+    expect cover.column_at(position).rows.count() > 0
+  }
+}
+
 // Returns the columns from a small ring's western corner to its eastern one, one by one.
 fn plain_columns(corners: [Point], zoom: Zoom) -> List<Int> {
   (half, full, across) = (i128(1_800_000_000), i128(3_600_000_000), i128(1 << zoom))

@@ -1120,6 +1120,21 @@ test "viewers of overlapping regions share their tiles" {
   })
 }
 
+test "viewers who want different fits at once share their tiles" {
+  with_server(() => {
+    path = "/regions/{add_region(lane).text_at("id")}/tiles/4"
+    set_peer("upstream", :slow(100ms))
+    sizes = simulate(only: [], () => {
+      tasks.map_index(
+        2,
+        at => anonymous().get("{path}?fit={["box", "shape"][at]}").int_at("tiles.size"),
+      )
+    })
+
+    expect sizes == [10, 7] and Peers.calls.size == 10
+  })
+}
+
 test "whatever fails, a viewer gets the right tiles or an error, and then the right tiles" {
   with_server(() => {
     path = "/regions/{add_region(lane).text_at("id")}/tiles/2"

@@ -46,8 +46,9 @@ with service(lambda _: TILE, UPSTREAM_LIMIT="1000"):
             west, _, east, _ = piece["geographic"]["bbox"]
             assert -180 <= west <= east <= min(west + 180, 180)
 
-        tiles = timed("its cover", path + "/cover/30")["tiles"]
-        assert len({(tile["x"], tile["y"]) for tile in tiles}) == 1000
+        for fit in "box", "shape":
+            tiles = timed(f"its cover by {fit}", f"{path}/cover/30?fit={fit}")["tiles"]
+            assert len({(tile["x"], tile["y"]) for tile in tiles}) == 1000
 
-        tiles = timed("its tiles", path + "/tiles/30?limit=32")["tiles"]
-        assert [base64.b64decode(tile["image"]["data"]) for tile in tiles] == [TILE] * 32
+            tiles = timed(f"its tiles by {fit}", f"{path}/tiles/30?fit={fit}&limit=32")["tiles"]
+            assert [base64.b64decode(tile["image"]["data"]) for tile in tiles] == [TILE] * 32
