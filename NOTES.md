@@ -57,9 +57,8 @@ None.
   tile is listed never depends on the page, its limit or a restart.
 - A ring that passes through a pole touches that row of tiles from the meridian that it arrives by
   to the one that it leaves by. So neither fit has an empty column.
+- An empty `fit` gets 400, like any other that isn't `box` or `shape`.
 - A page of `/cover`, a count or its refusal comes within two seconds, for any region and zoom.
-- A box count is always given. So is a shape count up to zoom 8, and up to zoom 16 if the ring
-  crosses no meridian more than 20 times.
 - A tile, or the upstream's 404 or 204 for it, is kept for an hour, or until the copies outgrow a
   32nd of the memory limit. Failures aren't kept. Copies are only in memory, so they're fetched
   again after a restart.

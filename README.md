@@ -2,7 +2,8 @@
 
 An HTTP service that stores polygons in longitude and latitude, whose edges follow great circles. It
 cuts each one at the 180th meridian, projects the pieces to Web Mercator, boxes them with their
-edges' bulges, and fetches the map tiles that cover them from an upstream tile server.
+edges' bulges, and fetches the map tiles that cover them from an upstream tile server: all
+that are under the boxes, or just those that the region touches.
 
 There are no accounts, so anyone who can reach it can read, add and delete regions.
 
@@ -35,12 +36,33 @@ polygon covers the whole map, which ends at about 85 degrees:
 
     [[-180, -86], [-60, -86], [60, -86], [180, -86], [180, 86], [60, 86], [-60, 86], [-180, 86]]
 
+## Fits and counts
+
+Most of the tiles under a lane's boxes are empty sea. `fit=box`, the default, gives them all, and
+`fit=shape` gives just those that the region's inside or edges touch. A count says how many there
+are, and costs no upstream call:
+
+    curl "127.0.0.1:8080/regions/$id/count/10?fit=box"      # {"columns":279,"tiles":13962}
+    curl "127.0.0.1:8080/regions/$id/count/10?fit=shape"    # {"columns":279,"tiles":1543}
+    curl "127.0.0.1:8080/regions/$id/cover/4?fit=box"       # rows 5 and 6 of columns 14, 15, 0, 1 and 2
+    curl "127.0.0.1:8080/regions/$id/cover/4?fit=shape"     # the same, without row 6 of 15, 0 and 1
+    curl "127.0.0.1:8080/regions/$id/tiles/4?fit=shape"     # those seven, with their images
+
+Send the same `fit` with each page. A shape may also have a tile that the region only meets on its
+border, or misses by a hair, but never one that's over 10 centimetres away.
+
+**A shape count gets 422 if its work is over 1,500,000.** Its work is the cover's `columns`, plus
+how far the edges go east and west in all, in whole tile widths at that zoom. Passing through a pole
+adds no distance. So any region can be counted up to zoom 8, and up to zoom 16 if its ring crosses
+no meridian more than 20 times. The lane can be up to zoom 20. A box count is always given, and so
+is a page of either cover.
+
 ## The upstream's limit
 
 The count of calls, and any pause that the upstream asks for, are saved in `DATA`. They outlast a
 stop, a crash or a power failure. If there will be no room within a viewer's 30 seconds, a request
-for a new tile gets 503 at once, and its Retry-After says when to come back. Copies of tiles, covers
-and regions are still served.
+for a new tile gets 503 at once, and its Retry-After says when to come back. Copies of tiles, covers,
+counts and regions are still served.
 
 **The machine's clock says how long the service was down,** and if it went back past the last save,
 no time has passed. So a clock that's set back can only add to a wait, by at most the time since
@@ -66,9 +88,9 @@ within a second of it.
 | `GET /regions` | Lists ids and names, oldest first. `limit` is 50, up to 200 |
 | `GET /regions/:id` | Returns the polygon and its `pieces`. Each has `corners` and a `bbox` (west, south, east, north), both `geographic` in degrees and `projected` in metres (EPSG:3857) |
 | `DELETE /regions/:id` | Removes it |
-| `GET /regions/:id/cover/:zoom` | Lists the covering tiles at a zoom from 0 to 30, by column from the region's west, and then by row from the north. `limit` is 1,000 at most |
+| `GET /regions/:id/cover/:zoom` | Lists the covering tiles at a zoom from 0 to 30, by column from the region's west, and then by row from the north. `fit` is `box` or `shape`, and `limit` is 1,000 at most |
 | `GET /regions/:id/tiles/:zoom` | The same, and fetches each tile's `image`: its `content_type` and base64 `data`, or null if the upstream has none. `limit` is 16, up to 32 |
-| `GET /regions/:id/count/:zoom` | Returns the cover's `columns`, and exactly how many `tiles` its pages list in all. It never calls the upstream |
+| `GET /regions/:id/count/:zoom` | Takes `fit` too. Returns the cover's `columns`, and exactly how many `tiles` its pages list in all. It never calls the upstream |
 | `GET /tiles/:z/:x/:y` | Returns one tile as the upstream sent it |
 | `GET /healthz` | Says whether the service is ready |
 
@@ -87,13 +109,18 @@ Each proof is about calls that return, so none says that a request can't fail.
 - **Columns.** For any zoom and span, the covering columns are all from 0 to 2^z - 1, and none comes
   twice. There are as many as the span has, or 2^z if it's wider than the world, and none of the
   span's is missed. A span across the seam has columns at both ends and none between.
-- **From boxes to tiles.** A region's cover has every tile under one of its pieces' boxes, and no
+- **From boxes to tiles.** A box cover has every tile under one of its pieces' boxes, and no
   other. Every point of a box is on one of those tiles. For rows, that starts from where the
   projection puts the box's top and bottom, and the projection is only tested.
-- **Pages.** Following `next` from the first page to the last gives each of the cover's tiles once,
-  in order, whatever the limits. Every page but the last is full, and its `next` is accepted as a
-  `from`. The proof ends at the list for the stored region, before images are added and it's
-  written as JSON.
+- **Shapes.** A shape cover has just those of the box cover's tiles that the region was found to
+  touch. Finding them is only tested.
+- **Pages.** With either fit, following `next` from the first page to the last gives each of the
+  cover's tiles once, in order, whatever the limits. Every page but the last is full, and its `next`
+  is accepted as a `from`. The proof ends at the list for the stored region, before images are added
+  and it's written as JSON. For a shape, it ends before that list is handed back from the thread
+  that made it.
+- **Counts.** With either fit, a cover's count is exactly the number of tiles on its pages. That the
+  route counts the region that was asked for, and sends that number, is only tested.
 - **The upstream.** No route reaches it except through the code that keeps the copies, and then the
   allowance, which is set no higher than `UPSTREAM_LIMIT` in `UPSTREAM_PERIOD`. That lets a call out
   only after waiting for a save and being told that it worked. Its tally of calls loses none that's
@@ -112,9 +139,13 @@ Each proof is about calls that return, so none says that a request can't fail.
   model that uses vectors.
 - The projection, and that further north is never lower on the map. Also the degrees and metres
   that a region is shown in.
-- That every point of a region is on one of its tiles, for regions from a few centimetres across at
-  zoom 30 to those that go round the world. That a cover starts at the region's west, and that
-  `columns` counts just the columns that it has.
+- That every point of a region is on one of its tiles, with either fit, for regions from a few
+  centimetres across at zoom 30 to those that go round the world. That a cover starts at the
+  region's west, and that `columns` counts just the columns that it has.
+- That a shape has the tiles that the region touches, and none that's more than a few millimetres
+  from it. Random rings are compared, a tile at a time, with a separate model that uses vectors.
+- Which shape counts are refused, and that pages and counts come within two seconds. The costliest
+  regions that we could think of take under half a second.
 - That the upstream's limit and its pauses are kept, with many viewers, several cores, long and
   short periods, slow or dropped connections, viewers who hang up, stops, crashes, power failures, a
   failing disk, new settings and a changed clock.
