@@ -145,7 +145,7 @@ Each proof is about calls that return, so none says that a request can't fail.
 - That a shape has the tiles that the region touches, and none that's more than a few millimetres
   from it. Random rings are compared, a tile at a time, with a separate model that uses vectors.
 - Which shape counts are refused, and that pages and counts come within two seconds. The costliest
-  regions that we could think of take under half a second.
+  regions that we could think of take about half a second.
 - That the upstream's limit and its pauses are kept, with many viewers, several cores, long and
   short periods, slow or dropped connections, viewers who hang up, stops, crashes, power failures, a
   failing disk, new settings and a changed clock.
