@@ -19,10 +19,13 @@ None.
 7. A region that I was told is saved is still there after a crash, and one that I was told is
    deleted stays deleted.
 8. A saved region never changes, so its tiles stay the same while I page through them.
-9. With `fit=shape`, I'm never given a tile that's more than 10 centimetres on the ground from my
-   region, and my request spends no upstream call on one. A top or bottom tile is taken to reach
-   the pole.
+9. `fit=shape` never chooses a tile that's more than 10 centimetres on the ground from my region.
+   Unless it's in the margin that I asked for, I'm not given one, and my request spends no upstream
+   call on one. A top or bottom tile is taken to reach the pole.
 10. A count is exactly the number of tiles that I get by paging through that cover.
+11. With `margin=N`, I can pan N tiles across and N tiles up or down from any tile that the fit
+    chose, and I'm given every tile that I pass over. I'm given no others.
+12. With no margin, or `margin=0`, I get just the fit's tiles, and margins cost me no time.
 
 ## Other rules
 - There are no accounts, so anyone who can reach the service can read, add and delete any region.
@@ -58,7 +61,14 @@ None.
 - A ring that passes through a pole touches that row of tiles from the meridian that it arrives by
   to the one that it leaves by. So neither fit has an empty column.
 - An empty `fit` gets 400, like any other that isn't `box` or `shape`.
-- A page of `/cover`, a count or its refusal comes within two seconds, for any region and zoom.
+- A `margin` that isn't a whole number from 0 to 8 gets 400, and so does an empty one.
+- A margin goes on across the 180th meridian, as a viewer who pans does. It stops at the map's top
+  and bottom, and doesn't go over a pole.
+- A margin never changes the order of the fit's own tiles. So a cover starts N columns further west,
+  or as many as the fit left free if that's fewer. One that had every column starts where it did.
+- Whether a shape count is refused goes by the fit's own columns, whatever the margin.
+- A page of `/cover`, a count or its refusal comes within two seconds, for any region, zoom and
+  margin.
 - A tile, or the upstream's 404 or 204 for it, is kept for an hour, or until the copies outgrow a
   32nd of the memory limit. Failures aren't kept. Copies are only in memory, so they're fetched
   again after a restart.
