@@ -44,6 +44,7 @@ spec fn Block.is_within(self, columns: Columns) -> Bool {
 }
 
 pub fn Cover.of(polygon: Polygon, zoom: Zoom, fit: Fit) -> Cover {
+  claim result.is_box() == (fit is :box)
   claim every tile: Tile {
     result.includes(tile)
       == (tile.z == zoom
@@ -87,6 +88,8 @@ fn columns_reaching(blocks: [Block], first: Int, zoom: Zoom) -> Columns {
 
   Columns.covering(zoom, Span { first, last })
 }
+
+pub spec fn Cover.is_box(self) -> Bool { @shape is none }
 
 pub fn Cover.has(self, tile: Tile) -> Bool {
   claim result == @includes(tile)

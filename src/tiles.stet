@@ -190,3 +190,17 @@ pub proof fn a_cursor_reads_back(cover: Cover, tile: Tile) {
   // Finding a shape's rows isn't proved to return.
   claim if read_cursor(cover, cursor_of(tile)) returns found { found == tile }
 }
+
+pub proof fn a_box_cursor_reads_back(cover: Cover, tile: Tile) {
+  require cover.is_box() and cover.includes(tile)
+  claim read_box_cursor(cover, cursor_of(tile)) == tile
+}
+
+// Only the proof above calls this. It shows that `read_cursor` always returns for a box cover.
+fn read_box_cursor(cover: Cover, cursor: Str) -> Tile? {
+  proved require cover.is_box()
+  claim never panics
+  claim terminates
+
+  read_cursor(cover, cursor)
+}
