@@ -1,11 +1,11 @@
 // The tiles that cover a polygon: those under its pieces' boxes, or just the ones of those that it
 // touches.
-part lemmas/covers
+part margins, lemmas/covers
 
 import ./cutting
 import ./footprints { takes, takes_column, takes_row }
 import ./globe { half_turn }
-import ./grid { Columns, Span, Tile, Zoom }
+import ./grid { Columns, Margin, Span, Tile, Zoom }
 import ./pieces { Bounds, Piece }
 import ./polygons { Polygon }
 import ./rows { Rows, size_counts_each_row_once }

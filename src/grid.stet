@@ -25,6 +25,20 @@ pub fn Span.has(self, index: Int) -> Bool { @first <= index <= @last }
 
 pub fn Span.size(self) -> Int { @last - @first + 1 }
 
+// How many tiles to spare there are on every side.
+pub type Margin = Int where 0 <= it <= 8
+
+pub fn Span.grown(self, margin: Margin) -> Span {
+  Span { first: @first - margin, last: @last + margin }
+}
+
+// A margin stops at the map's top and bottom.
+pub fn rows_with_margin(zoom: Zoom, rows: Span, margin: Margin) -> Span {
+  require 0 <= rows.first and rows.last < 1 << zoom
+
+  Span { first: max(rows.first - margin, 0), last: min(rows.last + margin, tiles_across(zoom) - 1) }
+}
+
 // The columns that cover a span, from west to east. There can be a billion, so they aren't listed.
 pub type Columns { pub readonly zoom: Zoom, pub readonly first: Int, pub readonly count: Int }
   claim 0 <= @first < 1 << @zoom and 1 <= @count <= 1 << @zoom
@@ -53,6 +67,20 @@ pub fn Columns.position_of(self, column: Int) -> Int? {
   if not 0 <= column < across { return none }
   position = if column >= @first { column - @first } else { column - @first + across }
   if position < @count { position } else { none }
+}
+
+// Where the two sides' margins meet, the western one stops short of these columns' eastern end. So
+// these keep their order.
+pub fn Columns.with_margin(self, margin: Margin) -> Columns {
+  west = min(margin, tiles_across(@zoom) - @count)
+  Columns.covering(@zoom, Span { first: @first - west, last: @first + @count - 1 + margin })
+}
+
+// Returns them as spans that are on the map. There are two if they cross the seam.
+pub fn Columns.spans(self) -> List<Span> {
+  (last, across) = (@first + @count - 1, tiles_across(@zoom))
+  if last < across { return [Span { first: @first, last }] }
+  [Span { first: @first, last: across - 1 }, Span { first: 0, last: last - across }]
 }
 
 pub proof fn columns_are_on_the_map_and_distinct(columns: Columns) {

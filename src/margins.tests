@@ -1,0 +1,114 @@
+import random
+import ./model { random_ring, random_small_ring, ring }
+
+type Place = (Int, Int)
+
+fn cover_with_margin(positions: [(F64, F64)], zoom: Zoom, fit: Fit, margin: Margin) -> Cover {
+  Cover.of(Polygon.of(ring(positions)), zoom, fit).with_margin(margin)
+}
+
+fn places_of(cover: Cover) -> List<Place> {
+  cover.page(none, 1 << 20).tiles.map(tile => (tile.x, tile.y))
+}
+
+fn rectangle(columns: [Int], top: Int, bottom: Int) -> List<Place> {
+  columns.flat_map(x => List.filled_by(bottom - top + 1, down => (x, top + down)))
+}
+
+fn from_to(first: Int, last: Int) -> List<Int> {
+  List.filled_by(last - first + 1, at => first + at)
+}
+
+const harbour: List<(F64, F64)> = [(4.0, 51.9), (4.2, 51.9), (4.1, 52.0)]
+
+test "a margin goes all round a tile, with its diagonal neighbours" {
+  margin = each(0, 1, 8)
+  cover = cover_with_margin(harbour, 6, :box, margin)
+  expect cover.columns.count == 2 * margin + 1
+  expect places_of(cover) == rectangle(from_to(32 - margin, 32 + margin), 21 - margin, 21 + margin)
+}
+
+test "a margin follows its fit round a bulge" {
+  band = [(-60.0, 60.0), (60.0, 60.0), (60.0, 61.0), (-60.0, 61.0)]
+  expect places_of(cover_with_margin(band, 4, :box, 1)) == rectangle(from_to(4, 11), 1, 5)
+}
+
+test "a margin goes on across the seam, and stops at the map's top and bottom" {
+  north_west = [(-179.0, 84.0), (-178.0, 84.0), (-178.0, 84.5)]
+  expect places_of(cover_with_margin(north_west, 4, :box, 2)) == rectangle([14, 15, 0, 1, 2], 0, 2)
+
+  south_east = north_west.map(((lon, lat)) => (-lon, -lat))
+  expect places_of(cover_with_margin(south_east, 4, :box, 1)) == rectangle([14, 15, 0], 14, 15)
+}
+
+test "a margin that's wider than the world gives each tile once" {
+  expect places_of(cover_with_margin(harbour, 0, :box, 8)) == [(0, 0)]
+  expect places_of(cover_with_margin(harbour, 2, :box, 2)) == rectangle([0, 1, 2, 3], 0, 3)
+  expect places_of(cover_with_margin(harbour, 2, :box, 8)) == rectangle([3, 0, 1, 2], 0, 3)
+}
+
+test "a cover that has every column starts where it did" {
+  cap = [(10.0, 65.0), (130.0, 65.0), (-110.0, 65.0)]
+  expect places_of(cover_with_margin(cap, 3, :box, 1)) == rectangle(from_to(0, 7), 0, 3)
+}
+
+// A plain model, which pans from each tile in turn.
+fn passed_over(chosen: [Place], zoom: Zoom, margin: Margin) -> Set<Place> {
+  across = 1 << zoom
+  var passed = Set<Place>()
+  for (x, y) in chosen {
+    for east in -margin..=margin {
+      for down in -margin..=margin {
+        if 0 <= y + down < across { passed.add(((x + east).floor_mod(across), y + down)) }
+      }
+    }
+  }
+
+  passed
+}
+
+fn check_margin(edit rng: random.Rng, fitted: Cover) {
+  (zoom, margin) = (fitted.columns.zoom, rng.between(0, 8))
+  (chosen, cover) = (places_of(fitted), fitted.with_margin(margin))
+  expected = passed_over(chosen, zoom, margin)
+
+  var page = cover.page(none, 1), listed = page.tiles.map(tile => (tile.x, tile.y))
+  while page.next is some(from) {
+    expect cover.has(from)
+    page = cover.page(from, 1 + rng.below(200))
+    listed.extend(page.tiles.map(tile => (tile.x, tile.y)))
+  }
+
+  expect Set.of(listed) == expected and listed.size == expected.size
+  expect cover.count() == expected.size
+  expect cover.columns.count == Set.of(listed.map(place => place.0)).size
+
+  // They go east a column at a time, and the fit's own keep their order.
+  for at in 1..listed.size {
+    ((x, y), (next_x, next_y)) = (listed[at - 1], listed[at])
+    expect (next_x == x and next_y > y) or next_x == (x + 1) % (1 << zoom)
+  }
+
+  own = Set.of(chosen)
+  expect listed.filter(place => own.has(place)) == chosen
+
+  for _ in 0..50 {
+    (x, y) = listed[rng.below(listed.size)]
+    tile = Tile.at(zoom, (x + rng.between(-2, 2)).floor_mod(1 << zoom), y + rng.between(-2, 2))
+      else continue
+    expect cover.has(tile) == expected.has((tile.x, tile.y))
+  }
+}
+
+test "a margin has just the tiles that a viewer pans over" (seed: u64) {
+  var rng = random.new(seed)
+  polygon = Polygon.of(random_ring(edit rng)) catch _ { return }
+  check_margin(edit rng, Cover.of(polygon, rng.below(6), :box))
+}
+
+test "so does a small region's margin, at a deep zoom" (seed: u64) {
+  var rng = random.new(seed)
+  zoom = rng.between(13, 30)
+  corners = random_small_ring(edit rng, reach: rng.between(1, 12) << (30 - zoom))
+  check_margin(edit rng, Cover.of(Polygon.of(corners) catch _ { return }, zoom, :box))
+}
