@@ -1,5 +1,5 @@
 // The tiles that cover a polygon: those under its pieces' boxes, or just the ones of those that it
-// touches.
+// touches, and any margin round them.
 part margins, lemmas/covers
 
 import ./cutting
@@ -14,8 +14,14 @@ import ./shapes { Shape }
 pub type Fit = box | shape
 
 // Its tiles are in order by column from the west, and then by row from the north. There can be far
-// too many to list, so each is found from the one before. A box cover has no `shape`.
-pub type Cover { pub readonly columns: Columns, blocks: List<Block>, shape: Shape? = none }
+// too many to list, so each is found from the one before. A box cover has no `shape`, and its
+// margin is part of its blocks. A shape's `margin` is added to each column as that's found.
+pub type Cover {
+  pub readonly columns: Columns,
+  blocks: List<Block>,
+  shape: Shape? = none,
+  margin: Margin = 0,
+}
   claim every block in @blocks { block.is_within(@columns) }
   claim if @shape is some(shape) { shape.zoom == @columns.zoom }
 
@@ -96,8 +102,7 @@ pub fn Cover.has(self, tile: Tile) -> Bool {
 
   tile.z == @columns.zoom
     and @columns.position_of(tile.x) is not none
-    and @is_under_box(tile.x, tile.y)
-    and (@shape is not some(shape) or shape.rows_in(tile.x).has(tile.y))
+    and if @shape is none { @is_under_box(tile.x, tile.y) } else { @rows_in(tile.x).has(tile.y) }
 }
 
 pub spec fn Cover.includes(self, tile: Tile) -> Bool {
@@ -105,6 +110,10 @@ pub spec fn Cover.includes(self, tile: Tile) -> Bool {
 }
 
 spec fn Cover.holds(self, x: Int, y: Int) -> Bool {
+  if @margin == 0 { @chose(x, y) } else { @chose_near(x, y) }
+}
+
+spec fn Cover.chose(self, x: Int, y: Int) -> Bool {
   @is_under_box(x, y) and (@shape is not some(shape) or shape.touches(x, y))
 }
 
@@ -121,6 +130,19 @@ fn Cover.rows_under_boxes(self, x: Int) -> Rows {
   }
 
   rows
+}
+
+fn Cover.rows_chosen_in(self, x: Int) -> Rows {
+  claim every y: Int { result.has(y) == @chose(x, y) }
+
+  rows = @rows_under_boxes(x)
+  if @shape is some(shape) { rows.shared_with(shape.rows_in(x)) } else { rows }
+}
+
+fn Cover.rows_in(self, x: Int) -> Rows {
+  claim every y: Int { result.has(y) == @holds(x, y) }
+
+  if @margin == 0 { @rows_chosen_in(x) } else { @rows_with_margin_in(x) }
 }
 
 // `next` is where the following page starts.
@@ -224,10 +246,7 @@ spec fn Cover.has_column(self, column: Column) -> Bool {
 fn Cover.column_at(self, position: Size) -> Column {
   claim result.position == position and @has_column(result)
 
-  x = @columns.at(position)
-  var rows = @rows_under_boxes(x)
-  if @shape is some(shape) { rows = rows.shared_with(shape.rows_in(x)) }
-  Column { position, rows }
+  Column { position, rows: @rows_in(@columns.at(position)) }
 }
 
 // Returns the first tile from this row on, in this column or else a later one, and moves `column`

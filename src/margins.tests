@@ -23,7 +23,7 @@ const harbour: List<(F64, F64)> = [(4.0, 51.9), (4.2, 51.9), (4.1, 52.0)]
 
 test "a margin goes all round a tile, with its diagonal neighbours" {
   margin = each(0, 1, 8)
-  cover = cover_with_margin(harbour, 6, :box, margin)
+  cover = cover_with_margin(harbour, 6, each(Fit.all), margin)
   expect cover.columns.count == 2 * margin + 1
   expect places_of(cover) == rectangle(from_to(32 - margin, 32 + margin), 21 - margin, 21 + margin)
 }
@@ -31,20 +31,39 @@ test "a margin goes all round a tile, with its diagonal neighbours" {
 test "a margin follows its fit round a bulge" {
   band = [(-60.0, 60.0), (60.0, 60.0), (60.0, 61.0), (-60.0, 61.0)]
   expect places_of(cover_with_margin(band, 4, :box, 1)) == rectangle(from_to(4, 11), 1, 5)
+  expect places_of(cover_with_margin(band, 4, :shape, 1))
+    == rectangle([4, 5], 2, 5)
+      + rectangle([6], 1, 5)
+      + rectangle([7, 8], 1, 4)
+      + rectangle([9], 1, 5)
+      + rectangle([10, 11], 2, 5)
+}
+
+test "a margin narrows a gap in a shape, and then closes it" {
+  outer = [(-50.0, -50.0), (50.0, -50.0), (50.0, 50.0), (-50.0, 50.0), (-50.0, -50.0)]
+  inner = [(-30.0, -30.0), (-30.0, 30.0), (30.0, 30.0), (30.0, -30.0), (-30.0, -30.0)]
+  middle = rectangle(from_to(12, 19), 12, 19)
+  (margin, size, gap_size) = each((0, 120, 20), (1, 192, 4), (2, 260, 0))
+  places = places_of(cover_with_margin(outer[..] + inner[..], 5, :shape, margin))
+  gap = middle.filter(place => not places.has(place))
+  expect places.size == size and gap.size == gap_size
+  if margin == 1 { expect gap == rectangle([15, 16], 15, 16) }
 }
 
 test "a margin goes on across the seam, and stops at the map's top and bottom" {
+  fit = each(Fit.all)
   north_west = [(-179.0, 84.0), (-178.0, 84.0), (-178.0, 84.5)]
-  expect places_of(cover_with_margin(north_west, 4, :box, 2)) == rectangle([14, 15, 0, 1, 2], 0, 2)
+  expect places_of(cover_with_margin(north_west, 4, fit, 2)) == rectangle([14, 15, 0, 1, 2], 0, 2)
 
   south_east = north_west.map(((lon, lat)) => (-lon, -lat))
-  expect places_of(cover_with_margin(south_east, 4, :box, 1)) == rectangle([14, 15, 0], 14, 15)
+  expect places_of(cover_with_margin(south_east, 4, fit, 1)) == rectangle([14, 15, 0], 14, 15)
 }
 
 test "a margin that's wider than the world gives each tile once" {
-  expect places_of(cover_with_margin(harbour, 0, :box, 8)) == [(0, 0)]
-  expect places_of(cover_with_margin(harbour, 2, :box, 2)) == rectangle([0, 1, 2, 3], 0, 3)
-  expect places_of(cover_with_margin(harbour, 2, :box, 8)) == rectangle([3, 0, 1, 2], 0, 3)
+  fit = each(Fit.all)
+  expect places_of(cover_with_margin(harbour, 0, fit, 8)) == [(0, 0)]
+  expect places_of(cover_with_margin(harbour, 2, fit, 2)) == rectangle([0, 1, 2, 3], 0, 3)
+  expect places_of(cover_with_margin(harbour, 2, fit, 8)) == rectangle([3, 0, 1, 2], 0, 3)
 }
 
 test "a cover that has every column starts where it did" {
@@ -80,7 +99,7 @@ fn check_margin(edit rng: random.Rng, fitted: Cover) {
   }
 
   expect Set.of(listed) == expected and listed.size == expected.size
-  expect cover.count() == expected.size
+  if cover.margin == 0 { expect cover.count() == expected.size }
   expect cover.columns.count == Set.of(listed.map(place => place.0)).size
 
   // They go east a column at a time, and the fit's own keep their order.
@@ -103,12 +122,12 @@ fn check_margin(edit rng: random.Rng, fitted: Cover) {
 test "a margin has just the tiles that a viewer pans over" (seed: u64) {
   var rng = random.new(seed)
   polygon = Polygon.of(random_ring(edit rng)) catch _ { return }
-  check_margin(edit rng, Cover.of(polygon, rng.below(6), :box))
+  check_margin(edit rng, Cover.of(polygon, rng.below(6), each(Fit.all)))
 }
 
 test "so does a small region's margin, at a deep zoom" (seed: u64) {
   var rng = random.new(seed)
   zoom = rng.between(13, 30)
   corners = random_small_ring(edit rng, reach: rng.between(1, 12) << (30 - zoom))
-  check_margin(edit rng, Cover.of(Polygon.of(corners) catch _ { return }, zoom, :box))
+  check_margin(edit rng, Cover.of(Polygon.of(corners) catch _ { return }, zoom, each(Fit.all)))
 }

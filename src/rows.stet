@@ -1,5 +1,5 @@
 // Some of the rows of one column of tiles. There can be a billion, so they're kept as spans.
-import ./grid { Span }
+import ./grid { Margin, Span, Zoom }
 
 // The spans go from north to south, with a gap between each and the next.
 pub type Rows { pub readonly spans: List<Span> = [] }
@@ -35,6 +35,17 @@ pub fn Rows.shared_with(self, other: Rows) -> Rows {
   }
 
   shared_rows
+}
+
+// Returns the rows of the map that are at most `margin` from one that any of these columns has.
+pub fn Rows.around(columns: [Rows], zoom: Zoom, margin: Margin) -> Rows {
+  var spans = List<Span>()
+  for column in columns { spans.extend(column.spans) }
+  spans.sort_by_int(span => span.first)
+
+  var rows = Rows()
+  for span in spans { rows.add(grid.rows_with_margin(zoom, span, margin)) }
+  rows
 }
 
 // Returns the first of them from this row on.
