@@ -291,6 +291,10 @@ spec fn Cover.is_from(self, tile: Tile, position: Int, row: Int) -> Bool {
 pub fn Cover.count(self) -> Int {
   claim result == @size()
 
+  if @margin > 0 {
+    return @columns.spans().sum(span => @count_with_margin(span))
+  }
+
   var total = 0, x = 0
   while x < grid.tiles_across(@columns.zoom) {
     invariant 0 <= x <= 1 << @columns.zoom and total == @size_of_columns(0, x)

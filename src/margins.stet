@@ -34,3 +34,38 @@ fn Cover.rows_with_margin_in(self, x: Int) -> Rows {
     List.filled_by(2 * @margin + 1, at => @rows_chosen_in((x - @margin + at).floor_mod(across)))
   Rows.around(chosen, @columns.zoom, @margin)
 }
+
+// A count finds the rows of this many columns together, and so needs little memory.
+const columns_at_once = 2048
+
+fn Cover.count_with_margin(self, columns: Span) -> Int {
+  if columns.size() > columns_at_once {
+    middle = columns.first + columns.size() / 2
+    return @count_with_margin(Span { first: columns.first, last: middle - 1 })
+      + @count_with_margin(Span { first: middle, last: columns.last })
+  }
+
+  chosen = @rows_chosen_in_each(columns.grown(@margin))
+  var total = 0
+  for at in 0..columns.size() {
+    total += Rows.around(chosen[at..at + 2 * @margin + 1], @columns.zoom, @margin).count()
+  }
+
+  total
+}
+
+// The columns may run past either side of the map.
+fn Cover.rows_chosen_in_each(self, columns: Span) -> List<Rows> {
+  var chosen = List<Rows>()
+  while chosen.size < columns.size() {
+    x = (columns.first + chosen.size).floor_mod(grid.tiles_across(@columns.zoom))
+    last = min(@band_from(x).last, x + columns.size() - chosen.size - 1)
+    rows = @rows_under_boxes(x)
+    shape = @shape else panic("a box's margin is part of its blocks")
+    for touched in shape.rows_in_each(Span { first: x, last }) {
+      chosen.push(rows.shared_with(touched))
+    }
+  }
+
+  chosen
+}

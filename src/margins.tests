@@ -99,7 +99,7 @@ fn check_margin(edit rng: random.Rng, fitted: Cover) {
   }
 
   expect Set.of(listed) == expected and listed.size == expected.size
-  if cover.margin == 0 { expect cover.count() == expected.size }
+  expect cover.count() == expected.size
   expect cover.columns.count == Set.of(listed.map(place => place.0)).size
 
   // They go east a column at a time, and the fit's own keep their order.
@@ -130,4 +130,17 @@ test "so does a small region's margin, at a deep zoom" (seed: u64) {
   zoom = rng.between(13, 30)
   corners = random_small_ring(edit rng, reach: rng.between(1, 12) << (30 - zoom))
   check_margin(edit rng, Cover.of(Polygon.of(corners) catch _ { return }, zoom, each(Fit.all)))
+}
+
+test "a count is as many as are listed, when it's made from several runs of columns" (seed: u64) {
+  var rng = random.new(seed)
+
+  // A ring that goes out and back again has no inside, and so few tiles even at these zooms.
+  [a, b, c] = List.filled_by(
+    3,
+    _ => model.random_point_near(edit rng, 1_800_000_000, 0, 600_000_000),
+  ) else panic("there are three")
+  polygon = Polygon.of([a, b, c, b]) catch _ { return }
+  cover = Cover.of(polygon, rng.between(13, 14), :shape).with_margin(rng.between(1, 3))
+  expect cover.count() == places_of(cover).size
 }

@@ -114,6 +114,18 @@ pub spec fn Shape.touched_among(self, x: Int, rows: Rows) -> Int {
   range_list(0, 1 << @zoom).count(y => rows.has(y) and @touches(x, y))
 }
 
+// Returns the rows that the polygon touches in each of these columns.
+pub fn Shape.rows_in_each(self, columns: Span) -> List<Rows> {
+  near = @near(columns)
+  if columns.size() <= 32 {
+    return List.filled_by(columns.size(), at => near.rows_in(columns.first + at))
+  }
+
+  middle = columns.first + columns.size() / 2
+  near.rows_in_each(Span { first: columns.first, last: middle - 1 })
+    + near.rows_in_each(Span { first: middle, last: columns.last })
+}
+
 // Returns a shape that has the same rows in these columns, and no stretch that misses them.
 fn Shape.near(self, columns: Span) -> Shape {
   proved require 0 <= columns.first and columns.last < 1 << @zoom
