@@ -7,7 +7,7 @@ import server/http { Anyone, Request, Response }
 import server/verbs { Verbs }
 import ./allowance { Allowance }
 import ./covers { Cover, Fit }
-import ./grid { Tile, Zoom }
+import ./grid { Margin, Tile, Zoom }
 import ./polygons { Polygon }
 import ./regions
 import ./shapes
@@ -46,7 +46,13 @@ fn show_tile(_: Anyone, z: Int, x: Int, y: Int) -> Response {
 fn image_of(tile: Tile) -> Image? { settings.Given<TileCache>.get().image(tile) }
 
 type ListSize = Int where 1 <= it <= 1000
-data WantedList is http.Query { fit: Fit = :box, from: Text? = none, limit: ListSize = 1000 }
+
+data WantedList is http.Query {
+  fit: Fit = :box,
+  margin: Margin = 0,
+  from: Text? = none,
+  limit: ListSize = 1000,
+}
 
 // `columns` counts those of the whole cover, and `next` is the `from` of the following page.
 data TilePage<T> { columns: Int, tiles: List<T>, next: Text? }
@@ -59,27 +65,27 @@ fn list_cover(
   zoom: Zoom,
   wanted: WantedList,
 ) -> TilePage<Tile> {
-  page_of_cover(request, id, zoom, wanted.fit, wanted.from, wanted.limit)
+  page_of_cover(request, id, zoom, wanted.fit, wanted.margin, wanted.from, wanted.limit)
 }
 
-data WantedCount is http.Query { fit: Fit = :box }
+data WantedCount is http.Query { fit: Fit = :box, margin: Margin = 0 }
 data TileCount is Json { columns: Int, tiles: Int }
 
 fn count_cover(_: Anyone, request: Request, id: Str, zoom: Zoom, wanted: WantedCount) -> TileCount {
   polygon = regions.find(request, id).polygon
-  request.compute(() => count_of(polygon, zoom, wanted.fit))
+  request.compute(() => count_of(polygon, zoom, wanted.fit, wanted.margin))
 }
 
-fn count_of(polygon: Polygon, zoom: Zoom, fit: Fit) -> TileCount {
+fn count_of(polygon: Polygon, zoom: Zoom, fit: Fit, margin: Margin) -> TileCount {
   claim if succeeds {
-    result.tiles == Cover.of(polygon, zoom, fit).size()
-      and result.columns == Cover.of(polygon, zoom, fit).columns.count
+    result.tiles == Cover.of(polygon, zoom, fit).with_margin(margin).size()
+      and result.columns == Cover.of(polygon, zoom, fit).with_margin(margin).columns.count
   }
 
   claim if fit is :box { succeeds }
 
-  cover = Cover.of(polygon, zoom, fit)
-  if fit is :shape and shapes.is_too_much_to_count(polygon.outline().travel(), cover.columns) {
+  fitted = Cover.of(polygon, zoom, fit)
+  if fit is :shape and shapes.is_too_much_to_count(polygon.outline().travel(), fitted.columns) {
     fail error.new(
       422,
       "this shape is too much work to count, so try a lower zoom",
@@ -87,11 +93,18 @@ fn count_of(polygon: Polygon, zoom: Zoom, fit: Fit) -> TileCount {
     )
   }
 
+  cover = fitted.with_margin(margin)
   TileCount { columns: cover.columns.count, tiles: cover.count() }
 }
 
 type BatchSize = Int where 1 <= it <= 32
-data WantedBatch is http.Query { fit: Fit = :box, from: Text? = none, limit: BatchSize = 16 }
+
+data WantedBatch is http.Query {
+  fit: Fit = :box,
+  margin: Margin = 0,
+  from: Text? = none,
+  limit: BatchSize = 16,
+}
 
 // `image` is null if the upstream has no such tile.
 data FetchedTile { z: Int, x: Int, y: Int, image: Image? }
@@ -106,7 +119,7 @@ fn fetch_cover(
   zoom: Zoom,
   wanted: WantedBatch,
 ) -> TilePage<FetchedTile> {
-  page = page_of_cover(request, id, zoom, wanted.fit, wanted.from, wanted.limit)
+  page = page_of_cover(request, id, zoom, wanted.fit, wanted.margin, wanted.from, wanted.limit)
 
   // A page takes only a few places in the line for the upstream, so other viewers get their turns.
   tiles = tasks.map(page.tiles, max_tasks: 4, tile => {
@@ -121,12 +134,14 @@ fn page_of_cover(
   id: Str,
   zoom: Zoom,
   fit: Fit,
+  margin: Margin,
   from: Text?,
   limit: Size,
 ) -> TilePage<Tile> {
   claim if succeeds and fit is :box {
     any regions.find(_, asked) returned region {
-      asked == id and is_listing(result, Cover.of(region.polygon, zoom, fit), from, limit)
+      asked == id
+        and is_listing(result, Cover.of(region.polygon, zoom, fit).with_margin(margin), from, limit)
     }
   }
 
@@ -134,7 +149,7 @@ fn page_of_cover(
   claim before listing(cover, start, size) {
     any regions.find(_, asked) returned region {
       asked == id
-        and identical(cover, Cover.of(region.polygon, zoom, fit))
+        and identical(cover, Cover.of(region.polygon, zoom, fit).with_margin(margin))
         and start == from
         and size == limit
     }
@@ -142,10 +157,11 @@ fn page_of_cover(
 
   polygon = regions.find(request, id).polygon
   match fit {
-    :box => listing(Cover.of(polygon, zoom, fit), from, limit)
+    :box => listing(Cover.of(polygon, zoom, fit).with_margin(margin), from, limit)
 
     // This can take long enough to hold up other viewers.
-    :shape => request.compute(() => listing(Cover.of(polygon, zoom, fit), from, limit))
+    :shape =>
+      request.compute(() => listing(Cover.of(polygon, zoom, fit).with_margin(margin), from, limit))
   }
 }
 
