@@ -23,6 +23,10 @@ pub data Span { first: Int, last: Int } where first <= last
 
 pub fn Span.has(self, index: Int) -> Bool { @first <= index <= @last }
 
+pub fn Span.meets(self, other: Span) -> Bool {
+  @first - 1 <= other.last and other.first - 1 <= @last
+}
+
 pub fn Span.size(self) -> Int { @last - @first + 1 }
 
 // How many tiles to spare there are on every side.

@@ -39,6 +39,8 @@ fn Cover.rows_with_margin_in(self, x: Int) -> Rows {
 const columns_at_once = 2048
 
 fn Cover.count_with_margin(self, columns: Span) -> Int {
+  decreases columns.last - columns.first
+
   if columns.size() > columns_at_once {
     middle = columns.first + columns.size() / 2
     return @count_with_margin(Span { first: columns.first, last: middle - 1 })

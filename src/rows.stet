@@ -39,13 +39,29 @@ pub fn Rows.shared_with(self, other: Rows) -> Rows {
 
 // Returns the rows of the map that are at most `margin` from one that any of these columns has.
 pub fn Rows.around(columns: [Rows], zoom: Zoom, margin: Margin) -> Rows {
-  var spans = List<Span>()
-  for column in columns { spans.extend(column.spans) }
+  var spans = joined_where_they_meet(columns)
   spans.sort_by_int(span => span.first)
 
   var rows = Rows()
   for span in spans { rows.add(grid.rows_with_margin(zoom, span, margin)) }
   rows
+}
+
+// Returns all of their rows, in spans that may overlap. A column's nth span usually meets the nth
+// of the column before, and joining those leaves a count far fewer to sort.
+fn joined_where_they_meet(columns: [Rows]) -> List<Span> {
+  var spans = List<Span>()
+  for column in columns {
+    for at, span in column.spans {
+      if edit spans.get(at) is some(kept) and kept.meets(span) {
+        kept = Span { first: min(kept.first, span.first), last: max(kept.last, span.last) }
+      } else {
+        spans.push(span)
+      }
+    }
+  }
+
+  spans
 }
 
 // Returns the first of them from this row on.

@@ -35,3 +35,19 @@ test "shared rows are those that both have" (ours: List<(Row, Row)>, theirs: Lis
 
   for y in 0..24 { expect a.shared_with(b).has(y) == (a.has(y) and b.has(y)) }
 }
+
+test "the rows around some columns are those near a row of theirs, on the map" (
+  ends: List<List<(Row, Row)>>,
+  margin: Margin,
+) {
+  columns = ends.map(column => {
+    rows_of(in_order(column.map(((first, more)) => (first, min(first + more % 3, 23)))))
+  })
+
+  rows = Rows.around(columns, 5, margin)
+  for y in -9..40 {
+    is_near =
+      columns.any(column => column.first_from(y - margin) is some(row) and row <= y + margin)
+    expect rows.has(y) == (0 <= y < 32 and is_near)
+  }
+}

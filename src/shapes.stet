@@ -116,6 +116,8 @@ pub spec fn Shape.touched_among(self, x: Int, rows: Rows) -> Int {
 
 // Returns the rows that the polygon touches in each of these columns.
 pub fn Shape.rows_in_each(self, columns: Span) -> List<Rows> {
+  decreases columns.last - columns.first
+
   near = @near(columns)
   if columns.size() <= 32 {
     return List.filled_by(columns.size(), at => near.rows_in(columns.first + at))

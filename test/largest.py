@@ -1,6 +1,7 @@
 #!/usr/bin/env python3
 """Sends the largest polygons through each route, and fetches a full page of the largest tiles."""
 import base64
+import itertools
 import json
 import time
 
@@ -46,9 +47,10 @@ with service(lambda _: TILE, UPSTREAM_LIMIT="1000"):
             west, _, east, _ = piece["geographic"]["bbox"]
             assert -180 <= west <= east <= min(west + 180, 180)
 
-        for fit in "box", "shape":
-            tiles = timed(f"its cover by {fit}", f"{path}/cover/30?fit={fit}")["tiles"]
+        for fit, margin in itertools.product(["box", "shape"], [0, 8]):
+            query = f"fit={fit}&margin={margin}"
+            tiles = timed(f"its cover with {query}", f"{path}/cover/30?{query}")["tiles"]
             assert len({(tile["x"], tile["y"]) for tile in tiles}) == 1000
 
-            tiles = timed(f"its tiles by {fit}", f"{path}/tiles/30?fit={fit}&limit=32")["tiles"]
+            tiles = timed(f"its tiles with {query}", f"{path}/tiles/30?{query}&limit=32")["tiles"]
             assert [base64.b64decode(tile["image"]["data"]) for tile in tiles] == [TILE] * 32

@@ -1,7 +1,8 @@
 #!/usr/bin/env python3
-"""Pages and counts of the costliest regions each come within two seconds.
+"""Pages and counts of the costliest regions each come within two seconds, with a margin or without.
 
 Pass `all` to try every zoom, and not just those that were slowest."""
+import itertools
 import json
 import math
 import random
@@ -42,6 +43,13 @@ regions = {
     # The first crosses each meridian 20 times, and the second crosses none.
     "spiral": (laps + [[lon, lat + 1] for lon, lat in reversed(laps)], [16, 17], 16),
     "time zone": ([[0, 90], [116, 0], [0, -90], [-116, 0]], [16, 22, 23], 16),
+    # At zoom 22 its own columns are just as many as can be counted, and a margin adds more.
+    "widest": ([[0, 90], [64.373, 0], [0, -90], [-64.373, 0]], [22], 22),
+    # Each column has many spans of rows, which are too far apart for a margin to join.
+    "ladder": ([[1 + (i + 1) // 2 % 2 * 0.05, -80 + i * 0.016] for i in range(CORNERS)], [20], 20),
+    "fence": ([[1 + (i + 1) // 2 % 2 * 12, -80 + i * 4] for i in range(40)], [20], 20),
+    # Two spans in each of as many columns as can be counted.
+    "bay": ([[0, 0], [0, 90], [42.9, 20], [0, 0], [42.9, -20], [0, -90]], [22], 22),
 }
 
 
@@ -69,12 +77,15 @@ with service(lambda _: None):
         # For most of these it's at the far end of the cover. A pole has no column of its own.
         far_corner = next(at for at in polygon[len(polygon) // 2 - 1:] if abs(at[1]) < 90)
         for zoom in range(31) if "all" in sys.argv else zooms:
-            for fit in "box", "shape":
-                what = f"{name} by {fit} at zoom {zoom}"
-                status, count = timed(f"{what}, count", f"{path}/count/{zoom}?fit={fit}")
+            statuses = {}
+            for fit, margin in itertools.product(["box", "shape"], [0, 1, 8]):
+                what = f"{name} by {fit} at zoom {zoom} with margin {margin}"
+                query = f"{zoom}?fit={fit}&margin={margin}"
+                status, count = timed(f"{what}, count", f"{path}/count/{query}")
                 assert status == 200 or (status == 422 and fit == "shape" and zoom > promised)
+                assert status == statuses.setdefault(fit, status)
 
-                cover = f"{path}/cover/{zoom}?fit={fit}"
+                cover = f"{path}/cover/{query}"
                 status, page = timed(f"{what}, first page", cover)
                 assert status == 200
                 if "tiles" in count:
