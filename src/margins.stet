@@ -58,15 +58,27 @@ fn Cover.count_with_margin(self, columns: Span) -> Int {
 
 // The columns may run past either side of the map.
 fn Cover.rows_chosen_in_each(self, columns: Span) -> List<Rows> {
+  across = grid.tiles_across(@columns.zoom)
   var chosen = List<Rows>()
   while chosen.size < columns.size() {
-    x = (columns.first + chosen.size).floor_mod(grid.tiles_across(@columns.zoom))
-    last = min(@band_from(x).last, x + columns.size() - chosen.size - 1)
-    rows = @rows_under_boxes(x)
-    shape = @shape else panic("a box's margin is part of its blocks")
-    for touched in shape.rows_in_each(Span { first: x, last }) {
-      chosen.push(rows.shared_with(touched))
+    first = (columns.first + chosen.size).floor_mod(across)
+    size = min(columns.size() - chosen.size, across - first)
+    chosen.append(@rows_chosen_on_map(Span { first, last: first + size - 1 }))
+  }
+
+  chosen
+}
+
+fn Cover.rows_chosen_on_map(self, columns: Span) -> List<Rows> {
+  shape = @shape else panic("a box's margin is part of its blocks")
+  var chosen = shape.rows_in_each(columns), x = columns.first
+  while x <= columns.last {
+    (band, under_boxes) = (@band_from(x), @rows_under_boxes(x))
+    for at in x - columns.first..min(band.last, columns.last) - columns.first + 1 {
+      chosen[at] = under_boxes.shared_with(chosen[at])
     }
+
+    x = band.last + 1
   }
 
   chosen
