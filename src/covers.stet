@@ -1,9 +1,9 @@
 // The tiles that cover a polygon: those under its pieces' boxes, or just the ones of those that it
 // touches, and any margin round them.
-part margins, lemmas/covers
+part margins, lemmas/covers, lemmas/margins
 
 import ./cutting
-import ./footprints { takes, takes_column, takes_row }
+import ./footprints { columns_apart, is_in_reach, takes, takes_column, takes_row }
 import ./globe { half_turn }
 import ./grid { Columns, Margin, Span, Tile, Zoom }
 import ./pieces { Bounds, Piece }
@@ -23,7 +23,7 @@ pub type Cover {
   margin: Margin = 0,
 }
   claim every block in @blocks { block.is_within(@columns) }
-  claim if @shape is some(shape) { shape.zoom == @columns.zoom }
+  claim if @shape is some(shape) { shape.zoom == @columns.zoom } else { @margin == 0 }
 
 // The tiles under one piece's box. Blocks can overlap, and are kept in order of their first rows.
 data Block { columns: Span, rows: Span }
@@ -50,7 +50,7 @@ spec fn Block.is_within(self, columns: Columns) -> Bool {
 }
 
 pub fn Cover.of(polygon: Polygon, zoom: Zoom, fit: Fit) -> Cover {
-  claim result.is_box() == (fit is :box)
+  claim result.is_box() == (fit is :box) and result.margin == 0
   claim every tile: Tile {
     result.includes(tile)
       == (tile.z == zoom
@@ -69,7 +69,7 @@ pub fn Cover.of(polygon: Polygon, zoom: Zoom, fit: Fit) -> Cover {
 // Its columns start at `west`.
 fn Cover.under(pieces: [Piece], west: Int, zoom: Zoom) -> Cover {
   proved require -half_turn <= west < half_turn
-  claim result.columns.zoom == zoom and result.shape is none
+  claim result.columns.zoom == zoom and result.shape is none and result.margin == 0
   claim every tile: Tile {
     result.includes(tile) == (tile.z == zoom and any piece in pieces { takes(piece.bounds, tile) })
   }
@@ -110,7 +110,11 @@ pub spec fn Cover.includes(self, tile: Tile) -> Bool {
 }
 
 spec fn Cover.holds(self, x: Int, y: Int) -> Bool {
-  if @margin == 0 { @chose(x, y) } else { @chose_near(x, y) }
+  if @margin == 0 {
+    @chose(x, y)
+  } else {
+    @columns.position_of(x) is not none and @chose_near(x, y, @margin)
+  }
 }
 
 spec fn Cover.chose(self, x: Int, y: Int) -> Bool {
@@ -140,6 +144,7 @@ fn Cover.rows_chosen_in(self, x: Int) -> Rows {
 }
 
 fn Cover.rows_in(self, x: Int) -> Rows {
+  proved require @columns.position_of(x) is not none
   claim every y: Int { result.has(y) == @holds(x, y) }
 
   if @margin == 0 { @rows_chosen_in(x) } else { @rows_with_margin_in(x) }
@@ -291,9 +296,7 @@ spec fn Cover.is_from(self, tile: Tile, position: Int, row: Int) -> Bool {
 pub fn Cover.count(self) -> Int {
   claim result == @size()
 
-  if @margin > 0 {
-    return @columns.spans().sum(span => @count_with_margin(span))
-  }
+  if @margin > 0 { return @count_with_margin() }
 
   var total = 0, x = 0
   while x < grid.tiles_across(@columns.zoom) {
@@ -324,7 +327,7 @@ spec fn Cover.is_band(self, band: Span) -> Bool {
 }
 
 fn Cover.count_in(self, band: Span) -> Int {
-  proved require @is_band(band)
+  proved require @is_band(band) and @margin == 0
   claim result == @size_of_columns(band.first, band.last + 1)
 
   rows = @rows_under_boxes(band.first)

@@ -1,5 +1,5 @@
-// Which tiles a box takes, in terms of the tiles' borders. This is only for claims, and calls none
-// of the code that finds columns and rows.
+// Which tiles a box takes, in terms of the tiles' borders, and which a margin takes. This is only
+// for claims, and calls none of the code that finds columns and rows.
 import ./globe { Longitude, full_turn, half_turn }
 import ./grid { Tile, Zoom }
 import ./mercator { Depth, depth, map_depth }
@@ -22,6 +22,18 @@ pub spec fn takes_row(box: Bounds, zoom: Zoom, y: Int) -> Bool {
 spec fn overlaps(zoom: Zoom, index: Int, start: Int, end: Int, size: Int) -> Bool {
   (from, to) = (min(start, size - 1) * (1 << zoom), end * (1 << zoom))
   from < (index + 1) * size and (index * size <= from or index * size < to)
+}
+
+// Whether a viewer passes over `tile` by panning at most `margin` tiles each way from `start`.
+pub spec fn is_in_reach(start: Tile, tile: Tile, margin: Int) -> Bool {
+  tile.z == start.z
+    and columns_apart(start.z, start.x, tile.x) <= margin
+    and start.y - margin <= tile.y <= start.y + margin
+}
+
+// The shorter way may be across the seam.
+pub spec fn columns_apart(zoom: Zoom, a: Int, b: Int) -> Int {
+  min(max(a - b, b - a), (1 << zoom) - max(a - b, b - a))
 }
 
 // A tile shows what's on its borders too.

@@ -82,6 +82,11 @@ pub fn Columns.with_margin(self, margin: Margin) -> Columns {
 
 // Returns them as spans that are on the map. There are two if they cross the seam.
 pub fn Columns.spans(self) -> List<Span> {
+  claim every span in result { 0 <= span.first and span.last < 1 << @zoom }
+  claim every x: Int {
+    result.any(span => span.has(x)) == (@position_of(x) is not none)
+  }
+
   (last, across) = (@first + @count - 1, tiles_across(@zoom))
   if last < across { return [Span { first: @first, last }] }
   [Span { first: @first, last: across - 1 }, Span { first: 0, last: last - across }]

@@ -3,54 +3,163 @@ part of covers
 
 // Adds every tile that's at most `margin` columns and `margin` rows from one of the cover's own.
 pub fn Cover.with_margin(take self, margin: Margin) -> Cover {
-  require @margin == 0
+  proved require @margin == 0
+  claim every tile: Tile {
+    result.includes(tile)
+      == any start: Tile { @includes(start) and is_in_reach(start, tile, margin) }
+  }
+
+  claim every a: Tile {
+    every b: Tile {
+      if @includes(a) and @includes(b) { result.is_before(a, b) == @is_before(a, b) }
+    }
+  }
+
+  claim result.columns.count == min(@columns.count + 2 * margin, 1 << @columns.zoom)
+  claim result.is_box() == @is_box()
+  claim if margin == 0 { identical(result, self) }
+
+  prove every tile: Tile {
+    (any start: Tile { @includes(start) and is_in_reach(start, tile, margin) })
+      == (tile.z == @columns.zoom and @chose_near(tile.x, tile.y, margin))
+  } by {
+    reach_is_nearness(self, tile, margin)
+  }
 
   if margin == 0 { return self }
+  proof nearness_stays_in_the_columns(self, margin)
   columns = @columns.with_margin(margin)
   if @shape is not none { return Cover { ..self, columns, margin } }
 
-  var blocks = @blocks.flat_map(block => block.with_margin(@columns.zoom, margin))
-  blocks.sort_by_int(block => block.rows.first)
+  blocks = @blocks_with_margin(margin)
+  prove every block in blocks { block.is_within(columns) } by {
+    prove every x in block.columns.first..block.columns.last + 1 {
+      @chose_near(x, block.rows.first, margin)
+    } by {
+      prove blocks.any(other => other.columns.has(x) and other.rows.has(block.rows.first))
+    }
+  }
+
   Cover { columns, blocks }
+}
+
+fn Cover.blocks_with_margin(self, margin: Margin) -> List<Block> {
+  proved require @is_box()
+  claim every block in result { block.is_on_map(@columns.zoom) }
+  claim every x in 0..1 << @columns.zoom {
+    every y in 0..1 << @columns.zoom {
+      result.any(block => block.columns.has(x) and block.rows.has(y)) == @chose_near(x, y, margin)
+    }
+  }
+
+  var blocks = List<Block>()
+  for at, own in @blocks {
+    invariant every block in blocks { block.is_on_map(@columns.zoom) }
+    invariant every x in 0..1 << @columns.zoom {
+      every y in 0..1 << @columns.zoom {
+        blocks.any(block => block.columns.has(x) and block.rows.has(y))
+          == any block in @blocks[..at] { block.is_near(@columns.zoom, x, y, margin) }
+      }
+    }
+
+    blocks.append(own.with_margin(@columns.zoom, margin))
+  }
+
+  proof near_a_block_is_near_a_tile(self, margin)
+  blocks.sort_by_int(block => block.rows.first)
+  blocks
 }
 
 // Returns two blocks if the margin crosses the seam.
 fn Block.with_margin(self, zoom: Zoom, margin: Margin) -> List<Block> {
+  proved require @is_on_map(zoom)
+  claim every block in result { block.is_on_map(zoom) }
+  claim every x in 0..1 << zoom {
+    every y in 0..1 << zoom {
+      result.any(block => block.columns.has(x) and block.rows.has(y))
+        == @is_near(zoom, x, y, margin)
+    }
+  }
+
   rows = grid.rows_with_margin(zoom, @rows, margin)
   Columns.covering(zoom, @columns.grown(margin)).spans().map(columns => Block { columns, rows })
 }
 
-spec fn Cover.chose_near(self, x: Int, y: Int) -> Bool {
-  0 <= y < 1 << @columns.zoom and any column in x - @margin..x + @margin + 1 {
-    any row in y - @margin..y + @margin + 1 { @chose(column.floor_mod(1 << @columns.zoom), row) }
+spec fn Cover.chose_near(self, x: Int, y: Int, margin: Int) -> Bool {
+  0 <= y < 1 << @columns.zoom and any column in 0..1 << @columns.zoom {
+    columns_apart(@columns.zoom, column, x) <= margin
+      and any row in y - margin..y + margin + 1 { @chose(column, row) }
+  }
+}
+
+// Whether these are the rows that the fit chose in each column from `first` on, round the world.
+spec fn Cover.chose_from(self, first: Int, chosen: [Rows]) -> Bool {
+  every at, rows in chosen {
+    every y: Int {
+      rows.has(y) == @chose((first + at).floor_mod(1 << @columns.zoom), y)
+    }
   }
 }
 
 // A page finds each column's neighbours afresh. That's at most twice the work of a page with no
 // margin, since the margin also makes each column longer.
 fn Cover.rows_with_margin_in(self, x: Int) -> Rows {
+  proved require 0 <= x < 1 << @columns.zoom
+  claim every y: Int { result.has(y) == @chose_near(x, y, @margin) }
+
   across = grid.tiles_across(@columns.zoom)
   chosen =
     List.filled_by(2 * @margin + 1, at => @rows_chosen_in((x - @margin + at).floor_mod(across)))
+  proof neighbours_give_the_margin(self, x, chosen)
   Rows.around(chosen, @columns.zoom, @margin)
+}
+
+fn Cover.count_with_margin(self) -> Int {
+  proved require @margin > 0
+  claim result == @size()
+
+  proof only_its_columns_count(self)
+  spans = @columns.spans()
+  var total = 0
+  for at, columns in spans {
+    invariant total == spans[..at].sum(span => @size_of_columns(span.first, span.last + 1))
+
+    total += @count_with_margin_in(columns)
+  }
+
+  total
 }
 
 // A count finds the rows of this many columns together, and so needs little memory.
 const columns_at_once = 2048
 
-fn Cover.count_with_margin(self, columns: Span) -> Int {
+fn Cover.count_with_margin_in(self, columns: Span) -> Int {
+  proved require @margin > 0
+  proved require every x in columns.first..columns.last + 1 { @columns.position_of(x) is not none }
+  claim result == @size_of_columns(columns.first, columns.last + 1)
   decreases columns.last - columns.first
 
   if columns.size() > columns_at_once {
     middle = columns.first + columns.size() / 2
-    return @count_with_margin(Span { first: columns.first, last: middle - 1 })
-      + @count_with_margin(Span { first: middle, last: columns.last })
+    return @count_with_margin_in(Span { first: columns.first, last: middle - 1 })
+      + @count_with_margin_in(Span { first: middle, last: columns.last })
   }
 
   chosen = @rows_chosen_in_each(columns.grown(@margin))
   var total = 0
   for at in 0..columns.size() {
-    total += Rows.around(chosen[at..at + 2 * @margin + 1], @columns.zoom, @margin).count()
+    invariant total == @size_of_columns(columns.first, columns.first + at)
+
+    neighbours = chosen[at..at + 2 * @margin + 1]
+    proof neighbours_give_the_margin(self, columns.first + at, neighbours)
+    rows = Rows.around(neighbours, @columns.zoom, @margin)
+    proof count_same(
+      range_list(0, 1 << @columns.zoom),
+      y => rows.has(y),
+      y => @holds(columns.first + at, y),
+    )
+    proof size_counts_each_row_once(rows, 1 << @columns.zoom)
+    total += rows.count()
   }
 
   total
@@ -58,9 +167,13 @@ fn Cover.count_with_margin(self, columns: Span) -> Int {
 
 // The columns may run past either side of the map.
 fn Cover.rows_chosen_in_each(self, columns: Span) -> List<Rows> {
+  claim result.size == columns.last - columns.first + 1 and @chose_from(columns.first, result)
+
   across = grid.tiles_across(@columns.zoom)
   var chosen = List<Rows>()
   while chosen.size < columns.size() {
+    invariant chosen.size <= columns.last - columns.first + 1 and @chose_from(columns.first, chosen)
+
     first = (columns.first + chosen.size).floor_mod(across)
     size = min(columns.size() - chosen.size, across - first)
     chosen.append(@rows_chosen_on_map(Span { first, last: first + size - 1 }))
@@ -70,11 +183,27 @@ fn Cover.rows_chosen_in_each(self, columns: Span) -> List<Rows> {
 }
 
 fn Cover.rows_chosen_on_map(self, columns: Span) -> List<Rows> {
+  proved require 0 <= columns.first and columns.last < 1 << @columns.zoom
+  claim result.size == columns.last - columns.first + 1
+  claim every at, rows in result {
+    every y: Int { rows.has(y) == @chose(columns.first + at, y) }
+  }
+
   shape = @shape else panic("a box's margin is part of its blocks")
   var chosen = shape.rows_in_each(columns), x = columns.first
   while x <= columns.last {
+    invariant columns.first <= x and chosen.size == columns.last - columns.first + 1
+    invariant @is_cut_to_boxes(shape, columns.first, chosen, x - columns.first)
+
     (band, under_boxes) = (@band_from(x), @rows_under_boxes(x))
+    prove every column in x..band.last + 1 {
+      every y: Int { @is_under_box(column, y) == under_boxes.has(y) }
+    }
+
     for at in x - columns.first..min(band.last, columns.last) - columns.first + 1 {
+      invariant chosen.size == columns.last - columns.first + 1
+      invariant @is_cut_to_boxes(shape, columns.first, chosen, at)
+
       chosen[at] = under_boxes.shared_with(chosen[at])
     }
 

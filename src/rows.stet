@@ -39,17 +39,43 @@ pub fn Rows.shared_with(self, other: Rows) -> Rows {
 
 // Returns the rows of the map that are at most `margin` from one that any of these columns has.
 pub fn Rows.around(columns: [Rows], zoom: Zoom, margin: Margin) -> Rows {
+  proved require every column in columns { column.are_within(1 << zoom) }
+  claim every y: Int {
+    result.has(y) == (0 <= y < 1 << zoom and any column in columns { column.has_near(y, margin) })
+  }
+
   var spans = joined_where_they_meet(columns)
   spans.sort_by_int(span => span.first)
 
   var rows = Rows()
-  for span in spans { rows.add(grid.rows_with_margin(zoom, span, margin)) }
+  for at, span in spans {
+    invariant every y: Int {
+      rows.has(y)
+        == (0 <= y < 1 << zoom
+          and any done in spans[..at] { done.first - margin <= y <= done.last + margin })
+    }
+
+    rows.add(grid.rows_with_margin(zoom, span, margin))
+  }
+
+  prove every span in spans {
+    every y in span.first - margin..span.last + margin + 1 {
+      any column in columns { column.has_near(y, margin) }
+    }
+  } by {
+    prove is_in(spans, min(max(y, span.first), span.last))
+  }
+
   rows
 }
 
 // Returns all of their rows, in spans that may overlap. A column's nth span usually meets the nth
 // of the column before, and joining those leaves a count far fewer to sort.
 fn joined_where_they_meet(columns: [Rows]) -> List<Span> {
+  claim every y: Int {
+    is_in(result, y) == any column in columns { column.has(y) }
+  }
+
   var spans = List<Span>()
   for column in columns {
     for at, span in column.spans {
@@ -79,6 +105,10 @@ pub fn Rows.count(self) -> Int {
   claim result == @size()
 
   @spans.sum(span => span.size())
+}
+
+pub spec fn Rows.has_near(self, y: Int, margin: Int) -> Bool {
+  any row in y - margin..y + margin + 1 { @has(row) }
 }
 
 pub spec fn Rows.size(self) -> Int { total_size(@spans) }

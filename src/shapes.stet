@@ -116,6 +116,12 @@ pub spec fn Shape.touched_among(self, x: Int, rows: Rows) -> Int {
 
 // Returns the rows that the polygon touches in each of these columns.
 pub fn Shape.rows_in_each(self, columns: Span) -> List<Rows> {
+  proved require 0 <= columns.first and columns.last < 1 << @zoom
+  claim result.size == columns.last - columns.first + 1
+  claim every at, rows in result {
+    every y: Int { rows.has(y) == @touches(columns.first + at, y) }
+  }
+
   decreases columns.last - columns.first
 
   near = @near(columns)
