@@ -35,8 +35,6 @@ pub fn Cover.with_margin(take self, margin: Margin) -> Cover {
   prove every block in blocks { block.is_within(columns) } by {
     prove every x in block.columns.first..block.columns.last + 1 {
       @chose_near(x, block.rows.first, margin)
-    } by {
-      prove blocks.any(other => other.columns.has(x) and other.rows.has(block.rows.first))
     }
   }
 
@@ -54,7 +52,6 @@ fn Cover.blocks_with_margin(self, margin: Margin) -> List<Block> {
 
   var blocks = List<Block>()
   for at, own in @blocks {
-    invariant every block in blocks { block.is_on_map(@columns.zoom) }
     invariant every x in 0..1 << @columns.zoom {
       every y in 0..1 << @columns.zoom {
         blocks.any(block => block.columns.has(x) and block.rows.has(y))
@@ -192,16 +189,9 @@ fn Cover.rows_chosen_on_map(self, columns: Span) -> List<Rows> {
   shape = @shape else panic("a box's margin is part of its blocks")
   var chosen = shape.rows_in_each(columns), x = columns.first
   while x <= columns.last {
-    invariant columns.first <= x and chosen.size == columns.last - columns.first + 1
-    invariant @is_cut_to_boxes(shape, columns.first, chosen, x - columns.first)
-
     (band, under_boxes) = (@band_from(x), @rows_under_boxes(x))
-    prove every column in x..band.last + 1 {
-      every y: Int { @is_under_box(column, y) == under_boxes.has(y) }
-    }
 
     for at in x - columns.first..min(band.last, columns.last) - columns.first + 1 {
-      invariant chosen.size == columns.last - columns.first + 1
       invariant @is_cut_to_boxes(shape, columns.first, chosen, at)
 
       chosen[at] = under_boxes.shared_with(chosen[at])

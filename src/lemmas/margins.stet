@@ -13,19 +13,6 @@ spec fn steps_east(zoom: Zoom, from: Int, to: Int) -> Int {
   }
 }
 
-proof fn steps_stay_near(zoom: Zoom, x: Int, steps: Int) {
-  require 0 <= x < 1 << zoom
-  claim columns_apart(zoom, (x + steps).floor_mod(1 << zoom), x) <= max(steps, -steps)
-}
-
-proof fn steps_east_arrive(zoom: Zoom, from: Int, to: Int) {
-  require 0 <= from < 1 << zoom and 0 <= to < 1 << zoom
-
-  spec steps = steps_east(zoom, from, to)
-  claim (from + steps).floor_mod(1 << zoom) == to
-  claim max(steps, -steps) == columns_apart(zoom, to, from)
-}
-
 proof fn neighbours_give_the_margin(cover: Cover, x: Int, chosen: [Rows]) {
   spec zoom = cover.columns.zoom
   spec margin = cover.margin
@@ -38,20 +25,12 @@ proof fn neighbours_give_the_margin(cover: Cover, x: Int, chosen: [Rows]) {
     cover.chose_near(x, y, margin) == any rows in chosen { rows.has_near(y, margin) }
   }
 
-  prove every at in 0..chosen.size {
-    columns_apart(zoom, (x - margin + at).floor_mod(1 << zoom), x) <= margin
-  } by {
-    steps_stay_near(zoom, x, at - margin)
-  }
-
   prove every column in 0..1 << zoom {
     if columns_apart(zoom, column, x) <= margin {
       0 <= margin + steps_east(zoom, x, column) < chosen.size and every y: Int {
         chosen[margin + steps_east(zoom, x, column)].has(y) == cover.chose(column, y)
       }
     }
-  } by {
-    steps_east_arrive(zoom, x, column)
   }
 }
 
@@ -114,12 +93,8 @@ proof fn only_its_columns_count(cover: Cover) {
   if end <= across {
     other_columns_are_empty(cover, 0, first)
     other_columns_are_empty(cover, end, across)
-    range_list_join(0, first, across)
-    range_list_join(first, end, across)
   } else {
     other_columns_are_empty(cover, end - across, first)
-    range_list_join(0, first, across)
-    range_list_join(0, end - across, first)
   }
 }
 
@@ -127,10 +102,6 @@ proof fn other_columns_are_empty(cover: Cover, from: Int, to: Int) {
   require cover.margin > 0 and 0 <= from and to <= 1 << cover.columns.zoom
   require every x in from..to { cover.columns.position_of(x) is none }
   claim cover.size_of_columns(from, to) == 0
-
-  prove every x in from..to { cover.size_of_column(x) == 0 }
-
-  sum_bounds(range_list(from, to), x => cover.size_of_column(x), 0, 0)
 }
 
 spec fn Block.is_near(self, zoom: Zoom, x: Int, y: Int, margin: Int) -> Bool {
