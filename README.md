@@ -3,7 +3,7 @@
 An HTTP service that stores polygons in longitude and latitude, whose edges follow great circles. It
 cuts each one at the 180th meridian, projects the pieces to Web Mercator, boxes them with their
 edges' bulges, and fetches the map tiles that cover them from an upstream tile server: all
-that are under the boxes, or just those that the region touches.
+that are under the boxes, or just those that the region touches, with a margin if you like.
 
 There are no accounts, so anyone who can reach it can read, add and delete regions.
 
@@ -57,6 +57,20 @@ adds no distance. So any region can be counted up to zoom 8, and up to zoom 16 i
 no meridian more than 20 times. The lane can be up to zoom 20. A box count is always given, and so
 is a page of either cover.
 
+## Margins
+
+A screen shows more than the region. `margin=N`, from 0 to 8, adds every tile that's at most N
+columns and N rows from one that the fit chose, so the map isn't blank as people pan. It works with
+either fit, on `/cover`, `/tiles` and `/count`:
+
+    curl "127.0.0.1:8080/regions/$id/count/10?fit=shape&margin=2"  # {"columns":283,"tiles":3063}
+    curl "127.0.0.1:8080/regions/$id/cover/4?fit=shape&margin=1"   # the seven, and 20 round them
+    curl "127.0.0.1:8080/regions/$id/tiles/4?fit=shape&margin=1"   # the first 16, with their images
+
+Send the same `margin` with each page. It goes on across the 180th meridian, and stops at the map's
+top and bottom. The 10 centimetres and the 422 above are about the fit's own tiles and columns,
+before the margin is added. The added tiles count toward the upstream's limit like any others.
+
 ## The upstream's limit
 
 The count of calls, and any pause that the upstream asks for, are saved in `DATA`. They outlast a
@@ -88,9 +102,9 @@ within a second of it.
 | `GET /regions` | Lists ids and names, oldest first. `limit` is 50, up to 200 |
 | `GET /regions/:id` | Returns the polygon and its `pieces`. Each has `corners` and a `bbox` (west, south, east, north), both `geographic` in degrees and `projected` in metres (EPSG:3857) |
 | `DELETE /regions/:id` | Removes it |
-| `GET /regions/:id/cover/:zoom` | Lists the covering tiles at a zoom from 0 to 30, by column from the region's west, and then by row from the north. `fit` is `box` or `shape`, and `limit` is 1,000 at most |
+| `GET /regions/:id/cover/:zoom` | Lists the covering tiles at a zoom from 0 to 30, by column from the cover's west, and then by row from the north. `fit` is `box` or `shape`, `margin` is 0 to 8, and `limit` is 1,000 at most |
 | `GET /regions/:id/tiles/:zoom` | The same, and fetches each tile's `image`: its `content_type` and base64 `data`, or null if the upstream has none. `limit` is 16, up to 32 |
-| `GET /regions/:id/count/:zoom` | Takes `fit` too. Returns the cover's `columns`, and exactly how many `tiles` its pages list in all. It never calls the upstream |
+| `GET /regions/:id/count/:zoom` | Takes `fit` and `margin` too. Returns the cover's `columns`, and exactly how many `tiles` its pages list in all. It never calls the upstream |
 | `GET /tiles/:z/:x/:y` | Returns one tile as the upstream sent it |
 | `GET /healthz` | Says whether the service is ready |
 
@@ -98,7 +112,7 @@ Lists come in pages. Pass a page's `next` as `?from=` to get the following one, 
 
 ## What's proved
 
-Each proof is about calls that return, so none says that a request can't fail.
+Unless it says more, each proof is about calls that return. None says that a request can't fail.
 
 - **Pieces.** No piece is more than 180 degrees wide, whether its polygon was cut or not. A polygon
   that needs no cutting keeps the corners of its outline. That cut pieces add up to the polygon is
@@ -109,18 +123,23 @@ Each proof is about calls that return, so none says that a request can't fail.
 - **Columns.** For any zoom and span, the covering columns are all from 0 to 2^z - 1, and none comes
   twice. There are as many as the span has, or 2^z if it's wider than the world, and none of the
   span's is missed. A span across the seam has columns at both ends and none between.
-- **From boxes to tiles.** A box cover has every tile under one of its pieces' boxes, and no
-  other. Every point of a box is on one of those tiles. For rows, that starts from where the
+- **From boxes to tiles.** A box cover with no margin has every tile under one of its pieces' boxes,
+  and no other. Every point of a box is on one of those tiles. For rows, that starts from where the
   projection puts the box's top and bottom, and the projection is only tested.
-- **Shapes.** A shape cover has just those of the box cover's tiles that the region was found to
-  touch. Finding them is only tested.
-- **Pages.** With either fit, following `next` from the first page to the last gives each of the
-  cover's tiles once, in order, whatever the limits. Every page but the last is full, and its `next`
-  is accepted as a `from`. The proof ends at the list for the stored region, before images are added
-  and it's written as JSON. For a shape, it ends before that list is handed back from the thread
-  that made it.
-- **Counts.** With either fit, a cover's count is exactly the number of tiles on its pages. That the
-  route counts the region that was asked for, and sends that number, is only tested.
+- **Shapes.** A shape cover with no margin has just those of the box cover's tiles that the region
+  was found to touch. Finding them is only tested.
+- **Margins.** With either fit, `margin=N` gives every tile that's within N columns and N rows of
+  one that the fit chose, across the seam too, and no other. The fit's own tiles keep their order,
+  and `columns` grows by 2N, up to the whole world. A margin of 0 leaves the cover just as it was.
+  That each route reads `margin` and passes it on is only tested.
+- **Pages.** With either fit and any margin, following `next` from the first page to the last gives
+  each of the cover's tiles once, in order, whatever the limits. Every page but the last is full,
+  and its `next` is accepted as a `from`. For a box cover, with any margin, that check is also
+  proved to return. The proof ends at the list for the stored region, before images are added and
+  it's written as JSON. For a shape, it ends before that list is handed back from the thread that
+  made it.
+- **Counts.** With either fit and any margin, a cover's count is exactly the number of tiles on its
+  pages. That the route counts the region that was asked for, and sends that number, is only tested.
 - **The upstream.** No route reaches it except through the code that keeps the copies, and then the
   allowance, which is set no higher than `UPSTREAM_LIMIT` in `UPSTREAM_PERIOD`. That lets a call out
   only after waiting for a save and being told that it worked. Its tally of calls loses none that's
@@ -141,11 +160,12 @@ Each proof is about calls that return, so none says that a request can't fail.
   that a region is shown in.
 - That every point of a region is on one of its tiles, with either fit, for regions from a few
   centimetres across at zoom 30 to those that go round the world. That a cover starts at the
-  region's west, and that `columns` counts just the columns that it has.
+  region's west, or its margin's, and that `columns` counts just the columns that it has.
 - That a shape has the tiles that the region touches, and none that's more than a few millimetres
   from it. Random rings are compared, a tile at a time, with a separate model that uses vectors.
-- Which shape counts are refused, and that pages and counts come within two seconds. The costliest
-  regions that we could think of take about half a second.
+- Which shape counts are refused, that a margin makes no difference to that, and that pages and
+  counts come within two seconds. The costliest regions that we could think of take about half a
+  second, with any margin.
 - That the upstream's limit and its pauses are kept, with many viewers, several cores, long and
   short periods, slow or dropped connections, viewers who hang up, stops, crashes, power failures, a
   failing disk, new settings and a changed clock.
@@ -155,4 +175,4 @@ Each proof is about calls that return, so none says that a request can't fail.
 - That a tile with a copy isn't fetched again, and that the copies stay within their share of
   memory.
 - That saved regions stay saved, and deleted ones stay deleted, through crashes and power failures.
-- The limits on a name, a polygon, a request's body, a page and changes a minute.
+- The limits on a name, a polygon, a request's body, a page, a margin and changes a minute.

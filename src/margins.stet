@@ -98,8 +98,8 @@ spec fn Cover.chose_from(self, first: Int, chosen: [Rows]) -> Bool {
   }
 }
 
-// A page finds each column's neighbours afresh. That's at most twice the work of a page with no
-// margin, since the margin also makes each column longer.
+// A page finds each column's neighbours afresh. That's only about twice the work of a page with no
+// margin at worst, since the margin also makes each column longer.
 fn Cover.rows_with_margin_in(self, x: Int) -> Rows {
   proved require 0 <= x < 1 << @columns.zoom
   claim every y: Int { result.has(y) == @chose_near(x, y, @margin) }
@@ -190,7 +190,6 @@ fn Cover.rows_chosen_on_map(self, columns: Span) -> List<Rows> {
   var chosen = shape.rows_in_each(columns), x = columns.first
   while x <= columns.last {
     (band, under_boxes) = (@band_from(x), @rows_under_boxes(x))
-
     for at in x - columns.first..min(band.last, columns.last) - columns.first + 1 {
       invariant @is_cut_to_boxes(shape, columns.first, chosen, at)
 
