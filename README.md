@@ -112,40 +112,40 @@ Lists come in pages. Pass a page's `next` as `?from=` to get the following one, 
 
 ## What's proved
 
-Unless it says more, each proof is about calls that return. None says that a request can't fail.
+These proofs say that an answer is right when there is one, and not that a request can't fail. For
+pieces, covers and counts, they're about the code that works the answer out. That a route passes it
+the right region, zoom, `fit`, `margin`, `from` and `limit`, and sends its answer on unchanged, is
+only tested.
 
-- **Pieces.** No piece is more than 180 degrees wide, whether its polygon was cut or not. A polygon
-  that needs no cutting keeps the corners of its outline. That cut pieces add up to the polygon is
-  only tested.
+- **Pieces.** No piece is more than 180 degrees wide, whether its polygon was cut or not. That the
+  pieces add up to your region is only tested, and so is which side of the ring the region is.
 - **Boxes.** A piece's box holds each of its corners, and the range of latitude that was worked out
-  for each of its edges. The proof would still hold if that range were wrong. Working it out takes
-  trigonometry, which is only tested.
+  for each of its edges. That this range holds the edge's whole bulge is only tested.
 - **Columns.** For any zoom and span, the covering columns are all from 0 to 2^z - 1, and none comes
   twice. There are as many as the span has, or 2^z if it's wider than the world, and none of the
   span's is missed. A span across the seam has columns at both ends and none between.
 - **From boxes to tiles.** A box cover with no margin has every tile under one of its pieces' boxes,
-  and no other. Every point of a box is on one of those tiles. For rows, that starts from where the
-  projection puts the box's top and bottom, and the projection is only tested.
+  and no other. Every point of a box is on one of those tiles. Where the projection puts a box's top
+  and bottom is only tested.
 - **Shapes.** A shape cover with no margin has just those of the box cover's tiles that the region
   was found to touch. Finding them is only tested.
 - **Margins.** With either fit, `margin=N` gives every tile that's within N columns and N rows of
   one that the fit chose, across the seam too, and no other. The fit's own tiles keep their order,
   and `columns` grows by 2N, up to the whole world. A margin of 0 leaves the cover just as it was.
-  That each route reads `margin` and passes it on is only tested.
 - **Pages.** With either fit and any margin, following `next` from the first page to the last gives
   each of the cover's tiles once, in order, whatever the limits. Every page but the last is full,
-  and its `next` is accepted as a `from`. For a box cover, with any margin, that check is also
-  proved to return. The proof ends at the list for the stored region, before images are added and
-  it's written as JSON. For a shape, it ends before that list is handed back from the thread that
-  made it.
+  and its `next` is never refused as a bad `from`. For a box cover, checking that `from` can't crash
+  or hang either. That each tile gets the right image is only tested.
 - **Counts.** With either fit and any margin, a cover's count is exactly the number of tiles on its
-  pages. That the route counts the region that was asked for, and sends that number, is only tested.
-- **The upstream.** No route reaches it except through the code that keeps the copies, and then the
-  allowance, which is set no higher than `UPSTREAM_LIMIT` in `UPSTREAM_PERIOD`. That lets a call out
-  only after waiting for a save and being told that it worked. Its tally of calls loses none that's
-  added, takes none to have ended early, and has room just when it holds fewer than the limit in the
-  last period. That the right calls and times go into the tally and onto the disk is only tested,
-  and so are pauses and the cache.
+  pages.
+- **The upstream.** That its limit and its pauses are kept is only tested, and so is the use of
+  copies. These parts are proved:
+  - Every call goes through the code that keeps the copies, and then the code that keeps the limit.
+    That code is given `UPSTREAM_PERIOD`, and a limit no higher than `UPSTREAM_LIMIT`.
+  - A call is sent only after waiting for a save, and being told that it worked.
+  - The count of calls loses none that's added to it, and takes none to have ended early. It says
+    that there's room just when it holds fewer than the limit in the last period. That each call is
+    added to it, is in the save, and waits until there's room is only tested.
 - **Saved regions.** No route edits one. That's also checked at every write.
 
 ## What's only tested
@@ -164,8 +164,8 @@ Unless it says more, each proof is about calls that return. None says that a req
 - That a shape has the tiles that the region touches, and none that's more than a few millimetres
   from it. Random rings are compared, a tile at a time, with a separate model that uses vectors.
 - Which shape counts are refused, that a margin makes no difference to that, and that pages and
-  counts come within two seconds. The costliest regions that we could think of take about half a
-  second, with any margin.
+  counts come within two seconds. The costliest regions that we could think of take under a second,
+  with any margin. That's one request at a time, and many at once can take longer.
 - That the upstream's limit and its pauses are kept, with many viewers, several cores, long and
   short periods, slow or dropped connections, viewers who hang up, stops, crashes, power failures, a
   failing disk, new settings and a changed clock.
