@@ -60,3 +60,64 @@ README.md or NOTES.md allows each of these, or is silent on it. I saw each one, 
 - 12 stops and kills while busy, which kept the limit and every save and deletion. A repeated POST,
   a second service on the same data, data behind a link, and each data file cut short.
 - Not tried: a failing disk, a power failure, or a change to the machine's clock.
+
+## 2027-01-07, a second look (e24d2a5)
+The code is as it was, so all of the above still stands. I found three more bugs, all in waiting for
+the upstream, and none in the geometry. Each starts from new data and the default settings.
+
+### Bugs
+**3. A call is dropped when its viewer's 30 seconds end, and the pause in its reply is lost.**
+- Input: the upstream answers its first call at once with 429 and `Retry-After: 29`, and its second
+  after 2 s with 429 and `Retry-After: 600`. Ask for `/tiles/5/0/0`, and then for `/tiles/5/0/1`.
+  Three seconds after that reply, ask for `/tiles/5/0/2`.
+- Right answer: 503 for the last, with a Retry-After of about 598, and no third call. NOTES.md gives
+  the upstream 10 seconds to reply, and rule 6 has no exception for a viewer whose time runs out.
+- What it did: 504 for the second, and then 200 for the last, from a third call that was 2 s into
+  the pause. That was 10 runs of 10. If the second reply takes 0.5 s, the pause is obeyed.
+- It needs no first pause. If the upstream takes 4 s a tile, the `/tiles/6?margin=3&limit=32` of the
+  harbour `[[4, 51.9], [4.2, 51.9], [4.1, 52]]` drops its last four calls after 2 s. A pause in their
+  replies is lost. So are good tiles, and asking again makes 36 calls in all for the 32.
+- A crowd does it too. With 10 new tiles asked for each second, and 1 s for each, calls fell from 50
+  to 9 in the ten seconds after the first viewers timed out.
+
+**4. A clean stop can forget a pause that it waited for.**
+- Input: the upstream answers after 9 s with 429 and `Retry-After: 600`. Ask for `/tiles/5/0/0`, and
+  send SIGTERM 0.4 s later. Once the service has ended, start it again and ask for `/tiles/5/0/1`.
+- Right answer: 503, and no call. README.md says that a pause outlasts a stop. This one was read,
+  the disk was sound, and nothing crashed.
+- What it did: it waited for the reply, logged "the upstream asked for a pause of 600s", gave the
+  viewer 503 and ended with status 0. After the restart it called the upstream, and gave 200. That
+  was 10 runs of 20 with a reply after 9 or 9.7 s, whether or not the viewer had hung up, and none of
+  80 with a reply after 1 to 8 s.
+
+**5. A viewer who has time to wait is refused, because an earlier one for the same tile hasn't.**
+- Input: the upstream answers its first two calls with 429, and a Retry-After of 20 and then 15. Ask
+  for `/tiles/5/0/0` at 0 s, and `/tiles/5/0/1` at 0.5 s. Viewer A asks for `/tiles/5/0/2` at 1 s. At
+  15 s, B asks for that same tile, and C for `/tiles/5/0/3`.
+- Right answer: 503 for A, and 200 for B and C at about 35 s. NOTES.md refuses a viewer when a pause
+  leaves no room in their 30 seconds, and B's run until 45 s.
+- What it did: C got 200 at 35 s, but B got 503 at 20 s, along with A. That was 10 runs of 10. The
+  harm is small, since B's `Retry-After: 15` was right.
+
+### For the owner to decide
+- **A page can use up the limit for ever, and never come.** At 10 calls an hour, the harbour's
+  `/tiles/6?margin=2` has the default 16 tiles. It spends all 10 calls, and gets 503 with
+  `Retry-After: 3600`. By then its copies have expired, so a viewer who does as they're told starts
+  again from nothing. In a day on the simulated clock, that was 240 calls and no page.
+- **A web page from another origin can't read any reply,** since none has CORS headers, and a
+  preflight gets 405. README.md doesn't say that a map viewer has to be served from the same origin.
+- **More things are served and kept as tiles.** A body in `br` or `deflate`, which we didn't ask for,
+  comes back still compressed, as `image/png`. An SVG with a script is served as it is, with no
+  content security policy. A tile with `Cache-Control: no-store` is kept too.
+
+### What I tried, and found right
+- The pieces that `GET /regions/:id` shows, for about 42,000 rings that don't cross themselves,
+  against a separate model. Each sampled point was in one piece if it's inside, and in none if not.
+  Their metres and boxes were right, and so were sampled shape tiles at zooms 6 to 17. A third of the
+  rings went through both poles, and a third had their corners on a grid that includes the cuts.
+- Showing, listing, counting and fetching 22 costly regions, with up to 10,001 pieces: 0.5 s at worst.
+- A disk that refused writes and then recovered, followed by a kill. Nothing refused was saved,
+  nothing saved was lost, and the limit held. Deleting regions while paging through their list.
+- Pauses whose bodies stall, are reset or are oddly framed, and those that come 8 s after a hang-up.
+- Ten viewers of a page of 32 tiles of 1 MiB, and crowds that outran the limit for 150 s.
+- Not tried: a power failure, or a change to the machine's clock.
