@@ -14,7 +14,10 @@ with scenarios, Peers = FakeUpstream {}
 const upstream_limit = 4  // calls in any second
 const hold_after_start = 1s
 
-// It allows `limit` calls in any `period`. Each tile's picture is its own path, and it has none
+// It begins as a PNG does, and then says which tile it is.
+fn picture_of(tile: Str) -> List<u8> { concat([[0x89], "PNG\r\n", [0x1a], "\n{tile}"]) }
+
+// It allows `limit` calls in any `period`. Each tile has a picture of its own, and it has none
 // past zoom 20. Its first calls each take one of `lags` to reach it, as if slow to connect, and
 // each asks for one of `pauses`, unless that's 0s.
 shared type FakeUpstream {
@@ -46,7 +49,8 @@ FakeUpstream is Peers {
 
     ["GET", z, x, y] = request.route else panic("only tiles are asked for")
     if z.to_int() is some(zoom) and zoom > 20 { return FakeResponse { status: 404, delay_ms } }
-    FakeResponse { headers: [("content-type", "image/png")], body: "{z}/{x}/{y}", delay_ms }
+    picture = picture_of("{z}/{x}/{y.trim_suffix(".png")}")
+    FakeResponse { headers: [("content-type", "image/png")], binary_body: picture, delay_ms }
   }
 }
 
@@ -337,7 +341,7 @@ test "a shape's tiles spend no call on the rest of its box, and share its copies
     expect page.status() == 200 and page.int_at("tiles.size") == 7 and Peers.calls.size == 7
     for at, tile in lane_by_shape {
       expect "{page.int_at("tiles.{at}.x")}/{page.int_at("tiles.{at}.y")}" == tile
-      expect page.text_at("tiles.{at}.image.data") == codec.base64("4/{tile}.png")
+      expect page.text_at("tiles.{at}.image.data") == codec.base64(picture_of("4/{tile}"))
     }
 
     expect anonymous().get("/tiles/4/0/5").status() == 200
@@ -549,7 +553,7 @@ test "a margin's tiles are fetched and kept like any others" {
     expect page.status() == 200 and page.int_at("tiles.size") == 9 and Peers.calls.size == 9
     for at, tile in round_the_harbour {
       expect "{page.int_at("tiles.{at}.x")}/{page.int_at("tiles.{at}.y")}" == tile
-      expect page.text_at("tiles.{at}.image.data") == codec.base64("6/{tile}.png")
+      expect page.text_at("tiles.{at}.image.data") == codec.base64(picture_of("6/{tile}"))
     }
 
     expect anonymous().get("/tiles/6/33/22").status() == 200
@@ -575,7 +579,7 @@ test "a cover needs a region, a zoom and a cursor that exist" {
 test "a tile comes from the upstream" {
   with_server(() => {
     tile = anonymous().get("/tiles/3/7/2")
-    expect tile.body == "3/7/2.png" and tile.header("content-type") == "image/png"
+    expect tile.bytes() == picture_of("3/7/2") and tile.header("content-type") == "image/png"
     expect anonymous().get("/tiles/21/0/0").status() == 404
   })
 }
@@ -608,7 +612,7 @@ test "trouble upstream is reported as such, and passes" {
 
     expect statuses == [503, 500, 503, 503, 503, 503]
     set_peer("upstream", :ok)
-    expect anonymous().get("/tiles/1/0/0").body == "1/0/0.png"
+    expect anonymous().get("/tiles/1/0/0").bytes() == picture_of("1/0/0")
   })
 }
 
@@ -622,7 +626,7 @@ test "a maintenance page isn't kept in place of a tile" {
 
     during = anonymous().get("/tiles/1/0/0")
     set_peer_behavior("upstream", scenarios.Behavior {})
-    expect anonymous().get("/tiles/1/0/0").body == "1/0/0.png"
+    expect anonymous().get("/tiles/1/0/0").bytes() == picture_of("1/0/0")
     expect during.status() == 503
   })
 }
@@ -631,7 +635,7 @@ test "a tile is fetched once an hour, and so is the news that there's none" {
   with_server(() => {
     for (pause, calls) in [(0m, 2), (59m, 2), (2m, 4)] {
       wait(pause, jumps: 2)
-      expect anonymous().get("/tiles/3/7/2").body == "3/7/2.png"
+      expect anonymous().get("/tiles/3/7/2").bytes() == picture_of("3/7/2")
       expect anonymous().get("/tiles/21/0/0").status() == 404
       expect Peers.calls.size == calls
     }
@@ -641,8 +645,9 @@ test "a tile is fetched once an hour, and so is the news that there's none" {
 test "viewers who want the same tile at once share one fetch" {
   with_server(() => {
     set_peer("upstream", :slow(1s))
-    bodies = simulate(only: [], () => tasks.map_index(3, _ => anonymous().get("/tiles/3/7/2").body))
-    expect bodies.all(body => body == "3/7/2.png") and Peers.calls.size == 1
+    bodies =
+      simulate(only: [], () => tasks.map_index(3, _ => anonymous().get("/tiles/3/7/2").bytes()))
+    expect bodies.all(body => body == picture_of("3/7/2")) and Peers.calls.size == 1
   })
 }
 
@@ -657,7 +662,7 @@ test "a viewer who hangs up doesn't spoil the fetch for one who's waiting" {
       },
     )
 
-    expect patient.body == "3/7/2.png"
+    expect patient.bytes() == picture_of("3/7/2")
   })
 }
 
@@ -665,7 +670,7 @@ test "a copy is served while the upstream is down" {
   with_server(() => {
     _ = anonymous().get("/tiles/3/7/2")
     set_peer("upstream", :down)
-    expect anonymous().get("/tiles/3/7/2").body == "3/7/2.png"
+    expect anonymous().get("/tiles/3/7/2").bytes() == picture_of("3/7/2")
     expect anonymous().get("/tiles/3/2/7").status() == 503
   })
 }
@@ -673,8 +678,8 @@ test "a copy is served while the upstream is down" {
 // Returns how long it takes to serve this many viewers, who each want a different tile at once.
 fn time_to_serve(viewers: Size) -> Duration {
   began = Clock.monotonic()
-  bodies = tasks.map_index(viewers, x => anonymous().get("/tiles/5/{x}/0").body)
-  expect bodies == List.filled_by(viewers, x => "5/{x}/0.png")
+  bodies = tasks.map_index(viewers, x => anonymous().get("/tiles/5/{x}/0").bytes())
+  expect bodies == List.filled_by(viewers, x => picture_of("5/{x}/0"))
   Clock.monotonic() - began
 }
 
@@ -1197,11 +1202,11 @@ test "a region's tiles are fetched, and no others" {
   with_server(() => {
     path = "/regions/{add_region(lane).text_at("id")}/tiles/2"
     first = anonymous().get("{path}?limit=1")
-    expect first.text_at("tiles.0.image.data") == codec.base64("2/3/1.png")
+    expect first.text_at("tiles.0.image.data") == codec.base64(picture_of("2/3/1"))
     expect first.text_at("tiles.0.image.content_type") == "image/png"
 
     last = anonymous().get("{path}?from={first.text_at("next")}")
-    expect last.text_at("tiles.0.image.data") == codec.base64("2/0/1.png")
+    expect last.text_at("tiles.0.image.data") == codec.base64(picture_of("2/0/1"))
     expect last.int_at("tiles.size") == 1 and last.json_at("next") == "null"
     expect Peers.calls.size == 2
   })
@@ -1250,8 +1255,8 @@ test "whatever fails, a viewer gets the right tiles or an error, and then the ri
     first = simulate(() => anonymous().get(path))
     wait(1m)
     again = anonymous().get(path)
-    expect again.text_at("tiles.0.image.data") == codec.base64("2/3/1.png")
-    expect again.text_at("tiles.1.image.data") == codec.base64("2/0/1.png")
+    expect again.text_at("tiles.0.image.data") == codec.base64(picture_of("2/3/1"))
+    expect again.text_at("tiles.1.image.data") == codec.base64(picture_of("2/0/1"))
     if first.end is :status(200) { expect first.body == again.body }
   })
 }

@@ -5,19 +5,19 @@ The scenes can't show this, since it needs an upstream that keeps its connection
 """
 import time
 
-from support.harness import call, service
+from support.harness import call, picture, service
 
 calls = []
 
 
 def drop_the_second(path):
     calls.append(time.monotonic())
-    return None if len(calls) == 2 else path.encode()
+    return None if len(calls) == 2 else picture(path)
 
 
 with service(drop_the_second, UPSTREAM_LIMIT="1", STET_CORES="1"):
-    assert call("/tiles/1/0/0") == (200, b"/1/0/0.png")
-    assert call("/tiles/1/1/0") == (200, b"/1/1/0.png")
+    assert call("/tiles/1/0/0") == (200, picture("/1/0/0.png"))
+    assert call("/tiles/1/1/0") == (200, picture("/1/1/0.png"))
 
 assert len(calls) == 3, calls
 

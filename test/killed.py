@@ -2,7 +2,7 @@
 """The calls of all cores are still counted after the process is killed."""
 import concurrent.futures
 
-from support.harness import call, service
+from support.harness import call, picture, service
 
 LIMIT = 10
 calls = []
@@ -10,7 +10,7 @@ calls = []
 
 def tile_at(path):
     calls.append(path)
-    return path.encode()
+    return picture(path)
 
 
 def status_of(x):

@@ -5,10 +5,10 @@ import itertools
 import json
 import time
 
-from support.harness import call, service
+from support.harness import call, picture, service
 
 CORNERS = 10_000
-TILE = bytes(range(256)) * 4096
+TILE = (picture("") + bytes(range(256)) * 4096)[:1 << 20]
 
 
 def timed(what, path, body=None):

@@ -5,7 +5,7 @@ import http.client
 import os
 import time
 
-from support.harness import call, service
+from support.harness import call, picture, service
 
 VIEWERS = 21
 calls = []
@@ -13,7 +13,7 @@ calls = []
 
 def tile_at(path):
     calls.append(path)
-    return path.encode()
+    return picture(path)
 
 
 def fetch(x):
@@ -35,7 +35,7 @@ with service(tile_at, UPSTREAM_LIMIT="600", UPSTREAM_PERIOD="1m", STET_CORES="4"
         began = time.monotonic()
         tiles = list(viewers.map(fetch, range(VIEWERS)))
         assert time.monotonic() - began >= (VIEWERS - 1) / 10
-        assert tiles == [(200, f"/5/{x}/0.png".encode()) for x in range(VIEWERS)]
+        assert tiles == [(200, picture(f"/5/{x}/0.png")) for x in range(VIEWERS)]
 
         # One core's copy serves the others.
         assert list(viewers.map(fetch, range(VIEWERS))) == tiles
@@ -54,7 +54,7 @@ arrivals = []
 def arrive_late(path):
     time.sleep(delays.pop(0) if delays else 0)
     arrivals.append(time.monotonic())
-    return path.encode()
+    return picture(path)
 
 
 with service(arrive_late, UPSTREAM_LIMIT=str(LIMIT), STET_CORES="4"):

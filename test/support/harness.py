@@ -9,6 +9,11 @@ import urllib.error
 import urllib.request
 
 
+def picture(path):
+    """It begins as a PNG does, and then says which tile it is."""
+    return b"\x89PNG\r\n\x1a\n" + path.encode()
+
+
 def call(path, body=None):
     """Returns the status and the body of the service's response."""
     data = None if body is None else json.dumps(body).encode()
