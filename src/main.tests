@@ -26,11 +26,16 @@ shared type FakeUpstream {
   lags: List<Duration> = [],
   pauses: List<Duration> = [],
   calls: List<Moment> = [],
+  asked_for: List<Text> = [],  // each call's tile
   paused: List<(Moment, Moment)> = [],
 }
 
 FakeUpstream is Peers {
   fn respond(edit self, request: PeerRequest) -> FakeResponse {
+    ["GET", z, x, y] = request.route else panic("only tiles are asked for")
+    tile = "{z}/{x}/{y.trim_suffix(".png")}"
+    @asked_for.push(tile)
+
     lag = @lags.get(@calls.size) else 0s
     pause = @pauses.get(@calls.size) else 0s
     @calls.push(request.at + lag)
@@ -47,10 +52,12 @@ FakeUpstream is Peers {
       return FakeResponse { status: 429, headers: [("retry-after", "{pause.seconds()}")], delay_ms }
     }
 
-    ["GET", z, x, y] = request.route else panic("only tiles are asked for")
     if z.to_int() is some(zoom) and zoom > 20 { return FakeResponse { status: 404, delay_ms } }
-    picture = picture_of("{z}/{x}/{y.trim_suffix(".png")}")
-    FakeResponse { headers: [("content-type", "image/png")], binary_body: picture, delay_ms }
+    FakeResponse {
+      headers: [("content-type", "image/png")],
+      binary_body: picture_of(tile),
+      delay_ms,
+    }
   }
 }
 
@@ -801,6 +808,34 @@ test "a call goes on if its viewer hangs up, so its tile is kept and its pause i
 
     expect anonymous().get("/tiles/6/0/0").status() == 200
     expect 590 <= refusal_of("/tiles/6/0/1") <= 600
+  })
+}
+
+// A viewer who waits for the service's answer, even if that takes over 30 seconds.
+fn patient() -> scenarios.TestClient { anonymous().with_timeout(1m) }
+
+test "a pause is obeyed if it comes after its viewer's 30 seconds"
+    with Peers = FakeUpstream { limit: 10, lags: [0s, 2s], pauses: [29s, 600s] } {
+  with_settings([], () => {
+    expect patient().get("/tiles/5/0/0").status() == 503
+    expect patient().get("/tiles/5/0/1").status() is 503 | 504
+    wait(3s)
+    expect 590 <= refusal_of("/tiles/5/0/2") <= 600
+
+    kill()
+    start([])
+    expect 580 <= refusal_of("/tiles/5/0/2") <= 600 and Peers.calls.size == 2
+  })
+}
+
+test "a tile is kept if it comes after its viewer's 30 seconds"
+    with Peers = FakeUpstream { limit: 10, lags: List.filled(64, 4s) } {
+  with_settings([], () => {
+    path = "/regions/{add_region(small_harbour).text_at("id")}/tiles/6?margin=3&limit=32"
+    _ = patient().get(path)
+    wait(5s)
+    expect patient().get(path).int_at("tiles.size") == 32
+    expect Peers.asked_for.size == 32 and Set.of(Peers.asked_for).size == 32
   })
 }
 
