@@ -142,3 +142,9 @@ test "a pause that begins while a call is being saved holds that call up too" {
 test "a save that hangs fails its call" {
   with_slow_save(1h, () => { expect wait_for_room() fails error.Error { status: 503, .. } })
 }
+
+test "a call has its whole 10 seconds when it's let out, however long its save took" {
+  with_slow_save(each(0s, 50ms, 150ms, 3s, 9900ms), () => {
+    expect wait_for_room().time_left() == 10s
+  })
+}

@@ -839,6 +839,40 @@ test "a tile is kept if it comes after its viewer's 30 seconds"
   })
 }
 
+test "a reply counts anywhere in its call's 10 seconds, whatever became of the viewer" (seed: u64) {
+  var rng = random.new(seed)
+  lag = 1ms * [rng.between(1, 9980), 9980][rng.below(2)]
+  brings_pause = rng.chance(0.5)
+  viewer = if rng.chance(0.5) {
+    patient()
+  } else {
+    patient().with_timeout(1s * rng.between(18, 40))
+  }
+
+  // The first call's pause leaves the second with this much of its viewer's 30 seconds.
+  time_left = 1s * rng.between(1, 12)
+  Peers.lags = [0s, lag]
+  Peers.pauses = [30s - time_left, if brings_pause { 600s } else { 0s }]
+  with_server(() => {
+    _ = patient().get("/tiles/5/0/0")
+    asked_at = Clock.now()
+    _ = viewer.get("/tiles/5/0/1")
+    answered_at = Clock.now()
+    wait(11s)
+    replied_at = Peers.calls.get(1) else return  // The viewer hung up before their turn.
+    expect answered_at < max(asked_at + 30s, replied_at) + 100ms
+
+    if brings_pause {
+      if rng.chance(0.5) { upset_viewers(0, 0, :crash, 0s) }
+      expect refusal_of("/tiles/5/0/1") > 570
+    } else {
+      expect patient().get("/tiles/5/0/1").bytes() == picture_of("5/0/1")
+    }
+
+    expect Peers.calls.size == 2
+  })
+}
+
 test "no call is made while the count can't be saved, but all else is served" {
   with_server(() => {
     path = "/regions/{add_region(lane).text_at("id")}"
