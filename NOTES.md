@@ -80,9 +80,10 @@ None.
 - A call counts toward the upstream's limit until a period after its reply, since it may have
   arrived at any time until then. So a slow upstream gets fewer calls than it allows. One that
   we cut off before its reply, as by crashing, counts until a period after its 10 seconds are up.
+  After a crash, those may be taken to have begun a tenth of a second late, or more on a slow disk.
 - A call is saved before it's sent. If it can't be, it isn't sent, and the viewer gets 503.
-- A call that has been sent goes on if its viewer hangs up, or if another tile fails its page. That
-  page's error, or a stop, waits for it.
+- A call that has been sent goes on if its viewer hangs up or runs out of time, or if another tile
+  fails its page. That viewer's answer, or a stop, waits for it, so a 504 can take up to 40 seconds.
 - After a start, the first call waits a second, or a whole period if that's shorter.
 - Room comes back late by up to a 32nd of a period, and never early.
 - After a restart with another limit or period, the saved calls count until the new period after
@@ -94,8 +95,7 @@ None.
 - A pause can't be read if the reply's headers are malformed or its gzip is damaged. Such a 429
   pauses calls for a second, and such a 503 doesn't. A pause that comes while the disk is failing is
   obeyed, and saved when it can be, but it's lost if the service ends before that.
-- The upstream has 10 seconds to send a tile, and after that counts as down. Any time that the call
-  is held up by its save comes out of those.
+- The upstream has 10 seconds from when a call is sent, and after that counts as down.
 - If a tile can't be fetched, its whole page fails: with 503 if the upstream is down or busy, 504
   after 30 seconds, or 500 if it refuses the call or the tile is over 1 MiB. It's also 503 as soon
   as it's clear that the limit or a pause leaves no room in those 30 seconds.

@@ -9,6 +9,7 @@ import tasks
 import ./tally { Tally }
 
 const longest_call = 10s
+const longest_save = 10s
 
 pub locked port Allowance = Ledger {
   line_up,
@@ -52,6 +53,7 @@ pub type Ledger {
   next_call_at: Moment,
   paused_until: Moment,
   progress: Saves = Saves {},
+  save_time: Duration = 0s,     // how long the latest save took
   clock_offset: Duration = 0s,  // how far ahead the machine's clock was, when it last jumped
 }
 
@@ -91,12 +93,12 @@ pub fn Call.time_left(self) -> Duration { Allowance.time_left(@id) }
 // It waits for the save, so that a restart just after the viewer's reply finds the call ended.
 pub fn Call.end(take self, ending: Ending) {
   Allowance.end(@id, ending)
-  _ = wait_for_save(longest_call)
+  _ = tasks.uncanceled(forever, wait_for_save)
 }
 
-// Returns a call that's counted on disk, and should be sent at once. Callers are served in the
-// order that they came. Wherever one is in line, it fails as soon as it's clear that there will be
-// no room before its deadline.
+// Returns a call that's counted on disk for its whole 10 seconds, and should be sent at once.
+// Callers are served in the order that they came. Wherever one is in line, it fails as soon as it's
+// clear that there will be no room before its deadline.
 pub fn wait_for_room() -> Call fails error.Error {
   tasks.cancel_when(
     () => semaphore.with_permit_from(request => Allowance.line_up(request), take_turn),
@@ -110,7 +112,7 @@ pub fn wait_for_room() -> Call fails error.Error {
 
 fn take_turn() -> Call fails error.Error | tasks.CancelReason {
   claim if succeeds { last Allowance.begin() returned true }
-  claim if succeeds { last wait_for_save(_) returned true }
+  claim if succeeds { last wait_for_save() returned true }
 
   loop {
     // Room comes sooner than that if an open call turns out never to have left.
@@ -118,15 +120,16 @@ fn take_turn() -> Call fails error.Error | tasks.CancelReason {
     if tasks.cancel_reason() is some(reason) { fail reason }
     call = Allowance.book() else continue
 
-    is_saved = wait_for_save(call.time_left())
+    is_saved = wait_for_save()
     if tasks.cancel_reason() is some(reason) { fail reason }
     if not is_saved {
       fail error.unavailable("the count of the upstream's calls can't be saved")
     }
 
-    // The gap is waited out last, so that a slow save can't shorten the next one. A pause may have
-    // begun meanwhile, and then the call is booked again when that's over.
-    while Allowance.time_until_room() == 0s and call.time_left() > 0s {
+    // The gap is waited out last, so that a slow save can't shorten the next one. The call is
+    // booked again if a pause has begun meanwhile, or if it would now outlast the deadline that was
+    // saved.
+    while Allowance.time_until_room() == 0s and call.time_left() >= longest_call {
       if tasks.cancel_reason() is some(reason) { fail reason }
       if Allowance.begin() { return call }
       _ = tasks.sleep(Allowance.time_until_gap_ends())
@@ -135,9 +138,9 @@ fn take_turn() -> Call fails error.Error | tasks.CancelReason {
 }
 
 // Returns whether all of the changes so far are on disk.
-fn wait_for_save(timeout: Duration) -> Bool {
+fn wait_for_save() -> Bool {
   change = Allowance.saves().made
-  _ = changed.wait_until(timeout, () => Allowance.saves().tried >= change)
+  _ = changed.wait_until(longest_save, () => Allowance.saves().tried >= change)
   Allowance.saves().saved >= change
 }
 
@@ -155,11 +158,12 @@ pub fn keep_saved(save: fn(Saved) fails error.Error) {
 
 fn try_to_save(save: fn(Saved) fails error.Error) {
   (change, record) = Allowance.to_save()
+  began = Clock.monotonic()
   as_cleanup(() => save(record)) catch _ {
-    return Allowance.note_save(change, is_saved: false)  // The store has logged why.
+    return Allowance.note_save(change, took: none)  // The store has logged why.
   }
 
-  Allowance.note_save(change, is_saved: true)
+  Allowance.note_save(change, took: Clock.monotonic() - began)
 }
 
 fn Ledger.line_up(edit self, request: semaphore.Request) -> semaphore.Response {
@@ -186,7 +190,10 @@ fn Ledger.time_left(self, id: Int) -> Duration {
 fn Ledger.book(edit self) -> Call? {
   if @time_until_room() > 0s { return none }
   @next_id +%= 1
-  @open[@next_id] = max(@now(), @next_call_at) + longest_call
+
+  // The deadline allows for the call's own save, and for one that's already under way.
+  sent_by = max(@now() + @save_time * 2, @next_call_at) + 100ms
+  @open[@next_id] = sent_by + longest_call
   @booked = @next_id
   @note_change()
   Call { id: @next_id }
@@ -195,7 +202,8 @@ fn Ledger.book(edit self) -> Call? {
 // Returns whether the booked call may be sent now.
 fn Ledger.begin(edit self) -> Bool {
   if @time_until_room() > 0s or @time_until_gap_ends() > 0s { return false }
-  @booked = none
+  id = @booked.take() else return false
+  @open[id] = @now() + min(@time_left(id), longest_call)
 
   // The margin is for a call that takes a moment longer to leave than the next one does.
   @next_call_at = @now() + @spacing + @spacing / 50
@@ -256,8 +264,13 @@ fn Ledger.to_save(self) -> (Int, Saved) {
   (@progress.made, record)
 }
 
-fn Ledger.note_save(edit self, change: Int, is_saved: Bool) {
+// `took` is none if the save failed.
+fn Ledger.note_save(edit self, change: Int, took: Duration?) {
   @progress.tried = change
-  if is_saved { @progress.saved = change }
+  if took is some(time) {
+    @progress.saved = change
+    @save_time = time
+  }
+
   changed.wake_all()
 }

@@ -92,10 +92,10 @@ fn TileServer.send(self, path: Url, request: web.Request) -> web.SendResult fail
 
   call = allowance.wait_for_room()
 
-  // The call goes on if its viewer hangs up, since only its reply shows that it has arrived, and
-  // that may ask for a pause.
+  // Only its own timeout ends the call, whatever becomes of its viewer. Its reply shows that it has
+  // arrived, and may ask for a pause.
   timed = web.Request { ..copy request, timeout: call.time_left() }
-  sent = tasks.uncanceled(tasks.deadline_left(), () => @api.send(path, timed))
+  sent = tasks.uncanceled(forever, () => @api.send(path, timed))
   asked = pause_asked_by(sent)
   if asked is some(pause) { Allowance.pause(pause) }
   call.end(ending_of(sent))
