@@ -873,6 +873,25 @@ test "a reply counts anywhere in its call's 10 seconds, whatever became of the v
   })
 }
 
+test "a pause outlasts a stop that had to wait for it" {
+  Peers.lags = [each(9s, 9500ms)]
+  Peers.pauses = [600s]
+  viewer = patient().with_timeout(each(200ms, 1m))
+  with_server(() => {
+    wait(hold_after_start)
+    _ = tasks.all(
+      () => viewer.get("/tiles/5/0/0"),
+      () => {
+        wait(400ms)
+        scenarios.send_sigterm()
+      },
+    )
+
+    start([])
+    expect 580 <= refusal_of("/tiles/5/0/1") <= 600 and Peers.calls.size == 1
+  })
+}
+
 test "no call is made while the count can't be saved, but all else is served" {
   with_server(() => {
     path = "/regions/{add_region(lane).text_at("id")}"
