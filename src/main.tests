@@ -892,6 +892,37 @@ test "a pause outlasts a stop that had to wait for it" {
   })
 }
 
+test "a stop forgets nothing that it heard, whenever the calls and their replies come" (seed: u64) {
+  var rng = random.new(seed)
+  viewers = rng.between(1, 4)
+  viewer = patient().with_timeout(if rng.chance(0.5) { 1m } else { 1ms * rng.between(1, 20_000) })
+  stop_after = 1ms * rng.between(1, [1000, 12_000][rng.below(2)])
+
+  // The first pause holds the viewers up, so their calls may be sent well into the stop.
+  Peers.lags = [0s] + List.filled_by(viewers, _ => 1ms * rng.between(rng.below(2) * 8000, 9980))
+  Peers.pauses = [1s * rng.between(1, 8)] + List.filled_by(viewers, _ => 1s * rng.between(60, 900))
+  with_server(() => {
+    _ = patient().get("/tiles/5/0/0")
+    (_, stop_took) = tasks.all(
+      () => tasks.map_index(viewers, x => viewer.get("/tiles/5/{x}/1")),
+      () => {
+        wait(stop_after)
+        began = Clock.monotonic()
+        scenarios.send_sigterm()
+        Clock.monotonic() - began
+      },
+    )
+
+    start([])
+    left = (Peers.paused.map(pause => pause.1).max() else panic("there was one")) - Clock.now()
+    if left > 30s {
+      expect left <= 1s * refusal_of("/tiles/5/0/2") < left + 1.01s
+    }
+
+    expect stop_took < 19s
+  })
+}
+
 test "no call is made while the count can't be saved, but all else is served" {
   with_server(() => {
     path = "/regions/{add_region(lane).text_at("id")}"
