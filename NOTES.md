@@ -84,6 +84,8 @@ None.
 - A call is saved before it's sent. If it can't be, it isn't sent, and the viewer gets 503.
 - A call that has been sent goes on if its viewer hangs up or runs out of time, or if another tile
   fails its page. That viewer's answer, or a stop, waits for it, so a 504 can take up to 40 seconds.
+- A stop serves the viewers who are in line for 8 seconds more, and saves what every open call
+  brings. So it can take up to 20 seconds.
 - After a start, the first call waits a second, or a whole period if that's shorter.
 - Room comes back late by up to a 32nd of a period, and never early.
 - After a restart with another limit or period, the saved calls count until the new period after

@@ -21,6 +21,7 @@ pub locked port Allowance = Ledger {
   end,
   pause,
   check_clock,
+  has_open_calls,
   saves,
   to_save,
   note_save,
@@ -147,16 +148,31 @@ fn wait_for_save() -> Bool {
 // Saves the ledger at the start and whenever it changes, and tries a failed save again each second.
 // No call can be made unless this is running.
 pub fn keep_saved(save: fn(Saved) fails error.Error) {
-  loop {
-    _ = changed.wait_until(1s, () => Allowance.saves().tried < Allowance.saves().made)
-    is_stopping = tasks.is_canceled()
-    Allowance.check_clock()
-    if Allowance.saves().saved < Allowance.saves().made { try_to_save(save) }
-    if is_stopping { return }
+  while not tasks.is_canceled() {
+    save_changes(save)
+    wait_for_change()
   }
+
+  // A stop cancels this while calls may still be open, and their replies can ask for pauses.
+  tasks.uncanceled(
+    forever,
+    () => loop {
+      is_last = not Allowance.has_open_calls()
+      save_changes(save)
+      if is_last { return }
+      wait_for_change()
+    },
+  )
 }
 
-fn try_to_save(save: fn(Saved) fails error.Error) {
+fn wait_for_change() {
+  _ = changed.wait_until(1s, () => Allowance.saves().tried < Allowance.saves().made)
+}
+
+fn save_changes(save: fn(Saved) fails error.Error) {
+  Allowance.check_clock()
+  if Allowance.saves().saved == Allowance.saves().made { return }
+
   (change, record) = Allowance.to_save()
   began = Clock.monotonic()
   as_cleanup(() => save(record)) catch _ {
@@ -252,6 +268,8 @@ fn Ledger.check_clock(edit self) {
   @clock_offset = offset
   @note_change()
 }
+
+fn Ledger.has_open_calls(self) -> Bool { not @open.is_empty() }
 
 fn Ledger.saves(self) -> Saves { @progress }
 
