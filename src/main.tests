@@ -25,6 +25,7 @@ shared type FakeUpstream {
   period: Duration = 1s,
   lags: List<Duration> = [],
   pauses: List<Duration> = [],
+  broken: List<Text> = [],  // the tiles that it answers with 500
   calls: List<Moment> = [],
   asked_for: List<Text> = [],  // each call's tile
   paused: List<(Moment, Moment)> = [],
@@ -52,6 +53,7 @@ FakeUpstream is Peers {
       return FakeResponse { status: 429, headers: [("retry-after", "{pause.seconds()}")], delay_ms }
     }
 
+    if @broken.has(tile) { return FakeResponse { status: 500, delay_ms } }
     if z.to_int() is some(zoom) and zoom > 20 { return FakeResponse { status: 404, delay_ms } }
     FakeResponse {
       headers: [("content-type", "image/png")],
@@ -670,6 +672,44 @@ test "a viewer who hangs up doesn't spoil the fetch for one who's waiting" {
     )
 
     expect patient.bytes() == picture_of("3/7/2")
+  })
+}
+
+fn get_after(delay: Duration, path: Str) -> Reply {
+  wait(delay)
+  patient().get(path)
+}
+
+test "a viewer gets a tile from the one call, though the page that it was sent for has failed"
+    with Peers = FakeUpstream { lags: [500ms, 2s], broken: ["6/31/20"] } {
+  with_limit(each(2, 100), 1h, () => {
+    path = "/regions/{add_region(small_harbour).text_at("id")}/tiles/6?margin=1&limit=2"
+    wait(hold_after_start)
+    (page, tile) = tasks.all(() => patient().get(path), () => get_after(300ms, "/tiles/6/31/21"))
+    expect page.status() == 503 and tile.bytes() == picture_of("6/31/21")
+    expect Peers.asked_for == ["6/31/20", "6/31/21"]
+  })
+}
+
+test "a viewer gets a tile from the one call, though the viewer that it was sent for has hung up"
+    with Peers = FakeUpstream { lags: [2s] } {
+  with_limit(each(1, 100), 1h, () => {
+    wait(hold_after_start)
+    (_, tile) = tasks.all(
+      () => anonymous().with_timeout(600ms).get("/tiles/5/0/0"),
+      () => get_after(300ms, "/tiles/5/0/0"),
+    )
+
+    expect tile.bytes() == picture_of("5/0/0") and Peers.calls.size == 1
+  })
+}
+
+test "a viewer gets a tile after a pause, though an earlier one for it couldn't wait that long"
+    with Peers = FakeUpstream { pauses: [20s, 15s] } {
+  with_server(() => {
+    asked: [(Duration, Str)] = [(0s, "0"), (1500ms, "1"), (2s, "2"), (15s, "2")]
+    statuses = tasks.map(asked, ((delay, y)) => get_after(delay, "/tiles/5/0/{y}").status())
+    expect statuses == [503, 503, 503, 200] and Peers.calls.size == 3
   })
 }
 
