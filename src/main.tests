@@ -713,6 +713,67 @@ test "a viewer gets a tile after a pause, though an earlier one for it couldn't 
   })
 }
 
+// A viewer of some of the four tiles that the harbour's cover starts with.
+data Visit { delay: Duration, patience: Duration, path: Text, tiles: List<Text> }
+
+fn random_visit(edit rng: random.Rng, region: Str) -> Visit {
+  first = rng.below(4)
+  tiles = round_the_harbour[first..rng.between(first + 1, 4)].map(tile => "6/{tile}")
+  page = "{region}/tiles/6?margin=1&limit={tiles.size}&from={tiles[0].replace("/", "-")}"
+  Visit {
+    delay: 1ms * rng.below(3000),
+    patience: if rng.chance(0.5) { 1m } else { 1ms * rng.between(1, 3000) },
+    path: if tiles.size == 1 { "/tiles/{tiles[0]}" } else { page },
+    tiles,
+  }
+}
+
+test "a good tile costs one call, and all who wait for it get it, whatever others do" (seed: u64) {
+  var rng = random.new(seed)
+  Peers.lags = List.filled_by(20, _ => 1ms * rng.below([100, 3000, 9980][rng.below(3)]))
+  if rng.chance(0.5) { Peers.broken = ["6/{round_the_harbour[rng.below(4)]}"] }
+
+  // There's no call to spare, unless a broken tile has to be asked for again.
+  with_limit(if Peers.broken.is_empty() { 4 } else { 100 }, 1h, () => {
+    region = "/regions/{add_region(small_harbour).text_at("id")}"
+    visits = List.filled_by(12, _ => random_visit(edit rng, region))
+    replies = tasks.map(visits, visit => {
+      wait(visit.delay)
+      anonymous().with_timeout(visit.patience).get(visit.path)
+    })
+
+    for at, visit in visits {
+      if visit.patience < 1m { continue }
+      if visit.tiles.any(tile => Peers.broken.has(tile)) {
+        expect replies[at].status() == 503
+      } else if visit.tiles is [tile] {
+        expect replies[at].bytes() == picture_of(tile)
+      } else {
+        for nth, tile in visit.tiles {
+          expect replies[at].text_at("tiles.{nth}.image.data") == codec.base64(picture_of(tile))
+        }
+      }
+    }
+
+    good = Peers.asked_for.filter(tile => not Peers.broken.has(tile))
+    expect Set.of(good).size == good.size
+  })
+}
+
+test "viewers who share a call share its failure too, even if the first of them has hung up"
+    with Peers = FakeUpstream { lags: [2s], broken: ["5/0/0"] } {
+  first = patient().with_timeout(each(600ms, 1m))
+  with_server(() => {
+    wait(hold_after_start)
+    (_, statuses) = tasks.all(
+      () => first.get("/tiles/5/0/0"),
+      () => tasks.map_index(3, _ => get_after(300ms, "/tiles/5/0/0").status()),
+    )
+
+    expect statuses == [503, 503, 503] and Peers.calls.size == 1
+  })
+}
+
 test "a copy is served while the upstream is down" {
   with_server(() => {
     _ = anonymous().get("/tiles/3/7/2")
