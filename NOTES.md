@@ -26,6 +26,8 @@ None.
 11. With `margin=N`, I can pan N tiles across and N tiles up or down from any tile that the fit
     chose, and I'm given every tile that I pass over. I'm given no others.
 12. With no margin, or `margin=0`, I get just the fit's tiles, and margins cost me no time.
+13. A tile that arrives is kept, and isn't fetched again for any viewer who was waiting for it,
+    whatever has become of the viewer that the call was sent for.
 
 ## Other rules
 - There are no accounts, so anyone who can reach the service can read, add and delete any region.
@@ -75,8 +77,9 @@ None.
 - Only a picture is a tile: a 200 or 203 that's a PNG, or is labelled as an image, as plain bytes or
   not at all. If the upstream doesn't say how long it is, it has to be a whole PNG. Any other 2xx,
   such as a maintenance page, is a failure, and gives 503.
-- Viewers who want the same new tile at once share one fetch. One who asks just as that fetch ends,
-  or whose fetch was begun for a viewer who then hangs up, may cause a second, which waits its turn.
+- Viewers who want the same new tile at once share one fetch, and its failure if it fails. If the
+  first of them gives up or is refused before the call is sent, the next takes over, from the back
+  of the line for the upstream.
 - A call counts toward the upstream's limit until a period after its reply, since it may have
   arrived at any time until then. So a slow upstream gets fewer calls than it allows. One that
   we cut off before its reply, as by crashing, counts until a period after its 10 seconds are up.

@@ -97,17 +97,20 @@ pub fn Call.end(take self, ending: Ending) {
   _ = tasks.uncanceled(forever, wait_for_save)
 }
 
+// The caller has been canceled, or can't wait long enough. Another caller may still get room.
+pub data OutOfTime {}
+
 // Returns a call that's counted on disk for its whole 10 seconds, and should be sent at once.
 // Callers are served in the order that they came. Wherever one is in line, it fails as soon as it's
 // clear that there will be no room before its deadline.
-pub fn wait_for_room() -> Call fails error.Error {
+pub fn wait_for_room() -> Call fails error.Error | OutOfTime {
   tasks.cancel_when(
     () => semaphore.with_permit_from(request => Allowance.line_up(request), take_turn),
     () => {
       _ = room_lost.wait_until(() => Allowance.time_until_room() > tasks.deadline_left())
     },
   ) catch tasks.CancelReason(_) {
-    fail error.unavailable("the upstream can't be called in time")
+    fail OutOfTime {}
   }
 }
 

@@ -5,7 +5,7 @@ const limit = WindowLimit { n: 2, per: 1m }
 with Allowance = Ledger(limit, 0s, Saved {})
 
 // Runs `f` once the hold after the start is over, with a disk on which every save works.
-fn while_saving(f: fn() fails error.Error) {
+fn while_saving(f: fn() fails error.Error | OutOfTime) {
   _ = tasks.sleep(1s)
   tasks.cancel_when(f, () => keep_saved(_ => {}))
 }
@@ -55,7 +55,10 @@ test "a call that never left makes room at once" {
 test "a caller who gives up waiting takes no room, and doesn't hold up the line" {
   while_saving(() => {
     for _ in 0..2 { call_for(0s) }
-    tasks.cancel_when(() => { expect wait_for_room() fails _ }, () => { _ = tasks.sleep(10s) })
+    tasks.cancel_when(
+      () => { expect wait_for_room() fails OutOfTime {} },
+      () => { _ = tasks.sleep(10s) },
+    )
     expect_room_after(50s)
   })
 }
@@ -63,7 +66,7 @@ test "a caller who gives up waiting takes no room, and doesn't hold up the line"
 test "a caller who can't wait until there's room fails at once" {
   while_saving(() => {
     for _ in 0..2 { call_for(0s) }
-    _ = tasks.within(59s, () => { expect wait_for_room() fails _ })
+    _ = tasks.within(59s, () => { expect wait_for_room() fails OutOfTime {} })
     expect_room_after(1m)
   })
 }
@@ -104,7 +107,7 @@ test "callers get room in the order that they came" {
 }
 
 // The first save of a call takes this long, and the others take no time.
-fn with_slow_save(time: Duration, f: fn() fails error.Error) {
+fn with_slow_save(time: Duration, f: fn() fails error.Error | OutOfTime) {
   _ = tasks.sleep(1s)
   tasks.cancel_when(f, () => {
     var is_first = true

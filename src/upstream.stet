@@ -6,8 +6,9 @@ import settings
 import tasks
 import web
 import server/cached
-import ./allowance { Allowance }
+import ./allowance { Allowance, OutOfTime }
 import ./grid { Tile }
+import ./sharing
 
 pub const max_tile_bytes = 1 << 20
 const longest_period = 24h * 365
@@ -63,7 +64,7 @@ fn spacing_for(calls: Int, period: Duration) -> Duration {
   min(1us * period.micros().ceil_div(calls), longest_spacing)
 }
 
-fn TileServer.fetch(self, tile: Tile) -> Image? fails error.Error {
+fn TileServer.fetch(self, tile: Tile) -> Image? fails error.Error | OutOfTime {
   // Each call waits for its own turn. A redirect or a resend by the client wouldn't.
   claim before web.Client.send(_, _, request) {
     request.max_redirects == 0 and request.effect is :once
@@ -86,7 +87,8 @@ fn TileServer.fetch(self, tile: Tile) -> Image? fails error.Error {
   picture_in(sent.require_success(call))
 }
 
-fn TileServer.send(self, path: Url, request: web.Request) -> web.SendResult fails error.Error {
+fn TileServer.send(self, path: Url, request: web.Request) -> web.SendResult
+    fails error.Error | OutOfTime {
   claim before web.Client.send(_, _, _) { allowance.wait_for_room returned _ }
   claim web.Client.send.calls.size <= 1
 
@@ -157,20 +159,26 @@ pub fn TileCache.new(server: TileServer) -> TileCache { TileCache { server } }
 
 // Returns none if the upstream says that it has no such tile.
 pub fn TileCache.image(self, tile: Tile) -> Image? fails error.Error {
-  var late: Image?? = none
-  copy_of(tile, () => {
-    image = @server.fetch(tile)
-    if tasks.is_canceled() { late = some(image) }
-    image
-  }) catch failure {
-    // The cache drops a canceled task's answer, but this one is whole, and it cost a call. Keeping
-    // it only waits if another viewer has begun to fetch it again.
-    image = late else fail failure
-    tasks.uncanceled(1s, () => copy_of(tile, () => image))
+  sharing.share(tile, () => {
+    if copy_of(tile) is some(image) { return image }
+    keep(tile, @server.fetch(tile))
+  }) catch OutOfTime(_) {
+    fail error.unavailable("the upstream can't be called in time")
   }
 }
 
+// The cache can only be read by offering to fill it. It also fails for a task that's canceled, but
+// the allowance gives that one no call.
+fn copy_of(tile: Tile) -> Image?? {
+  some(copy_or(tile, () => fail error.not_found())) catch _ { none }
+}
+
+// The cache would drop a canceled task's answer, but this one is whole, and it cost a call.
+fn keep(tile: Tile, image: Image?) -> Image? fails error.Error {
+  tasks.uncanceled(forever, () => copy_or(tile, () => image))
+}
+
 // A `cached.Source` couldn't wait for the allowance. A tile is the same for every viewer.
-fn copy_of(tile: Tile, fetch: fn() -> Image? fails error.Error) -> Image? fails error.Error {
-  cached.any_answer("tiles", 1h, tile, fetch)
+fn copy_or(tile: Tile, fill: fn() -> Image? fails error.Error) -> Image? fails error.Error {
+  cached.any_answer("tiles", 1h, tile, fill)
 }

@@ -22,7 +22,7 @@ fn fetch_given(reply: [u8]) -> (Text, Text, Duration) {
         found = tasks.cancel_when(
           () => server.fetch(Tile { z: 3, x: 7, y: 2 }),
           () => allowance.keep_saved(_ => {}),
-        ) catch e {
+        ) catch error.Error(e) {
           return "error {e.status}"
         }
 
