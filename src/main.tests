@@ -1,5 +1,6 @@
 // These tests run the real server on a simulated network, disk and clock.
 import codec
+import gzip
 import json
 import random
 import tasks
@@ -25,7 +26,8 @@ shared type FakeUpstream {
   period: Duration = 1s,
   lags: List<Duration> = [],
   pauses: List<Duration> = [],
-  broken: List<Text> = [],  // the tiles that it answers with 500
+  broken: List<Text> = [],           // the tiles that it answers with 500
+  only_reply: FakeResponse? = none,  // what it sends in place of every tile
   calls: List<Moment> = [],
   asked_for: List<Text> = [],  // each call's tile
   paused: List<(Moment, Moment)> = [],
@@ -53,6 +55,7 @@ FakeUpstream is Peers {
       return FakeResponse { status: 429, headers: [("retry-after", "{pause.seconds()}")], delay_ms }
     }
 
+    if @only_reply is some(reply) { return reply }
     if @broken.has(tile) { return FakeResponse { status: 500, delay_ms } }
     if z.to_int() is some(zoom) and zoom > 20 { return FakeResponse { status: 404, delay_ms } }
     FakeResponse {
@@ -637,6 +640,60 @@ test "a maintenance page isn't kept in place of a tile" {
     set_peer_behavior("upstream", scenarios.Behavior {})
     expect anonymous().get("/tiles/1/0/0").bytes() == picture_of("1/0/0")
     expect during.status() == 503
+  })
+}
+
+fn send_for_every_tile(body: [u8], label: Str, encoding: Str = "") {
+  headers: [(Text, Text)] = [("content-type", label), ("content-encoding", encoding)]
+  Peers.only_reply = FakeResponse {
+    headers: headers.filter(((_, value)) => not value.is_empty()),
+    binary_body: copy body,
+  }
+}
+
+test "what isn't a picture is neither served nor kept, however it's labelled" {
+  page = "<html><body>Down for maintenance</body></html>"
+  replies: [(List<u8>, Str, Str)] = [
+    ([], "image/png", ""),
+    (copy page.bytes, "", ""),
+    (copy page.bytes, "image/png", ""),
+    (copy page.bytes, "application/octet-stream", ""),
+    (gzip.compress(picture_of("sea"), format: :zlib), "image/png", "deflate"),
+    (copy `<svg xmlns="http://www.w3.org/2000/svg"/>`.bytes, "image/svg+xml", ""),
+  ]
+
+  (body, label, encoding) = replies[each(0..replies.size)]
+  send_for_every_tile(body, label, encoding)
+  with_server(() => {
+    expect statuses_of(["1/0/0", "1/0/0"]) == [503, 503] and Peers.calls.size == 2
+  })
+}
+
+test "a picture is served and kept with the type that its bytes show, alone or in a page" {
+  jpeg = concat([[0xff, 0xd8, 0xff, 0xe0, 0, 16], "JFIF"])
+  pictures: [(List<u8>, Str, Str, Str)] = [
+    (picture_of("sea"), "image/png", "gzip", "image/png"),
+    (picture_of("sea"), "text/html", "", "image/png"),
+    (jpeg, "", "", "image/jpeg"),
+    (jpeg, "image/png", "", "image/jpeg"),
+    (copy "GIF87a sea".bytes, "image/png", "", "image/gif"),
+    (copy "GIF89a sea".bytes, "image/gif", "", "image/gif"),
+    (concat(["RIFF", [12, 0, 0, 0], "WEBPVP8 "]), "image/png", "", "image/webp"),
+  ]
+
+  (picture, label, encoding, shown) = pictures[each(0..pictures.size)]
+  send_for_every_tile(
+    if encoding == "gzip" { gzip.compress(picture) } else { picture },
+    label,
+    encoding,
+  )
+  with_server(() => {
+    tile = anonymous().get("/tiles/6/32/21")
+    expect tile.bytes() == picture and tile.header("content-type") == shown
+
+    page = anonymous().get("/regions/{add_region(small_harbour).text_at("id")}/tiles/6")
+    expect page.text_at("tiles.0.image.data") == codec.base64(picture)
+    expect page.text_at("tiles.0.image.content_type") == shown and Peers.calls.size == 1
   })
 }
 
