@@ -8,6 +8,7 @@ import web
 import server/cached
 import ./allowance { Allowance, OutOfTime }
 import ./grid { Tile }
+import ./pictures
 import ./sharing
 
 pub const max_tile_bytes = 1 << 20
@@ -15,7 +16,11 @@ const longest_period = 24h * 365
 const longest_spacing = 100ms
 const most_calls = 0x7fff_ffff  // that a WindowLimit can count
 
-pub data Image is Json { content_type: Text, data: List<u8> }
+// Every tile that's served or kept is one of these.
+pub type Image { pub readonly content_type: Text, pub readonly data: List<u8> }
+  claim pictures.content_type_of(@data) == @content_type[..]
+
+pub Image is Json
 
 // `limit` is what the upstream allows, and `spacing` is the least time between two calls.
 pub type TileServer {
