@@ -28,6 +28,8 @@ None.
 12. With no margin, or `margin=0`, I get just the fit's tiles, and margins cost me no time.
 13. A tile that arrives is kept, and isn't fetched again for any viewer who was waiting for it,
     whatever has become of the viewer that the call was sent for.
+14. Only a picture is served or kept as a tile: a PNG, a JPEG, a GIF or a WebP, going by its first
+    bytes and not its label.
 
 ## Other rules
 - There are no accounts, so anyone who can reach the service can read, add and delete any region.
@@ -74,9 +76,8 @@ None.
 - A tile, or the upstream's 404 or 204 for it, is kept for an hour, or until the copies outgrow a
   32nd of the memory limit. Failures aren't kept. Copies are only in memory, so they're fetched
   again after a restart.
-- Only a picture is a tile: a 200 or 203 that's a PNG, or is labelled as an image, as plain bytes or
-  not at all. If the upstream doesn't say how long it is, it has to be a whole PNG. Any other 2xx,
-  such as a maintenance page, is a failure, and gives 503.
+- A tile has to come in a 200 or a 203. If the upstream doesn't say how long it is, it has to be a
+  whole PNG. Any other 2xx but a 204 is a failure, and gives 503.
 - Viewers who want the same new tile at once share one fetch, and its failure if it fails. If the
   first of them gives up or is refused before the call is sent, the next takes over, from the back
   of the line for the upstream.

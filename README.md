@@ -71,6 +71,12 @@ Send the same `margin` with each page. It goes on across the 180th meridian, and
 top and bottom. The 10 centimetres and the 422 above are about the fit's own tiles and columns,
 before the margin is added. The added tiles count toward the upstream's limit like any others.
 
+## Tiles
+
+A tile is a PNG, a JPEG, a GIF or a WebP. Once any gzip is undone, its bytes have to begin as one of
+those does, whatever the upstream labels it. It's served unchanged, with the content type that its
+bytes show. Anything else, such as a maintenance page or an SVG, gives 503, and isn't kept.
+
 ## The upstream's limit
 
 The count of calls, and any pause that the upstream asks for, are saved in `DATA`. They outlast a
@@ -105,7 +111,7 @@ within a second of it.
 | `GET /regions/:id/cover/:zoom` | Lists the covering tiles at a zoom from 0 to 30, by column from the cover's west, and then by row from the north. `fit` is `box` or `shape`, `margin` is 0 to 8, and `limit` is 1,000 at most |
 | `GET /regions/:id/tiles/:zoom` | The same, and fetches each tile's `image`: its `content_type` and base64 `data`, or null if the upstream has none. `limit` is 16, up to 32 |
 | `GET /regions/:id/count/:zoom` | Takes `fit` and `margin` too. Returns the cover's `columns`, and exactly how many `tiles` its pages list in all. It never calls the upstream |
-| `GET /tiles/:z/:x/:y` | Returns one tile as the upstream sent it |
+| `GET /tiles/:z/:x/:y` | Returns one tile's picture |
 | `GET /healthz` | Says whether the service is ready |
 
 Lists come in pages. Pass a page's `next` as `?from=` to get the following one, until it's null.

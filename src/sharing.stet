@@ -6,7 +6,7 @@ import error
 import tasks { Notify }
 import ./allowance { OutOfTime }
 import ./grid { Tile }
-import ./upstream { Image }
+import ./pictures { Image }
 
 pub locked port Sharing = Waiters { join, leave, is_ready, outcome_for, hand_out }
 default Sharing = Waiters {}

@@ -8,10 +8,11 @@ import server/verbs { Verbs }
 import ./allowance { Allowance }
 import ./covers { Cover, Fit }
 import ./grid { Margin, Tile, Zoom }
+import ./pictures { Image }
 import ./polygons { Polygon }
 import ./regions
 import ./shapes
-import ./upstream { Image, TileCache }
+import ./upstream { TileCache }
 
 pub fn add_routes(edit router: http.Router<()>) {
   // The costliest shapes take longer than a request is usually allowed.

@@ -1,6 +1,5 @@
 // The upstream tile server, which the routes can reach only through a cache and a rate limit.
 import error
-import json { Json }
 import rate_limit { WindowLimit }
 import settings
 import tasks
@@ -8,19 +7,13 @@ import web
 import server/cached
 import ./allowance { Allowance, OutOfTime }
 import ./grid { Tile }
-import ./pictures
+import ./pictures { Image }
 import ./sharing
 
 pub const max_tile_bytes = 1 << 20
 const longest_period = 24h * 365
 const longest_spacing = 100ms
 const most_calls = 0x7fff_ffff  // that a WindowLimit can count
-
-// Every tile that's served or kept is one of these.
-pub type Image { pub readonly content_type: Text, pub readonly data: List<u8> }
-  claim pictures.content_type_of(@data) == @content_type[..]
-
-pub Image is Json
 
 // `limit` is what the upstream allows, and `spacing` is the least time between two calls.
 pub type TileServer {
@@ -132,29 +125,20 @@ fn pause_asked_by(sent: web.SendResult) -> Duration? {
   if asked > 0s { asked } else if sent.status() == 429 { 1s } else { none }
 }
 
-const png_start: [u8; 8] = [0x89, 'P', 'N', 'G', '\r', '\n', 0x1a, '\n']
-const png_end: [u8; 8] = ['I', 'E', 'N', 'D', 0xae, 0x42, 0x60, 0x82]
-
 // What this returns is kept for an hour, so it fails for anything but a whole picture.
 fn picture_in(response: web.Response) -> Image fails error.Error {
   if response.status is not 200 | 203 { fail error.unavailable("the upstream's tile isn't ready") }
   if response.truncated { fail error.other("the upstream's tile is too large") }
 
+  image = Image.of(response.full_body())
+    else fail error.unavailable("the upstream sent something other than a picture")
+
   // If only the connection's closing marked the body's end, the picture has to show it too.
-  data = response.full_body()
-  if response.maybe_truncated and not data.ends_with(png_end) {
+  if response.maybe_truncated and not image.is_whole_png() {
     fail error.unavailable("the upstream's tile has no length, and isn't a whole PNG")
   }
 
-  label = response.header("content-type") else "image/png"
-  if may_be_picture(label) { return Image { content_type: label, data } }
-  if data.starts_with(png_start) { return Image { content_type: "image/png", data } }
-  fail error.unavailable("the upstream sent something other than a picture")
-}
-
-fn may_be_picture(content_type: Str) -> Bool {
-  kind = content_type.cut(';').0.trim().lower_ascii()
-  kind.starts_with("image/") or kind.ends_with("/octet-stream")
+  image
 }
 
 // Copies of recent tiles. Callers who want the same new tile at once share one fetch.

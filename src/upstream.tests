@@ -37,9 +37,9 @@ fn fetch_given(reply: [u8]) -> (Text, Text, Duration) {
 
 test "a tile is asked for by its zoom, column and row" {
   (request, outcome, _) =
-    fetch_given("HTTP/1.1 200 OK\r\ncontent-type: image/webp\r\ncontent-length: 3\r\n\r\nsea")
+    fetch_given("HTTP/1.1 200 OK\r\ncontent-type: image/gif\r\ncontent-length: 9\r\n\r\nGIF89asea")
   expect request.starts_with("GET /osm/3/7/2.png ")
-  expect outcome == "image/webp sea"
+  expect outcome == "image/gif GIF89asea"
 }
 
 test "only a 404 or a 204 means that there's no tile" {
@@ -86,10 +86,10 @@ test "a pause is a second if the reply's gzip is damaged, which hides its header
 
 test "a tile that's cut short or too large is an error" {
   head = "HTTP/1.1 200 OK\r\ncontent-length:"
-  expect fetch_given("{head} 9\r\n\r\nsea").1 == "error 503"
+  expect fetch_given("{head} 15\r\n\r\nGIF89asea").1 == "error 503"
 
-  largest = "~".repeat(max_tile_bytes)
-  expect fetch_given("{head} {largest.size}\r\n\r\n{largest}").1 == "image/png {largest}"
+  largest = "GIF89a".pad_end(max_tile_bytes, '~')
+  expect fetch_given("{head} {largest.size}\r\n\r\n{largest}").1 == "image/gif {largest}"
   expect fetch_given("{head} {largest.size + 1}\r\n\r\n{largest}~").1 == "error 500"
   expect fetch_given("HTTP/1.0 200 OK\r\n\r\n{largest}~").1 == "error 500"
 }
@@ -132,17 +132,30 @@ test "a picture is a tile if all of it arrived, and not if it broke off anywhere
 }
 
 test "a picture is a tile, however it's labelled" {
-  (label, shown) = each(
-    ("", "image/png"),
-    ("IMAGE/PNG; q=1", "IMAGE/PNG; q=1"),
-    ("application/octet-stream", "application/octet-stream"),
-    ("binary/octet-stream", "binary/octet-stream"),
-    ("text/plain", "image/png"),
-    ("text/html", "image/png"),
+  label = each(
+    "",
+    "IMAGE/PNG; q=1",
+    "image/jpeg",
+    "application/octet-stream",
+    "binary/octet-stream",
+    "text/plain",
+    "text/html",
   )
 
   reply = reply_with(each(200, 203), label, pixel, each(Framing.all), pixel.size)
-  expect fetch_given(reply).1 == "{shown} {pixel.utf8_lossy()}"
+  expect fetch_given(reply).1 == "image/png {pixel.utf8_lossy()}"
+}
+
+test "a picture isn't a tile unless its status is 200 or 203" {
+  reply = reply_with(each(201, 202, 206), "image/png", pixel, each(Framing.all), pixel.size)
+  expect fetch_given(reply).1 == "error 503"
+}
+
+test "only a PNG can be a tile if the upstream gave no length" {
+  gif = concat(["GIF89a", pixel])
+  framing = each(Framing.all)
+  expect fetch_given(reply_with(200, "", gif, framing, gif.size)).1
+    == if framing is :closing { "error 503" } else { "image/gif {gif.utf8_lossy()}" }
 }
 
 test "a message from the upstream is never a tile" {
@@ -152,6 +165,8 @@ test "a message from the upstream is never a tile" {
     (200, "text/plain"),
     (200, "application/json"),
     (200, "application/vnd.ogc.se_xml"),
+    (200, ""),
+    (200, "image/png"),
     (202, ""),
     (202, "image/png"),
     (206, "image/png"),
