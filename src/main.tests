@@ -397,6 +397,32 @@ test "README.md's polygon covers the whole map" {
   })
 }
 
+fn rows_at_zoom_2(rows: [Int]) -> List<Text> {
+  [0, 1, 2, 3].flat_map(x => rows.map(y => "{x}/{y}"))
+}
+
+test "a ring that halves the globe is its northern half, from any corner and either way round" {
+  corners: [Str] = ["[0, 10]", "[90, 20]", "[180, -10]", "[-90, -20]"]
+  (first, step) = (each(0..4), each(1, 3))
+  ring = List.filled_by(4, at => corners[(first + at * step) % 4]).join(", ")
+  with_server(() => {
+    path = "/regions/{add_region("[{ring}]").text_at("id")}"
+    region = anonymous().get(path)
+    expect region.int_at("pieces.size") == 2
+    expect region.json_at("pieces.0.geographic.bbox") == "[-180,-22.0200017,0,90]"
+    expect region.json_at("pieces.1.geographic.bbox") == "[0,-10,180,90]"
+    expect follow_pages("{path}/cover/2", 1000) == rows_at_zoom_2([0, 1, 2])
+  })
+}
+
+test "moved a little south, that ring is its southern side" {
+  ring = "[[0, 9.999], [90, 19.999], [180, -10.001], [-90, -20.001]]"
+  with_server(() => {
+    path = "/regions/{add_region(ring).text_at("id")}"
+    expect follow_pages("{path}/cover/2", 1000) == rows_at_zoom_2([1, 2, 3])
+  })
+}
+
 test "a count is as many tiles as paging gives, and the same after a restart" {
   sydney_to_los_angeles = "[[151.3, -34.15], [178.4, -18.35], [-157.9, 21.05], [-118.3, 33.45], "
     + "[-118.3, 33.95], [-157.9, 21.55], [178.4, -17.85], [151.3, -33.65]]"
