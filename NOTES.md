@@ -37,7 +37,8 @@ None.
   tiles at once keeps the others waiting for half a minute, and one who keeps adding the largest
   regions can fill the memory, until regions can't be added or shown.
 - A region is one ring, with no holes. It's the side that holds no pole, whichever way the ring
-  runs. If each side holds one, it's the smaller side, or the northern one if they're equal.
+  runs. If each side holds one, it's the smaller side, or the northern one if they're equal, or
+  as close as README.md says.
 - A ring through both poles is the side that's narrower at the poles, even if that's the larger one.
 - A polygon that's still over 180 degrees wide once it's cut at the 180th meridian is cut at the
   prime meridian too.

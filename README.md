@@ -36,6 +36,12 @@ polygon covers the whole map, which ends at about 85 degrees:
 
     [[-180, -86], [-60, -86], [60, -86], [180, -86], [180, 86], [60, 86], [-60, 86], [-180, 86]]
 
+A ring that goes round the globe, with a pole on each side, is the smaller side. **If the two differ
+by 0.8 square kilometres or less, it's the northern one.** Moving the equator 9 millimetres south
+would make that difference. An edge whose ends are nearly opposite has a less certain area, so it
+adds up to about 100 square kilometres if they're a centimetre from opposite, 1 if they're a metre,
+and so on.
+
 ## Fits and counts
 
 Most of the tiles under a lane's boxes are empty sea. `fit=box`, the default, gives them all, and

@@ -89,13 +89,21 @@ pub fn quarter_circle_along(from: Point, to: Point) -> (Longitude, Latitude) {
   (sweep, latitude_of(ticks_of(z.atan2(x.hypot(y))).round()))
 }
 
-// Returns the area between the arc and the equator, on a globe of radius 1. It's positive for an
-// arc that runs east in the northern hemisphere, or west in the southern one.
-pub fn area_from_equator(from: Point, to: Point) -> F64 {
+// It's on a globe of radius 1. `error` is the most that `size` may be out by, which only matters if
+// the arc's ends are nearly opposite.
+pub data Area { size: F64, error: F64 }
+
+// Returns the area between the arc and the equator. It's positive for an arc that runs east in the
+// northern hemisphere, or west in the southern one.
+pub fn area_from_equator(from: Point, to: Point) -> Area {
   half_sweep = radians_of(globe.wrapped(to.lon - from.lon)) / 2.0
   rise = half_sweep.sin() * (radians_of(from.lat + to.lat) / 2.0).sin()
   run = half_sweep.cos() * (radians_of(from.lat - to.lat) / 2.0).cos()
-  2.0 * rise.atan2(run)
+  run_error = 5e-16  // from rounding the angles of its two cosines
+  Area {
+    size: 2.0 * rise.atan2(run),
+    error: 2.0 * run_error * rise.abs() / rise.hypot(run).powi(2),
+  }
 }
 
 // Returns the highest latitude on the arc's whole great circle, rounded up.

@@ -92,9 +92,9 @@ test "a crossing is on the arc, whichever way it runs" (seed: u64) {
 
 test "the area from the equator has a sign" {
   // This arc, the equator and a meridian make a triangle with angles of 45, 90 and 90 degrees.
-  expect area_from_equator(at(0.0, 0.0), at(90.0, 45.0)).is_near(pi / 4.0, 1e-12)
-  expect area_from_equator(at(90.0, 45.0), at(0.0, 0.0)).is_near(-pi / 4.0, 1e-12)
-  expect area_from_equator(at(135.0, 0.0), at(-135.0, -45.0)).is_near(-pi / 4.0, 1e-12)
+  expect area_from_equator(at(0.0, 0.0), at(90.0, 45.0)).size.is_near(pi / 4.0, 1e-12)
+  expect area_from_equator(at(90.0, 45.0), at(0.0, 0.0)).size.is_near(-pi / 4.0, 1e-12)
+  expect area_from_equator(at(135.0, 0.0), at(-135.0, -45.0)).size.is_near(-pi / 4.0, 1e-12)
 }
 
 test "an arc's circle holds it, however close or nearly opposite its ends are" (seed: u64) {

@@ -65,11 +65,21 @@ pub fn Polygon.outline(self) -> Outline {
     return Outline { edges, cap: none }
   }
 
-  // The northern side is the smaller one if the ring is north of the equator on average.
-  northness = edges.map(edge => arcs.area_from_equator(edge.from, edge.to)).sum()
-  is_north = northness * F64(net_sweep.sign()) >= 0.0
+  is_north = encloses_north_pole(edges, net_sweep)
   pole = Point { lon: -half_turn, lat: if is_north { quarter_turn } else { -quarter_turn } }
   Outline { edges, cap: Edge { from: pole, to: pole, sweep: -net_sweep } }
+}
+
+// Sides whose areas differ by no more than this are equal. It's 0.8 square kilometres, on a globe
+// of radius 1, which allows for the rounding of a great circle's corners.
+const least_difference = 0.8 / (6371.0 * 6371.0)
+
+// A ring that goes round the globe encloses its smaller side, or the northern if they're equal.
+fn encloses_north_pole(edges: [Edge], net_sweep: Int) -> Bool {
+  // What lies between the equator and the ring is taken from one side, and added to the other.
+  areas = edges.map(edge => arcs.area_from_equator(edge.from, edge.to))
+  northness = areas.map(area => area.size).sum() * F64(net_sweep.sign())
+  northness + areas.map(area => area.error).sum() >= -least_difference / 2.0
 }
 
 proof fn chain_sweeps_to_its_end(edges: [Edge]) {
