@@ -843,6 +843,15 @@ test "a good tile costs one call, and all who wait for it get it, whatever other
   })
 }
 
+test "viewers who ask just as a tile arrives get it, and cause no second call" {
+  with_server(() => {
+    wait(hold_after_start)
+    replies =
+      simulate(only: [], () => tasks.map_index(8, nth => get_after(1ms * nth, "/tiles/3/7/2")))
+    expect replies.all(reply => reply.bytes() == picture_of("3/7/2")) and Peers.calls.size == 1
+  })
+}
+
 test "viewers who share a call share its failure too, even if the first of them has hung up"
     with Peers = FakeUpstream { lags: [2s], broken: ["5/0/0"] } {
   first = patient().with_timeout(each(600ms, 1m))
