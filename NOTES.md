@@ -1,7 +1,9 @@
 # Notes
 
 ## Open questions
-None.
+- Should a pause begin as soon as its headers arrive? Today it begins when its reply ends, so if the
+  body stalls, other calls can be sent for up to 10 seconds first. I took that for a pause that
+  can't be read yet.
 
 ## Rules that must always hold
 1. No piece of my polygon spans more than 180 degrees of longitude, or crosses the 180th meridian.
@@ -12,10 +14,10 @@ None.
 5. With either fit, every point of my region is on one of the tiles that I'm given, and I'm given no
    tile twice.
 6. The upstream is never called more often than it allows, or during a pause that it asked for,
-   however often the service is restarted. A pause is obeyed in full, however long. Only one that
-   can't be read or saved, or that arrived just as the service crashed, may be lost. Old data and
-   restored backups don't know of calls that they never recorded. Nor is the upstream called for a
-   tile that we had a copy of when it was asked for.
+   whatever becomes of the viewer, and however the service is stopped or restarted. A pause is
+   obeyed in full, however long. Only one that can't be read or saved, or that arrived just as the
+   service crashed, may be lost. Old data and restored backups don't know of calls that they never
+   recorded. Nor is the upstream called for a tile that we had a copy of when it was asked for.
 7. A region that I was told is saved is still there after a crash, and one that I was told is
    deleted stays deleted.
 8. A saved region never changes, so its tiles stay the same while I page through them.
@@ -88,9 +90,9 @@ None.
   After a crash, those may be taken to have begun a tenth of a second late, or more on a slow disk.
 - A call is saved before it's sent. If it can't be, it isn't sent, and the viewer gets 503.
 - A call that has been sent goes on if its viewer hangs up or runs out of time, or if another tile
-  fails its page. That viewer's answer, or a stop, waits for it, so a 504 can take up to 40 seconds.
-- A stop serves the viewers who are in line for 8 seconds more, and saves what every open call
-  brings. So it can take up to 20 seconds.
+  fails its page. That viewer's answer waits for it, so it can take up to 40 seconds. If every tile
+  has come by then, it's a 200.
+- For the first 8 seconds or so of a stop, calls are still sent for the viewers who are in line.
 - After a start, the first call waits a second, or a whole period if that's shorter.
 - Room comes back late by up to a 32nd of a period, and never early.
 - After a restart with another limit or period, the saved calls count until the new period after

@@ -90,6 +90,10 @@ stop, a crash or a power failure. If there will be no room within a viewer's 30 
 for a new tile gets 503 at once, and its Retry-After says when to come back. Copies of tiles, covers,
 counts and regions are still served.
 
+A call that has been sent gets its whole 10 seconds, whatever becomes of its viewer. Its pause is
+obeyed, and its tile is kept and given to all who are waiting for it. **A stop waits for open calls
+too, so allow it 20 seconds** before killing the service, or a pause that's on its way is lost.
+
 **The machine's clock says how long the service was down,** and if it went back past the last save,
 no time has passed. So a clock that's set back can only add to a wait, by at most the time since
 that save. One that's set forward while the service is down shortens the wait by as much, which can
@@ -158,6 +162,9 @@ only tested.
   - The count of calls loses none that's added to it, and takes none to have ended early. It says
     that there's room just when it holds fewer than the limit in the last period. That each call is
     added to it, is in the save, and waits until there's room is only tested.
+- **Pictures.** Every image that's made for a viewer or a copy has bytes that were recognized as one
+  of the four formats, and the content type that was found for them. Recognizing the formats is only
+  tested, and so is that a route sends the image on unchanged.
 - **Saved regions.** No route edits one. That's also checked at every write.
 
 ## What's only tested
@@ -168,6 +175,7 @@ only tested.
 - That the pieces together are the polygon, with no edge moved by more than about two centimetres,
   and that their boxes hold its edges and its inside. Random rings are compared with a separate
   model that uses vectors.
+- Which side of a ring round the globe is the region, when the sides are equal or nearly so.
 - The projection, and that further north is never lower on the map. Also the degrees and metres
   that a region is shown in.
 - That every point of a region is on one of its tiles, with either fit, for regions from a few
@@ -179,8 +187,10 @@ only tested.
   counts come within two seconds. The costliest regions that we could think of take under a second,
   with any margin. That's one request at a time, and many at once can take longer.
 - That the upstream's limit and its pauses are kept, with many viewers, several cores, long and
-  short periods, slow or dropped connections, viewers who hang up, stops, crashes, power failures, a
-  failing disk, new settings and a changed clock.
+  short periods, slow or dropped connections, viewers who hang up or run out of time, stops at any
+  point in a call, crashes, power failures, a failing disk, new settings and a changed clock.
+- That a call has its whole 10 seconds, and that a tile that arrives is kept and goes to all who
+  were waiting for it, whatever other viewers do.
 - That room comes back at most a twentieth of a period late, that the count stays small at a million
   calls a month, the gap between calls, and the Retry-After that a viewer is given.
 - That a picture that broke off, or a message from the upstream, isn't served or kept as a tile.
