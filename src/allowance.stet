@@ -21,7 +21,7 @@ pub locked port Allowance = Ledger {
   end,
   pause,
   check_clock,
-  has_open_calls,
+  is_settled,
   saves,
   to_save,
   note_save,
@@ -160,9 +160,8 @@ pub fn keep_saved(save: fn(Saved) fails error.Error) {
   tasks.uncanceled(
     forever,
     () => loop {
-      is_last = not Allowance.has_open_calls()
       save_changes(save)
-      if is_last { return }
+      if Allowance.is_settled() { return }
       wait_for_change()
     },
   )
@@ -272,7 +271,8 @@ fn Ledger.check_clock(edit self) {
   @note_change()
 }
 
-fn Ledger.has_open_calls(self) -> Bool { not @open.is_empty() }
+// A call that's booked after this can't be sent without another save.
+fn Ledger.is_settled(self) -> Bool { @open.is_empty() and @progress.tried == @progress.made }
 
 fn Ledger.saves(self) -> Saves { @progress }
 
