@@ -1116,6 +1116,17 @@ test "a stop forgets nothing that it heard, whenever the calls and their replies
   })
 }
 
+test "a slow disk holds calls up, but takes none of their 10 seconds"
+    with Peers = FakeUpstream { lags: [9900ms, 9900ms] } {
+  with_server(() => {
+    wait(hold_after_start)
+    scenarios.set_disk_fault(:slow(each(150ms, 1s)))
+    expect tasks.map_index(2, x => patient().get("/tiles/5/{x}/0").status()) == [200, 200]
+    expect Peers.calls.size == 2
+    scenarios.set_disk_fault(:ok)
+  })
+}
+
 test "no call is made while the count can't be saved, but all else is served" {
   with_server(() => {
     path = "/regions/{add_region(lane).text_at("id")}"
