@@ -100,12 +100,14 @@ that save. One that's set forward while the service is down shortens the wait by
 break the limit or a pause. A change while it's running has no effect, unless the service crashes
 within a second of it.
 
+- **A pause begins when its reply ends, or when its call's 10 seconds are up.** Other calls can go
+  out until then. The upstream asks for a pause with a Retry-After on a 429 or a 503.
 - **A pause is obeyed in full, however long,** and a restart doesn't end it. If the upstream sends
   years by mistake, the only way out that keeps the regions is to start once with the clock set past
   its end.
 - **A pause that can't be read or saved may be lost.** That's one in a reply whose headers are
-  malformed or whose gzip is damaged, or one that comes while the disk is failing, if the service
-  ends before the disk recovers.
+  malformed or whose gzip is damaged, one that arrives just as the service crashes, or one that
+  comes while the disk is failing, if the service ends before the disk recovers.
 - **Old data and restored backups don't know of calls that they never recorded.** Data from before
   calls were counted starts from none, and a backup lacks the calls and pauses that came after it.
   With a long period, lower the limit for the first one by what has been used.
