@@ -5,7 +5,8 @@ cuts each one at the 180th meridian, projects the pieces to Web Mercator, boxes 
 edges' bulges, and fetches the map tiles that cover them from an upstream tile server: all
 that are under the boxes, or just those that the region touches, with a margin if you like.
 
-There are no accounts, so anyone who can reach it can read, add and delete regions.
+There are no accounts, so anyone who can reach it can read, add and delete regions. There are no
+CORS headers, so a web page that uses it has to come from the same origin.
 
 ## Running it
 
@@ -81,7 +82,8 @@ before the margin is added. The added tiles count toward the upstream's limit li
 
 A tile is a PNG, a JPEG, a GIF or a WebP. Once any gzip is undone, its bytes have to begin as one of
 those does, whatever the upstream labels it. It's served unchanged, with the content type that its
-bytes show. Anything else, such as a maintenance page or an SVG, gives 503, and isn't kept.
+bytes show. Anything else, such as a maintenance page or an SVG, gives 503, and isn't kept. The
+upstream's `Cache-Control` is ignored.
 
 ## The upstream's limit
 
@@ -89,6 +91,9 @@ The count of calls, and any pause that the upstream asks for, are saved in `DATA
 stop, a crash or a power failure. If there will be no room within a viewer's 30 seconds, a request
 for a new tile gets 503 at once, and its Retry-After says when to come back. Copies of tiles, covers,
 counts and regions are still served.
+
+**A page can spend a small limit and still get 503.** If its copies expire before there's room for
+the rest, that goes on for ever. Asking for a smaller `limit` works.
 
 A call that has been sent gets its whole 10 seconds, whatever becomes of its viewer. Its pause is
 obeyed, and its tile is kept and given to all who are waiting for it. **A stop waits for open calls
@@ -101,7 +106,8 @@ break the limit or a pause. A change while it's running has no effect, unless th
 within a second of it.
 
 - **A pause begins when its reply ends, or when its call's 10 seconds are up.** Other calls can go
-  out until then. The upstream asks for a pause with a Retry-After on a 429 or a 503.
+  out until then. The upstream asks for a pause with a Retry-After on a 429 or a 503. If that's
+  a date, it's read by this machine's clock.
 - **A pause is obeyed in full, however long,** and a restart doesn't end it. If the upstream sends
   years by mistake, the only way out that keeps the regions is to start once with the clock set past
   its end.
