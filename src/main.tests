@@ -78,7 +78,10 @@ fn with_server(scene: fn()) { with_settings(["UPSTREAM_LIMIT={upstream_limit}"],
 
 fn region_json(polygon: Str) -> Text { `{"name": "lane", "polygon": ` + polygon + "}" }
 
-fn add_region(polygon: Str) -> Reply { anonymous().post("/regions", region_json(polygon)) }
+fn post_region(polygon: Str) -> Reply { anonymous().post("/regions", region_json(polygon)) }
+
+// Saves a region, and returns its path.
+fn new_region(polygon: Str) -> Text { "/regions/{post_region(polygon).text_at("id")}" }
 
 fn listed_ids() -> List<Text> {
   listing = anonymous().get("/regions")
@@ -87,16 +90,16 @@ fn listed_ids() -> List<Text> {
 
 test "a saved region outlasts a power failure" {
   with_server(() => {
-    id = add_region(lane).text_at("id")
+    path = new_region(lane)
     power_loss()
     start([])
-    expect anonymous().get("/regions/{id}").json_at("polygon") == lane.replace(" ", "")
+    expect anonymous().get(path).json_at("polygon") == lane.replace(" ", "")
   })
 }
 
 test "a deleted region stays deleted after a crash, and the others stay" {
   with_server(() => {
-    ids = List.filled_by(2, _ => add_region(lane).text_at("id"))
+    ids = List.filled_by(2, _ => post_region(lane).text_at("id"))
     expect anonymous().delete("/regions/{ids[0]}").status() == 204
     if each(false, true) { kill() } else { power_loss() }
     start([])
@@ -112,14 +115,14 @@ test "a deleted region stays deleted after a crash, and the others stay" {
 
 test "whatever fails, a region that a viewer saw deleted never comes back" {
   with_server(() => {
-    ids = List.filled_by(2, _ => add_region(lane).text_at("id"))
+    ids = List.filled_by(2, _ => post_region(lane).text_at("id"))
     path = "/regions/{ids[0]}"
     deletion = simulate(() => anonymous().delete(path))
     is_gone = anonymous().get(path).status() == 404
     if deletion.end is :status(204) { expect is_gone }
 
     // A later write mustn't build on bytes that a failed sync left behind.
-    added = add_region(lane).text_at("id")
+    added = post_region(lane).text_at("id")
     power_loss()
     start([])
     expect listed_ids() == ids[if is_gone { 1 } else { 0 }..] + [added]
@@ -135,7 +138,7 @@ test "the stored regions agree with a plain list" (actions: Actions) {
     for action in actions {
       match action {
         :add => {
-          id = add_region(lane).text_at("id")
+          id = post_region(lane).text_at("id")
           expect not ever_added.has(id)
           ever_added.push(id)
           kept.push(id)
@@ -160,28 +163,28 @@ test "the stored regions agree with a plain list" (actions: Actions) {
 
 test "a polygon that can't be read is refused, and isn't saved" {
   with_server(() => {
-    expect add_region("[[0, 0], [1, 91], [2, 0]]").contains("off_the_globe")
-    expect add_region("[[0, 0], [1, 1], [0, 0]]").contains("too_few_corners")
-    expect add_region("[[0, 0], [180, 0], [90, 45]]").contains("opposite_corners")
-    expect add_region(`[[0, 0], ["NaN", 1], [2, 0]]`).status() == 400
-    expect add_region("[[0, 0], [1], [2, 0]]").status() == 400
-    expect add_region("[{"[0, 0], [1, 1], ".repeat(5000)}[2, 0]]").contains("too_many_corners")
+    expect post_region("[[0, 0], [1, 91], [2, 0]]").contains("off_the_globe")
+    expect post_region("[[0, 0], [1, 1], [0, 0]]").contains("too_few_corners")
+    expect post_region("[[0, 0], [180, 0], [90, 45]]").contains("opposite_corners")
+    expect post_region(`[[0, 0], ["NaN", 1], [2, 0]]`).status() == 400
+    expect post_region("[[0, 0], [1], [2, 0]]").status() == 400
+    expect post_region("[{"[0, 0], [1, 1], ".repeat(5000)}[2, 0]]").contains("too_many_corners")
     expect stored_rows("regions").is_empty()
   })
 }
 
-fn add_named(name: Str) -> Reply {
+fn post_named(name: Str) -> Reply {
   anonymous().post("/regions", region_json(lane).replace(`"lane"`, json.quote(name)))
 }
 
 test "a name has 1 to 200 characters, however many bytes they take" {
   letter = each("a", "港", "🌊")
   with_server(() => {
-    expect add_named("").status() == 400 and add_named(letter.repeat(201)).status() == 400
+    expect post_named("").status() == 400 and post_named(letter.repeat(201)).status() == 400
     expect listed_ids().is_empty()
 
     for name in [letter.repeat(1), letter.repeat(200)] {
-      expect anonymous().get("/regions/{add_named(name).text_at("id")}").text_at("name") == name
+      expect anonymous().get("/regions/{post_named(name).text_at("id")}").text_at("name") == name
     }
   })
 }
@@ -198,11 +201,11 @@ test "a request's body is at most 1 MiB" {
 test "one address may make 600 changes a minute, counting deletions" {
   with_server(() => {
     began = Clock.monotonic()
-    path = "/regions/{add_region(lane).text_at("id")}"
+    path = new_region(lane)
     for _ in 0..599 { expect anonymous().delete("/regions/nobody").status() == 404 }
 
     wait(began + 59s - Clock.monotonic())
-    expect add_region(lane).status() == 429 and anonymous().delete(path).status() == 429
+    expect post_region(lane).status() == 429 and anonymous().delete(path).status() == 429
     expect listed_ids().size == 1
 
     wait(2s)
@@ -212,7 +215,7 @@ test "one address may make 600 changes a minute, counting deletions" {
 
 test "a page has a limit on its size, and a default" {
   with_server(() => {
-    path = "/regions/{add_region(lane).text_at("id")}"
+    path = new_region(lane)
     for (route, largest) in [
       ("/regions", 200),
       ("{path}/cover/21", 1000),
@@ -226,14 +229,14 @@ test "a page has a limit on its size, and a default" {
     expect anonymous().get("{path}/cover/21").int_at("tiles.size") == 1000
     expect anonymous().get("{path}/tiles/21").int_at("tiles.size") == 16
 
-    for _ in 0..50 { _ = add_region(lane) }
+    for _ in 0..50 { _ = post_region(lane) }
     expect listed_ids().size == 50
   })
 }
 
 test "regions are listed in pages, oldest first" {
   with_server(() => {
-    ids = List.filled_by(3, _ => add_region(lane).text_at("id"))
+    ids = List.filled_by(3, _ => post_region(lane).text_at("id"))
     first = anonymous().get("/regions?limit=2")
     expect first.text_at("regions.0.id") == ids[0] and first.text_at("regions.1.id") == ids[1]
 
@@ -244,7 +247,7 @@ test "regions are listed in pages, oldest first" {
 
 test "when two viewers delete a region at once, only one of them does" {
   with_server(() => {
-    path = "/regions/{add_region(lane).text_at("id")}"
+    path = new_region(lane)
     statuses = simulate(only: [], () => tasks.map_index(2, _ => anonymous().delete(path).status()))
     expect statuses.sorted() == [204, 404]
     expect anonymous().get(path).status() == 404
@@ -263,7 +266,7 @@ test "whatever fails, a region that's sent again with the same key is saved once
 
 test "a region is shown in pieces, with boxes in degrees and in metres" {
   with_server(() => {
-    region = anonymous().get("/regions/{add_region(lane).text_at("id")}")
+    region = anonymous().get(new_region(lane))
     expect region.int_at("pieces.size") == 2
     expect region.json_at("pieces.0.geographic.bbox") == "[-180,37,-122,48.9842027]"
     expect region.json_at("pieces.1.geographic.bbox") == "[140,35,180,48.4758368]"
@@ -279,7 +282,7 @@ test "a region is shown in pieces, with boxes in degrees and in metres" {
 
 test "a region's cover is listed in pages, from west to east across the seam" {
   with_server(() => {
-    path = "/regions/{add_region(lane).text_at("id")}/cover/2"
+    path = "{new_region(lane)}/cover/2"
     first = anonymous().get("{path}?limit=1")
     expect first.body == `{"columns":2,"tiles":[{"z":2,"x":3,"y":1}],"next":"2-0-1"}`
     expect anonymous().get("{path}?from=2-0-1").body
@@ -307,7 +310,7 @@ const lane_by_shape: List<Text> = ["14/5", "14/6", "15/5", "0/5", "1/5", "2/5", 
 
 test "a shape cover is listed in full pages, from one of its own tiles" {
   with_server(() => {
-    path = "/regions/{add_region(lane).text_at("id")}/cover/4"
+    path = "{new_region(lane)}/cover/4"
     for limit in [1, 3, 1000] { expect follow_pages(path, limit, "shape") == lane_by_shape }
     for (from, size, next) in [("", 3, `"4-0-5"`), ("4-0-5", 3, `"4-2-6"`), ("4-2-6", 1, "null")] {
       page = anonymous().get("{path}?fit=shape&limit=3&from={from}")
@@ -325,7 +328,7 @@ test "a shape cover is listed in full pages, from one of its own tiles" {
 
 test "a fit is box or shape, and nothing else" {
   with_server(() => {
-    path = "/regions/{add_region(lane).text_at("id")}"
+    path = new_region(lane)
     for route in ["cover", "tiles", "count"] {
       for fit in ["tight", "", "Shape", "1", "shape%20"] {
         expect anonymous().get("{path}/{route}/4?fit={fit}").status() == 400
@@ -338,7 +341,7 @@ test "a fit is box or shape, and nothing else" {
 
 test "a shape cover at the deepest zoom starts at the region's corner, and not its box's" {
   with_server(() => {
-    path = "/regions/{add_region(lane).text_at("id")}/cover/30?limit=1"
+    path = "{new_region(lane)}/cover/30?limit=1"
     page = anonymous().get("{path}&fit=shape")
     expect page.int_at("columns") == 292_296_387 and page.int_at("tiles.0.x") == 954_437_176
     expect 421_643_080 <= page.int_at("tiles.0.y") <= 421_643_086
@@ -348,7 +351,7 @@ test "a shape cover at the deepest zoom starts at the region's corner, and not i
 
 test "a shape's tiles spend no call on the rest of its box, and share its copies and its limit" {
   with_limit(7, 1h, () => {
-    path = "/regions/{add_region(lane).text_at("id")}"
+    path = new_region(lane)
     page = anonymous().get("{path}/tiles/4?fit=shape")
     expect page.status() == 200 and page.int_at("tiles.size") == 7 and Peers.calls.size == 7
     for at, tile in lane_by_shape {
@@ -369,7 +372,7 @@ test "a harbour on the seam is listed and fetched at both ends of the map, at a 
   expected = [262_143, 0].flat_map(x => [143_482, 143_483].map(y => "{x}/{y}"))
   limit = each(1, 3, 4)
   with_server(() => {
-    path = "/regions/{add_region(harbour).text_at("id")}"
+    path = new_region(harbour)
     expect follow_pages("{path}/cover/18", limit) == expected
 
     since = checkpoint()
@@ -384,7 +387,7 @@ const world =
 
 test "README.md's polygon covers the whole map" {
   with_server(() => {
-    path = "/regions/{add_region(world).text_at("id")}"
+    path = new_region(world)
     for query in ["", "?fit=shape"] {
       cover = anonymous().get("{path}/cover/3{query}")
       expect cover.int_at("columns") == 8 and cover.int_at("tiles.size") == 64
@@ -406,7 +409,7 @@ test "a ring that halves the globe is its northern half, from any corner and eit
   (first, step) = (each(0..4), each(1, 3))
   ring = List.filled_by(4, at => corners[(first + at * step) % 4]).join(", ")
   with_server(() => {
-    path = "/regions/{add_region("[{ring}]").text_at("id")}"
+    path = new_region("[{ring}]")
     region = anonymous().get(path)
     expect region.int_at("pieces.size") == 2
     expect region.json_at("pieces.0.geographic.bbox") == "[-180,-22.0200017,0,90]"
@@ -418,7 +421,7 @@ test "a ring that halves the globe is its northern half, from any corner and eit
 test "moved a little south, that ring is its southern side" {
   ring = "[[0, 9.999], [90, 19.999], [180, -10.001], [-90, -20.001]]"
   with_server(() => {
-    path = "/regions/{add_region(ring).text_at("id")}"
+    path = new_region(ring)
     expect follow_pages("{path}/cover/2", 1000) == rows_at_zoom_2([1, 2, 3])
   })
 }
@@ -434,7 +437,7 @@ test "a count is as many tiles as paging gives, and the same after a restart" {
   )
 
   with_server(() => {
-    path = "/regions/{add_region(polygon).text_at("id")}"
+    path = new_region(polygon)
     count = anonymous().get("{path}/count/10?fit={fit}")
     expect count.int_at("columns") == columns and count.int_at("tiles") == tiles
 
@@ -448,14 +451,14 @@ test "a count is as many tiles as paging gives, and the same after a restart" {
 
 test "a lane's shape is counted at zoom 16" {
   with_server(() => {
-    count = anonymous().get("/regions/{add_region(lane).text_at("id")}/count/16?fit=shape")
+    count = anonymous().get("{new_region(lane)}/count/16?fit=shape")
     expect count.int_at("columns") == 17_841 and 4_792_368 <= count.int_at("tiles") <= 4_792_373
   })
 }
 
 test "a shape that's too much work to count is refused, but its box is counted and it's listed" {
   with_server(() => {
-    path = "/regions/{add_region(lane).text_at("id")}"
+    path = new_region(lane)
     refusal = anonymous().get("{path}/count/21?fit=shape")
     expect refusal.status() == 422 and refusal.text_at("message").contains("try a lower zoom")
     expect anonymous().get("{path}/count/21").status() == 200
@@ -465,7 +468,7 @@ test "a shape that's too much work to count is refused, but its box is counted a
 
 test "a small region's shape is counted at the deepest zoom" {
   with_server(() => {
-    path = "/regions/{add_region("[[1, 1], [1.00001, 1], [1, 1.00001]]").text_at("id")}"
+    path = new_region("[[1, 1], [1.00001, 1], [1, 1.00001]]")
     expect anonymous().get("{path}/count/30?fit=shape").int_at("tiles")
       == follow_pages("{path}/cover/30", 100, "shape").size
   })
@@ -473,7 +476,7 @@ test "a small region's shape is counted at the deepest zoom" {
 
 test "a count needs a region and a zoom that exist, like a cover" {
   with_server(() => {
-    id = add_region(lane).text_at("id")
+    id = post_region(lane).text_at("id")
     for (region, zoom) in [("nobody", "2"), (id[..], "31"), (id[..], "-1"), (id[..], "x")] {
       count = anonymous().get("/regions/{region}/count/{zoom}")
       expect count.status() == 404
@@ -485,7 +488,7 @@ test "a count needs a region and a zoom that exist, like a cover" {
 test "a count is given during a pause, and calls nobody"
     with Peers = FakeUpstream { pauses: [600s] } {
   with_server(() => {
-    path = "/regions/{add_region(lane).text_at("id")}"
+    path = new_region(lane)
     expect anonymous().get("/tiles/3/0/0").status() == 503
     expect anonymous().get("{path}/count/10").body == `{"columns":279,"tiles":13962}`
     expect anonymous().get("{path}/count/10?fit=shape").body == `{"columns":279,"tiles":1543}`
@@ -502,7 +505,7 @@ const round_the_harbour: List<Text> = [
 test "a margin's tiles are listed among the others, and a margin of 0 changes nothing" {
   fit = each("box", "shape")
   with_server(() => {
-    path = "/regions/{add_region(small_harbour).text_at("id")}"
+    path = new_region(small_harbour)
     expect follow_pages("{path}/cover/6", 1000, fit) == ["32/21"]
     for route in ["cover", "tiles", "count"] {
       expect anonymous().get("{path}/{route}/6?fit={fit}&margin=0").body
@@ -518,7 +521,7 @@ test "a margin's tiles are listed among the others, and a margin of 0 changes no
 test "a cover with a margin is listed in full pages, from one of its own tiles" {
   fit = each("", "fit=shape&")
   with_server(() => {
-    path = "/regions/{add_region(small_harbour).text_at("id")}/cover/6?{fit}"
+    path = "{new_region(small_harbour)}/cover/6?{fit}"
     for (from, size, next) in [
       ("", 4, `"6-32-21"`),
       ("6-32-21", 4, `"6-33-22"`),
@@ -538,7 +541,7 @@ test "a cover with a margin is listed in full pages, from one of its own tiles" 
 
 test "a margin is a whole number from 0 to 8, and nothing else" {
   with_server(() => {
-    path = "/regions/{add_region(small_harbour).text_at("id")}"
+    path = new_region(small_harbour)
     for route in ["cover", "tiles", "count"] {
       for margin in ["9", "-1", "1.5", "wide", "", "1%20", "18446744073709551617"] {
         expect anonymous().get("{path}/{route}/6?margin={margin}").status() == 400
@@ -561,7 +564,7 @@ test "a count includes the margin, and is as many tiles as paging gives" {
   )
 
   with_server(() => {
-    path = "/regions/{add_region(atlantic_lane).text_at("id")}"
+    path = new_region(atlantic_lane)
     count = anonymous().get("{path}/count/10?fit={fit}&margin={margin}")
     expect count.int_at("columns") == columns and count.int_at("tiles") == tiles
 
@@ -572,7 +575,7 @@ test "a count includes the margin, and is as many tiles as paging gives" {
 
 test "a margin round the whole map adds nothing" {
   with_server(() => {
-    path = "/regions/{add_region(world).text_at("id")}"
+    path = new_region(world)
     for route in [
       "cover/3?fit=box", "cover/3?fit=shape", "count/30?fit=box", "count/30?fit=shape",
     ] {
@@ -584,7 +587,7 @@ test "a margin round the whole map adds nothing" {
 
 test "a margin's tiles are fetched and kept like any others" {
   with_limit(9, 1h, () => {
-    path = "/regions/{add_region(small_harbour).text_at("id")}"
+    path = new_region(small_harbour)
     expect anonymous().get("{path}/tiles/6").status() == 200 and Peers.calls.size == 1
 
     page = anonymous().get("{path}/tiles/6?margin=1")
@@ -603,7 +606,7 @@ test "a margin's tiles are fetched and kept like any others" {
 
 test "a cover needs a region, a zoom and a cursor that exist" {
   with_server(() => {
-    path = "/regions/{add_region(lane).text_at("id")}/cover"
+    path = "{new_region(lane)}/cover"
     for missing in ["/regions/nobody/cover/2", "{path}/31", "{path}/-1"] {
       expect anonymous().get(missing).status() == 404
     }
@@ -717,7 +720,7 @@ test "a picture is served and kept with the type that its bytes show, alone or i
     tile = anonymous().get("/tiles/6/32/21")
     expect tile.bytes() == picture and tile.header("content-type") == shown
 
-    page = anonymous().get("/regions/{add_region(small_harbour).text_at("id")}/tiles/6")
+    page = anonymous().get("{new_region(small_harbour)}/tiles/6")
     expect page.text_at("tiles.0.image.data") == codec.base64(picture)
     expect page.text_at("tiles.0.image.content_type") == shown and Peers.calls.size == 1
   })
@@ -766,7 +769,7 @@ fn get_after(delay: Duration, path: Str) -> Reply {
 test "a viewer gets a tile from the one call, though the page that it was sent for has failed"
     with Peers = FakeUpstream { lags: [500ms, 2s], broken: ["6/31/20"] } {
   with_limit(each(2, 100), 1h, () => {
-    path = "/regions/{add_region(small_harbour).text_at("id")}/tiles/6?margin=1&limit=2"
+    path = "{new_region(small_harbour)}/tiles/6?margin=1&limit=2"
     wait(hold_after_start)
     (page, tile) = tasks.all(() => patient().get(path), () => get_after(300ms, "/tiles/6/31/21"))
     expect page.status() == 503 and tile.bytes() == picture_of("6/31/21")
@@ -818,7 +821,7 @@ test "a good tile costs one call, and all who wait for it get it, whatever other
 
   // There's no call to spare, unless a broken tile has to be asked for again.
   with_limit(if Peers.broken.is_empty() { 4 } else { 100 }, 1h, () => {
-    region = "/regions/{add_region(small_harbour).text_at("id")}"
+    region = new_region(small_harbour)
     visits = List.filled_by(12, _ => random_visit(edit rng, region))
     replies = tasks.map(visits, visit => {
       wait(visit.delay)
@@ -1024,7 +1027,7 @@ test "a pause is obeyed if it comes after its viewer's 30 seconds"
 test "a tile is kept if it comes after its viewer's 30 seconds"
     with Peers = FakeUpstream { limit: 10, lags: List.filled(64, 4s) } {
   with_settings([], () => {
-    path = "/regions/{add_region(small_harbour).text_at("id")}/tiles/6?margin=3&limit=32"
+    path = "{new_region(small_harbour)}/tiles/6?margin=3&limit=32"
     _ = patient().get(path)
     wait(5s)
     expect patient().get(path).int_at("tiles.size") == 32
@@ -1129,7 +1132,7 @@ test "a slow disk holds calls up, but takes none of their 10 seconds"
 
 test "no call is made while the count can't be saved, but all else is served" {
   with_server(() => {
-    path = "/regions/{add_region(lane).text_at("id")}"
+    path = new_region(lane)
     expect anonymous().get("/tiles/3/0/0").status() == 200
 
     scenarios.set_disk_fault(each(:full, :error))
@@ -1185,7 +1188,7 @@ fn gaps_between_calls() -> List<Duration> {
 test "a daily limit gives a page of tiles straight away" {
   with_limit(each(1000, 30_000), 24h, () => {
     began = Clock.monotonic()
-    page = anonymous().get("/regions/{add_region(lane).text_at("id")}/tiles/6")
+    page = anonymous().get("{new_region(lane)}/tiles/6")
     expect page.status() == 200 and page.int_at("tiles.size") == 16
     expect Clock.monotonic() - began < 4s
     expect Peers.calls.size == 16 and gaps_between_calls().all(gap => gap >= 100ms)
@@ -1227,7 +1230,7 @@ test "a limit that's used up refuses new tiles, even after a crash, until it's r
     expect statuses_of(["3/0/0", "3/1/0", "3/2/0"]) == [200, 200, 200]
     expect 3500 <= refusal_of("/tiles/3/3/0") <= 3800
 
-    path = "/regions/{add_region(lane).text_at("id")}"
+    path = new_region(lane)
     for served in ["/tiles/3/0/0", path, "{path}/cover/2"] {
       expect anonymous().get(served).status() == 200
     }
@@ -1274,7 +1277,7 @@ test "calls count toward a lower limit, and toward a longer or a shorter period"
 test "a page that outruns the limit keeps the tiles that it got, so asking again gets further" {
   with_limit(1, 1m, () => {
     set_peer("upstream", :slow(500ms))
-    path = "/regions/{add_region(lane).text_at("id")}/tiles/2"
+    path = "{new_region(lane)}/tiles/2"
     refused = anonymous().get(path)
     expect refused.status() == 503 and refused.header("retry-after") == "60"
 
@@ -1467,7 +1470,7 @@ test "a viewer who's refused can come back when they're told, and not a second s
     expect anonymous().get("/tiles/3/0/0").header("retry-after") == "{pause.seconds()}"
     wait(1ms * rng.below(9000))
 
-    page = "/regions/{add_region(lane).text_at("id")}/tiles/2"
+    page = "{new_region(lane)}/tiles/2"
     told = 1s * refusal_of(if rng.chance(0.5) { page } else { "/tiles/3/1/0" })
     left = Peers.calls[0] + pause - Clock.now()
     expect left <= told < left + 1.01s
@@ -1523,7 +1526,7 @@ test "viewers who hang up before their turn use up none of the limit"
 
 test "a region's tiles are fetched, and no others" {
   with_server(() => {
-    path = "/regions/{add_region(lane).text_at("id")}/tiles/2"
+    path = "{new_region(lane)}/tiles/2"
     first = anonymous().get("{path}?limit=1")
     expect first.text_at("tiles.0.image.data") == codec.base64(picture_of("2/3/1"))
     expect first.text_at("tiles.0.image.content_type") == "image/png"
@@ -1537,21 +1540,18 @@ test "a region's tiles are fetched, and no others" {
 
 test "a tile that the upstream doesn't have is listed without an image" {
   with_server(() => {
-    page = anonymous().get("/regions/{add_region(lane).text_at("id")}/tiles/21?limit=2")
+    page = anonymous().get("{new_region(lane)}/tiles/21?limit=2")
     expect page.json_at("tiles.0.image") == "null" and page.json_at("tiles.1.image") == "null"
   })
 }
 
 test "viewers of overlapping regions share their tiles" {
   with_server(() => {
-    ids = [
-      add_region(lane).text_at("id"),
-      add_region("[[170, 1], [-170, 1], [180, 9]]").text_at("id"),
-    ]
+    paths = [new_region(lane), new_region("[[170, 1], [-170, 1], [180, 9]]")]
 
     // If a fetch took no time, it could end between the other viewer's miss and its wait to share.
     set_peer("upstream", :slow(100ms))
-    pages = simulate(only: [], () => tasks.map(ids, id => anonymous().get("/regions/{id}/tiles/2")))
+    pages = simulate(only: [], () => tasks.map(paths, path => anonymous().get("{path}/tiles/2")))
     expect pages[0].body == pages[1].body and pages[0].int_at("tiles.size") == 2
     expect Peers.calls.size == 2
   })
@@ -1559,7 +1559,7 @@ test "viewers of overlapping regions share their tiles" {
 
 test "viewers who want different fits at once share their tiles" {
   with_server(() => {
-    path = "/regions/{add_region(lane).text_at("id")}/tiles/4"
+    path = "{new_region(lane)}/tiles/4"
     set_peer("upstream", :slow(100ms))
     sizes = simulate(only: [], () => {
       tasks.map_index(
@@ -1574,7 +1574,7 @@ test "viewers who want different fits at once share their tiles" {
 
 test "whatever fails, a viewer gets the right tiles or an error, and then the right tiles" {
   with_server(() => {
-    path = "/regions/{add_region(lane).text_at("id")}/tiles/2"
+    path = "{new_region(lane)}/tiles/2"
     first = simulate(() => anonymous().get(path))
     wait(1m)
     again = anonymous().get(path)
