@@ -76,6 +76,31 @@ fn with_settings(settings: [Str], scene: fn()) {
 
 fn with_server(scene: fn()) { with_settings(["UPSTREAM_LIMIT={upstream_limit}"], scene) }
 
+// Runs a scene in which the service and the upstream have the same limit.
+fn with_limit(limit: Int, period: Duration, scene: fn()) {
+  Peers.limit = limit
+  Peers.period = period
+  with_settings(["UPSTREAM_LIMIT={limit}", "UPSTREAM_PERIOD={period}"], scene)
+}
+
+// The service is told no limit, and the upstream has the one that README.md gives as the default.
+fn with_default_limit(scene: fn()) {
+  Peers.limit = 10
+  with_settings([], scene)
+}
+
+type Shutdown = crash | lose_power | stop
+
+fn restart_after(shutdown: Shutdown) {
+  match shutdown {
+    :crash => kill()
+    :lose_power => power_loss()
+    :stop => scenarios.send_sigterm()
+  }
+
+  start([])
+}
+
 fn region_json(polygon: Str) -> Text { `{"name": "lane", "polygon": ` + polygon + "}" }
 
 fn post_region(polygon: Str) -> Reply { anonymous().post("/regions", region_json(polygon)) }
@@ -91,8 +116,7 @@ fn listed_ids() -> List<Text> {
 test "a saved region outlasts a power failure" {
   with_server(() => {
     path = new_region(lane)
-    power_loss()
-    start([])
+    restart_after(:lose_power)
     expect anonymous().get(path).json_at("polygon") == lane.replace(" ", "")
   })
 }
@@ -101,8 +125,7 @@ test "a deleted region stays deleted after a crash, and the others stay" {
   with_server(() => {
     ids = List.filled_by(2, _ => post_region(lane).text_at("id"))
     expect anonymous().delete("/regions/{ids[0]}").status() == 204
-    if each(false, true) { kill() } else { power_loss() }
-    start([])
+    restart_after(each(:crash, :lose_power))
 
     for route in ["", "/cover/2", "/tiles/2"] {
       expect anonymous().get("/regions/{ids[0]}{route}").status() == 404
@@ -123,8 +146,7 @@ test "whatever fails, a region that a viewer saw deleted never comes back" {
 
     // A later write mustn't build on bytes that a failed sync left behind.
     added = post_region(lane).text_at("id")
-    power_loss()
-    start([])
+    restart_after(:lose_power)
     expect listed_ids() == ids[if is_gone { 1 } else { 0 }..] + [added]
   })
 }
@@ -150,10 +172,8 @@ test "the stored regions agree with a plain list" (actions: Actions) {
             == if kept.has(id) { 204 } else { 404 }
           kept.retain(other => other != id)
         }
-        :crash | :lose_power => {
-          if action is :crash { kill() } else { power_loss() }
-          start([])
-        }
+        :crash => restart_after(:crash)
+        :lose_power => restart_after(:lose_power)
       }
 
       expect listed_ids() == kept
@@ -441,8 +461,7 @@ test "a count is as many tiles as paging gives, and the same after a restart" {
     count = anonymous().get("{path}/count/10?fit={fit}")
     expect count.int_at("columns") == columns and count.int_at("tiles") == tiles
 
-    kill()
-    start([])
+    restart_after(:crash)
     listed = follow_pages("{path}/cover/10", 1000, fit)
     expect listed.size == tiles and Set.of(listed).size == tiles
     expect anonymous().get("{path}/count/10?fit={fit}").body == count.body
@@ -895,30 +914,24 @@ test "a crowd of viewers is served within the upstream's limit" {
 }
 
 test "a call that's slow to connect doesn't crowd the ones after it"
-    with Peers = FakeUpstream { limit: 10, lags: [150ms] } {
-  with_settings([], () => { _ = time_to_serve(12) })
+    with Peers = FakeUpstream { lags: [150ms] } {
+  with_default_limit(() => { _ = time_to_serve(12) })
 }
 
 test "nor do slow calls just before a restart"
-    with Peers = FakeUpstream { limit: 10, lags: [500ms, 400ms, 300ms, 200ms, 100ms] } {
-  with_settings([], () => {
+    with Peers = FakeUpstream { lags: [500ms, 400ms, 300ms, 200ms, 100ms] } {
+  with_default_limit(() => {
     _ = time_to_serve(5)
-    kill()
-    start([])
+    restart_after(:crash)
     _ = time_to_serve(10)
   })
 }
 
 test "nor do they if the period is longer than a start's hold"
-    with Peers = FakeUpstream {
-      limit: 10,
-      period: 5s,
-      lags: List.filled_by(6, nth => 3s - 102ms * nth),
-    } {
-  with_settings(["UPSTREAM_LIMIT=10", "UPSTREAM_PERIOD=5s"], () => {
+    with Peers = FakeUpstream { lags: List.filled_by(6, nth => 3s - 102ms * nth) } {
+  with_limit(10, 5s, () => {
     _ = time_to_serve(6)
-    kill()
-    start([])
+    restart_after(:crash)
     _ = time_to_serve(12)
   })
 }
@@ -928,16 +941,11 @@ test "the limit is kept however long each call takes to arrive" (seed: u64) {
   limit = rng.between(1, 8)
   period = [200ms, 1s][rng.below(2)]
   longest = [period / 4, period, period * 2, 8s][rng.below(4)]
-  Peers.limit = limit
-  Peers.period = period
   Peers.lags = List.filled_by(3 * limit, _ => 1ms * rng.below(longest.ms()))
   restarts = rng.below(2) == 0
-  with_settings(["UPSTREAM_LIMIT={limit}", "UPSTREAM_PERIOD={period}"], () => {
+  with_limit(limit, period, () => {
     _ = time_to_serve(2 * limit)
-    if restarts {
-      kill()
-      start([])
-    }
+    if restarts { restart_after(:crash) }
 
     _ = time_to_serve(3 * limit)
   })
@@ -953,13 +961,11 @@ fn upset_viewers(viewers: Size, row: Int, upset: Upset, after: Duration) {
     () => {
       wait(after)
       match upset {
-        :crash => kill()
-        :lose_power => power_loss()
-        :stop => scenarios.send_sigterm()
-        :hang_up => return
+        :crash => restart_after(:crash)
+        :lose_power => restart_after(:lose_power)
+        :stop => restart_after(:stop)
+        :hang_up => {}
       }
-
-      start([])
     },
   )
 }
@@ -969,12 +975,10 @@ test "the limit is kept, whenever the service or its viewers are cut off" (seed:
   limit = rng.between(1, 6)
   period = [500ms, 2s, 3s, 8s][rng.below(4)]
   longest = [1s, 4s, 9900ms][rng.below(3)]
-  Peers.limit = limit
-  Peers.period = period
 
   // Quick calls that follow slow ones are what crowds the upstream.
   Peers.lags = List.filled_by(6 * limit, _ => 1ms * rng.below(longest.ms()) * rng.below(2))
-  with_settings(["UPSTREAM_LIMIT={limit}", "UPSTREAM_PERIOD={period}"], () => {
+  with_limit(limit, period, () => {
     for row in 0..6 {
       upset_viewers(2 * limit, row, Upset.all[rng.below(4)], 1ms * rng.between(1, 4000))
     }
@@ -1011,22 +1015,21 @@ test "a call goes on if its viewer hangs up, so its tile is kept and its pause i
 fn patient() -> scenarios.TestClient { anonymous().with_timeout(1m) }
 
 test "a pause is obeyed if it comes after its viewer's 30 seconds"
-    with Peers = FakeUpstream { limit: 10, lags: [0s, 2s], pauses: [29s, 600s] } {
-  with_settings([], () => {
+    with Peers = FakeUpstream { lags: [0s, 2s], pauses: [29s, 600s] } {
+  with_default_limit(() => {
     expect patient().get("/tiles/5/0/0").status() == 503
     expect patient().get("/tiles/5/0/1").status() is 503 | 504
     wait(3s)
     expect 590 <= refusal_of("/tiles/5/0/2") <= 600
 
-    kill()
-    start([])
+    restart_after(:crash)
     expect 580 <= refusal_of("/tiles/5/0/2") <= 600 and Peers.calls.size == 2
   })
 }
 
 test "a tile is kept if it comes after its viewer's 30 seconds"
-    with Peers = FakeUpstream { limit: 10, lags: List.filled(64, 4s) } {
-  with_settings([], () => {
+    with Peers = FakeUpstream { lags: List.filled(64, 4s) } {
+  with_default_limit(() => {
     path = "{new_region(small_harbour)}/tiles/6?margin=3&limit=32"
     _ = patient().get(path)
     wait(5s)
@@ -1059,7 +1062,7 @@ test "a reply counts anywhere in its call's 10 seconds, whatever became of the v
     expect answered_at < max(asked_at + 30s, replied_at) + 100ms
 
     if brings_pause {
-      if rng.chance(0.5) { upset_viewers(0, 0, :crash, 0s) }
+      if rng.chance(0.5) { restart_after(:crash) }
       expect refusal_of("/tiles/5/0/1") > 570
     } else {
       expect patient().get("/tiles/5/0/1").bytes() == picture_of("5/0/1")
@@ -1150,15 +1153,14 @@ test "no call is made while the count can't be saved, but all else is served" {
   })
 }
 
-test "whatever fails, the limit is kept" with Peers = FakeUpstream { limit: 2, period: 20s } {
-  with_settings(["UPSTREAM_LIMIT=2", "UPSTREAM_PERIOD=20s"], () => {
+test "whatever fails, the limit is kept" {
+  with_limit(2, 20s, () => {
     // A clock that jumps forward just before a crash can't be told from time that passed.
     _ = simulate(except: [:clock_jump], () => {
       tasks.map_index(3, x => anonymous().get("/tiles/3/{x}/0"))
     })
 
-    power_loss()
-    start([])
+    restart_after(:lose_power)
     _ = tasks.map_index(3, x => anonymous().get("/tiles/3/{x}/1"))
     wait(1m)
     _ = time_to_serve(2)
@@ -1172,13 +1174,6 @@ test "a limit of 600 a minute isn't taken for 600 a second"
     wait(hold_after_start)
     expect 3s <= time_to_serve(31) < 4s
   })
-}
-
-// Runs a scene in which the service and the upstream have the same limit.
-fn with_limit(limit: Int, period: Duration, scene: fn()) {
-  Peers.limit = limit
-  Peers.period = period
-  with_settings(["UPSTREAM_LIMIT={limit}", "UPSTREAM_PERIOD={period}"], scene)
 }
 
 fn gaps_between_calls() -> List<Duration> {
@@ -1235,8 +1230,7 @@ test "a limit that's used up refuses new tiles, even after a crash, until it's r
       expect anonymous().get(served).status() == 200
     }
 
-    if each(false, true) { kill() } else { power_loss() }
-    start([])
+    restart_after(each(:crash, :lose_power))
     expect 3500 <= refusal_of("/tiles/3/3/0") <= 3800 and Peers.calls.size == 3
 
     restart_with_limit(5, 1h)
@@ -1302,7 +1296,7 @@ test "a clock that's changed while the service runs changes no wait, even after 
     scenarios.move_clock(change)
     wait(100s)
     expect 3499 <= refusal_of("/tiles/3/1/0") <= 3500
-    upset_viewers(0, 0, each(:stop, :crash, :lose_power), 0s)
+    restart_after(each(Shutdown.all))
     expect 3498 <= refusal_of("/tiles/3/1/0") <= 3500
   })
 }
@@ -1325,14 +1319,12 @@ test "the clock says how long the service was down, and if it went back, no time
   })
 }
 
-test "a period can be under a second" with Peers = FakeUpstream { limit: 2, period: 100ms } {
-  with_settings(["UPSTREAM_LIMIT=2", "UPSTREAM_PERIOD=100ms"], () => {
-    expect 1s <= time_to_serve(21) < 2s
-  })
+test "a period can be under a second" {
+  with_limit(2, 100ms, () => { expect 1s <= time_to_serve(21) < 2s })
 }
 
-test "the limit is ten calls a second unless it's set" with Peers = FakeUpstream { limit: 10 } {
-  with_settings([], () => {
+test "the limit is ten calls a second unless it's set" {
+  with_default_limit(() => {
     wait(hold_after_start)
     expect 3s <= time_to_serve(31) < 4s
   })
@@ -1359,19 +1351,16 @@ test "restarts don't get round the limit" {
   with_server(() => {
     for x in 0..10 {
       expect anonymous().get("/tiles/5/{x}/0").status() == 200
-      kill()
-      start([])
+      restart_after(:crash)
     }
   })
 }
 
-test "restarts don't get round a limit with a long period"
-    with Peers = FakeUpstream { limit: 3, period: 1m } {
-  with_settings(["UPSTREAM_LIMIT=3", "UPSTREAM_PERIOD=1m"], () => {
+test "restarts don't get round a limit with a long period" {
+  with_limit(3, 1m, () => {
     for x in 0..5 {
       expect anonymous().get("/tiles/5/{x}/0").status() == if x < 3 { 200 } else { 503 }
-      kill()
-      start([])
+      restart_after(:crash)
     }
 
     wait(1m)
@@ -1405,13 +1394,12 @@ fn refusal_of(path: Str) -> Int {
 }
 
 test "a viewer is told how long the upstream's pause is, and it outlasts a restart"
-    with Peers = FakeUpstream { limit: 10, pauses: [600s] } {
-  with_settings([], () => {
+    with Peers = FakeUpstream { pauses: [600s] } {
+  with_default_limit(() => {
     expect anonymous().get("/tiles/3/0/0").status() == 503
     expect 590 <= refusal_of("/tiles/3/1/0") <= 600
 
-    kill()
-    start([])
+    restart_after(:crash)
     expect 580 <= refusal_of("/tiles/3/2/0") <= 600 and Peers.calls.size == 1
 
     wait(600s)
@@ -1456,8 +1444,7 @@ test "a pause that couldn't be saved when it came is saved once it can be"
     wait(10s)
     scenarios.set_disk_fault(:ok)
     wait(5s)
-    power_loss()
-    start([])
+    restart_after(:lose_power)
     expect 570 <= refusal_of("/tiles/3/1/0") <= 585
   })
 }
@@ -1481,8 +1468,8 @@ test "a viewer who's refused can come back when they're told, and not a second s
 }
 
 test "a viewer is refused as soon as a pause is too long for them, wherever they are in line"
-    with Peers = FakeUpstream { limit: 1, period: 6s, pauses: [0s, 0s, 0s, 20s] } {
-  with_settings(["UPSTREAM_LIMIT=1", "UPSTREAM_PERIOD=6s"], () => {
+    with Peers = FakeUpstream { pauses: [0s, 0s, 0s, 20s] } {
+  with_limit(1, 6s, () => {
     wait(6s)
     began = Clock.monotonic()
     replies = tasks.map_index(6, x => {
@@ -1515,9 +1502,8 @@ test "viewers whose turn is too far off time out, and cost the upstream nothing"
   })
 }
 
-test "viewers who hang up before their turn use up none of the limit"
-    with Peers = FakeUpstream { limit: 3, period: 1m } {
-  with_settings(["UPSTREAM_LIMIT=3", "UPSTREAM_PERIOD=1m"], () => {
+test "viewers who hang up before their turn use up none of the limit" {
+  with_limit(3, 1m, () => {
     wait(20s)
     _ = tasks.map_index(9, x => anonymous().with_timeout(50ms).get("/tiles/5/{x}/1"))
     expect Peers.calls.size == 1 and time_to_serve(2) < 1s
