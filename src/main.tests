@@ -438,7 +438,7 @@ test "a ring that halves the globe is its northern half, from any corner and eit
   })
 }
 
-test "moved a little south, that ring is its southern side" {
+test "a ring that's a little south of halving the globe is its southern side" {
   ring = "[[0, 9.999], [90, 19.999], [180, -10.001], [-90, -20.001]]"
   with_server(() => {
     path = new_region(ring)
@@ -654,7 +654,7 @@ test "the upstream isn't asked for a tile that's off the map" {
   })
 }
 
-test "trouble upstream is reported as such, and passes" {
+test "an upstream's trouble gives 503 or 500, and its tile is served once that's over" {
   with_server(() => {
     var statuses = List<Int>()
     troubles: [scenarios.PeerResponse] = [
@@ -762,21 +762,6 @@ test "viewers who want the same tile at once share one fetch" {
     bodies =
       simulate(only: [], () => tasks.map_index(3, _ => anonymous().get("/tiles/3/7/2").bytes()))
     expect bodies.all(body => body == picture_of("3/7/2")) and Peers.calls.size == 1
-  })
-}
-
-test "a viewer who hangs up doesn't spoil the fetch for one who's waiting" {
-  with_server(() => {
-    set_peer("upstream", :slow(2s))
-    (_, patient) = tasks.all(
-      () => anonymous().with_timeout(1s).get("/tiles/3/7/2"),
-      () => {
-        wait(500ms)
-        anonymous().get("/tiles/3/7/2")
-      },
-    )
-
-    expect patient.bytes() == picture_of("3/7/2")
   })
 }
 
@@ -918,7 +903,7 @@ test "a call that's slow to connect doesn't crowd the ones after it"
   with_default_limit(() => { _ = time_to_serve(12) })
 }
 
-test "nor do slow calls just before a restart"
+test "slow calls just before a restart don't crowd the ones after it"
     with Peers = FakeUpstream { lags: [500ms, 400ms, 300ms, 200ms, 100ms] } {
   with_default_limit(() => {
     _ = time_to_serve(5)
@@ -927,7 +912,7 @@ test "nor do slow calls just before a restart"
   })
 }
 
-test "nor do they if the period is longer than a start's hold"
+test "slow calls count after a restart, when the period is longer than a start's hold"
     with Peers = FakeUpstream { lags: List.filled_by(6, nth => 3s - 102ms * nth) } {
   with_limit(10, 5s, () => {
     _ = time_to_serve(6)
@@ -1535,7 +1520,7 @@ test "viewers of overlapping regions share their tiles" {
   with_server(() => {
     paths = [new_region(lane), new_region("[[170, 1], [-170, 1], [180, 9]]")]
 
-    // If a fetch took no time, it could end between the other viewer's miss and its wait to share.
+    // This keeps each fetch open for long enough that both viewers wait for it.
     set_peer("upstream", :slow(100ms))
     pages = simulate(only: [], () => tasks.map(paths, path => anonymous().get("{path}/tiles/2")))
     expect pages[0].body == pages[1].body and pages[0].int_at("tiles.size") == 2

@@ -125,7 +125,9 @@ test "a margin has just the tiles that a viewer pans over" (seed: u64) {
   check_margin(edit rng, Cover.of(polygon, rng.below(6), each(Fit.all)))
 }
 
-test "so does a small region's margin, at a deep zoom" (seed: u64) {
+test "a small region's margin has just the tiles that a viewer pans over, at a deep zoom" (
+  seed: u64,
+) {
   var rng = random.new(seed)
   zoom = rng.between(13, 30)
   corners = random_small_ring(edit rng, reach: rng.between(1, 12) << (30 - zoom))
