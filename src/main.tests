@@ -5,108 +5,21 @@ import json
 import random
 import tasks
 import server/scenarios {
-  FakeResponse, PeerRequest, Peers, Reply, checkpoint, kill, peer_address, run_command, set_peer,
-  anonymous, power_loss, set_peer_behavior, start, stored_rows, wait,
+  FakeResponse, Peers, Reply, anonymous, checkpoint, kill, peer_address, run_command, set_peer,
+  set_peer_behavior, start, stored_rows, wait,
 }
 import ./views
+import ./scenes/fake_upstream { FakeUpstream, picture_of, upstream_limit }
+import ./scenes/service {
+  Shutdown, hold_after_start, restart_after, with_default_limit, with_limit, with_server,
+  with_settings,
+}
+import ./scenes/viewers {
+  Upset, follow_pages, get_after, lane, new_region, patient, post_region, refusal_of, region_json,
+  round_the_harbour, small_harbour, statuses_of, time_to_serve, upset_viewers, world,
+}
 
 with scenarios, Peers = FakeUpstream {}
-
-const upstream_limit = 4  // calls in any second
-const hold_after_start = 1s
-
-// It begins as a PNG does, and then says which tile it is.
-fn picture_of(tile: Str) -> List<u8> { concat([[0x89], "PNG\r\n", [0x1a], "\n{tile}"]) }
-
-// It allows `limit` calls in any `period`. Each tile has a picture of its own, and it has none
-// past zoom 20. Its first calls each take one of `lags` to reach it, as if slow to connect, and
-// each asks for one of `pauses`, unless that's 0s.
-shared type FakeUpstream {
-  limit: Int = upstream_limit,
-  period: Duration = 1s,
-  lags: List<Duration> = [],
-  pauses: List<Duration> = [],
-  broken: List<Text> = [],           // the tiles that it answers with 500
-  only_reply: FakeResponse? = none,  // what it sends in place of every tile
-  calls: List<Moment> = [],
-  asked_for: List<Text> = [],  // each call's tile
-  paused: List<(Moment, Moment)> = [],
-}
-
-FakeUpstream is Peers {
-  fn respond(edit self, request: PeerRequest) -> FakeResponse {
-    ["GET", z, x, y] = request.route else panic("only tiles are asked for")
-    tile = "{z}/{x}/{y.trim_suffix(".png")}"
-    @asked_for.push(tile)
-
-    lag = @lags.get(@calls.size) else 0s
-    pause = @pauses.get(@calls.size) else 0s
-    @calls.push(request.at + lag)
-    for first in @calls {
-      expect @calls.count(at => first <= at < first + @period) <= @limit
-    }
-
-    for (from, until) in @paused { expect not from < request.at < until }
-
-    // A delay can end up to a millisecond early, and no reply may come before its call has arrived.
-    delay_ms = if lag > 0s { lag.ms() + 1 } else { 0 }
-    if pause > 0s {
-      @paused.push((request.at + 1ms * delay_ms, request.at + lag + pause))
-      return FakeResponse { status: 429, headers: [("retry-after", "{pause.seconds()}")], delay_ms }
-    }
-
-    if @only_reply is some(reply) { return reply }
-    if @broken.has(tile) { return FakeResponse { status: 500, delay_ms } }
-    if z.to_int() is some(zoom) and zoom > 20 { return FakeResponse { status: 404, delay_ms } }
-    FakeResponse {
-      headers: [("content-type", "image/png")],
-      binary_body: picture_of(tile),
-      delay_ms,
-    }
-  }
-}
-
-// A shipping lane across the Pacific.
-const lane = "[[140, 35], [-122, 37], [-122, 38], [140, 36]]"
-
-fn with_settings(settings: [Str], scene: fn()) {
-  url = "UPSTREAM_URL={peer_address("upstream")}"
-  scenarios.run(main, settings: [url[..]] + settings, scene)
-}
-
-fn with_server(scene: fn()) { with_settings(["UPSTREAM_LIMIT={upstream_limit}"], scene) }
-
-// Runs a scene in which the service and the upstream have the same limit.
-fn with_limit(limit: Int, period: Duration, scene: fn()) {
-  Peers.limit = limit
-  Peers.period = period
-  with_settings(["UPSTREAM_LIMIT={limit}", "UPSTREAM_PERIOD={period}"], scene)
-}
-
-// The service is told no limit, and the upstream has the one that README.md gives as the default.
-fn with_default_limit(scene: fn()) {
-  Peers.limit = 10
-  with_settings([], scene)
-}
-
-type Shutdown = crash | lose_power | stop
-
-fn restart_after(shutdown: Shutdown) {
-  match shutdown {
-    :crash => kill()
-    :lose_power => power_loss()
-    :stop => scenarios.send_sigterm()
-  }
-
-  start([])
-}
-
-fn region_json(polygon: Str) -> Text { `{"name": "lane", "polygon": ` + polygon + "}" }
-
-fn post_region(polygon: Str) -> Reply { anonymous().post("/regions", region_json(polygon)) }
-
-// Saves a region, and returns its path.
-fn new_region(polygon: Str) -> Text { "/regions/{post_region(polygon).text_at("id")}" }
 
 fn listed_ids() -> List<Text> {
   listing = anonymous().get("/regions")
@@ -310,22 +223,6 @@ test "a region's cover is listed in pages, from west to east across the seam" {
   })
 }
 
-// Returns the tiles of every page, as "x/y".
-fn follow_pages(path: Str, limit: Int, fit: Str = "box", margin: Int? = none) -> List<Text> {
-  query = "fit={fit}&limit={limit}" + (margin.map(size => "&margin={size}") else "")
-  var tiles = List<Text>(), from = ""
-  loop {
-    page = anonymous().get("{path}?{query}&from={from}")
-    listed = json.parse(page.body)
-    for tile in listed.at("tiles").items() {
-      tiles.push("{tile.at("x").int()}/{tile.at("y").int()}")
-    }
-
-    if page.json_at("next") == "null" { return tiles }
-    from = page.text_at("next")
-  }
-}
-
 const lane_by_shape: List<Text> = ["14/5", "14/6", "15/5", "0/5", "1/5", "2/5", "2/6"]
 
 test "a shape cover is listed in full pages, from one of its own tiles" {
@@ -401,9 +298,6 @@ test "a harbour on the seam is listed and fetched at both ends of the map, at a 
     expect Peers.calls.size == expected.size
   })
 }
-
-const world =
-  "[[-180, -86], [-60, -86], [60, -86], [180, -86], [180, 86], [60, 86], [-60, 86], [-180, 86]]"
 
 test "README.md's polygon covers the whole map" {
   with_server(() => {
@@ -514,12 +408,6 @@ test "a count is given during a pause, and calls nobody"
     expect Peers.calls.size == 1
   })
 }
-
-const small_harbour = "[[4, 51.9], [4.2, 51.9], [4.1, 52]]"
-
-const round_the_harbour: List<Text> = [
-  "31/20", "31/21", "31/22", "32/20", "32/21", "32/22", "33/20", "33/21", "33/22",
-]
 
 test "a margin's tiles are listed among the others, and a margin of 0 changes nothing" {
   fit = each("box", "shape")
@@ -765,11 +653,6 @@ test "viewers who want the same tile at once share one fetch" {
   })
 }
 
-fn get_after(delay: Duration, path: Str) -> Reply {
-  wait(delay)
-  patient().get(path)
-}
-
 test "a viewer gets a tile from the one call, though the page that it was sent for has failed"
     with Peers = FakeUpstream { lags: [500ms, 2s], broken: ["6/31/20"] } {
   with_limit(each(2, 100), 1h, () => {
@@ -882,15 +765,6 @@ test "a copy is served while the upstream is down" {
   })
 }
 
-// Returns how long it takes to serve this many viewers, who each want a different tile at once.
-fn time_to_serve(viewers: Size) -> Duration {
-  began = Clock.monotonic()
-  bodies = tasks.map_index(viewers, x => anonymous().get("/tiles/5/{x}/0").bytes())
-  expect bodies == List.filled_by(viewers, x => picture_of("5/{x}/0"))
-  Clock.monotonic() - began
-}
-
-// The fake checks the limit at every call, in every test.
 test "a crowd of viewers is served within the upstream's limit" {
   with_server(() => {
     wait(hold_after_start)
@@ -936,25 +810,6 @@ test "the limit is kept however long each call takes to arrive" (seed: u64) {
   })
 }
 
-type Upset = crash | lose_power | stop | hang_up
-
-// Viewers each ask for a new tile, and after a while they or the service are cut off.
-fn upset_viewers(viewers: Size, row: Int, upset: Upset, after: Duration) {
-  viewer = anonymous().with_timeout(if upset is :hang_up { after } else { 1m })
-  _ = tasks.all(
-    () => tasks.map_index(viewers, x => viewer.get("/tiles/6/{x}/{row}")),
-    () => {
-      wait(after)
-      match upset {
-        :crash => restart_after(:crash)
-        :lose_power => restart_after(:lose_power)
-        :stop => restart_after(:stop)
-        :hang_up => {}
-      }
-    },
-  )
-}
-
 test "the limit is kept, whenever the service or its viewers are cut off" (seed: u64) {
   var rng = random.new(seed)
   limit = rng.between(1, 6)
@@ -995,9 +850,6 @@ test "a call goes on if its viewer hangs up, so its tile is kept and its pause i
     expect 590 <= refusal_of("/tiles/6/0/1") <= 600
   })
 }
-
-// A viewer who waits for the service's answer, even if that takes over 30 seconds.
-fn patient() -> scenarios.TestClient { anonymous().with_timeout(1m) }
 
 test "a pause is obeyed if it comes after its viewer's 30 seconds"
     with Peers = FakeUpstream { lags: [0s, 2s], pauses: [29s, 600s] } {
@@ -1194,10 +1046,6 @@ test "any limit can be used up promptly, and then comes back on time" (seed: u64
   })
 }
 
-fn statuses_of(tiles: [Str]) -> List<Int> {
-  tiles.map(tile => anonymous().get("/tiles/{tile}").status())
-}
-
 fn restart_with_limit(limit: Int, period: Duration) {
   kill()
   Peers.limit = limit
@@ -1368,14 +1216,6 @@ test "when the upstream asks for a pause, it gets one" {
     [refused, served] = since.outgoing_calls("GET") else panic("there were two calls")
     expect served.at - refused.at >= 10_000
   })
-}
-
-// Expects a 503 at once, and returns the seconds that it says to wait.
-fn refusal_of(path: Str) -> Int {
-  began = Clock.monotonic()
-  reply = anonymous().get(path)
-  expect reply.status() == 503 and Clock.monotonic() - began < 100ms
-  reply.header("retry-after").to_int() else panic("it's a number of seconds")
 }
 
 test "a viewer is told how long the upstream's pause is, and it outlasts a restart"
