@@ -1,4 +1,4 @@
-// These tests run the real server on a simulated network, disk and clock.
+// The scenes that test the running service are in src/scenes.
 import server/scenarios { Peers, peer_address, run_command }
 import ./scenes/fake_upstream { FakeUpstream }
 

@@ -10,7 +10,7 @@ test "a format is known by how it begins, whatever follows" (rest: List<u8>) {
   for (content_type, start) in starts { expect content_type_of(start + rest) == content_type[..] }
 }
 
-test "it has to begin with all of those bytes, and only a WebP's length may differ" {
+test "a picture has to begin with all of its format's bytes, and only a WebP's length may differ" {
   for (content_type, start) in starts {
     expect content_type_of(concat([" ", start])) is none
     for at in 0..start.size {

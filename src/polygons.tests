@@ -77,7 +77,7 @@ test "any ring whose sides are equal encloses the north pole, and not if it's mo
   expect_pole(-quarter_turn, corners.map(point => Point { ..point, lat: point.lat - 100 }), first)
 }
 
-test "so does a great circle whose corners were rounded" (seed: u64) {
+test "a great circle whose corners were rounded encloses the north pole" (seed: u64) {
   var rng = random.new(seed)
   (count, west, slope) = (rng.between(5, 99), rng.float() * 360.0, rng.float() * 5.0)
   corners = List.filled_by(count, at => {
@@ -89,7 +89,7 @@ test "so does a great circle whose corners were rounded" (seed: u64) {
   expect_pole(quarter_turn, corners, rng.below(count))
 }
 
-test "so does a great circle with an edge whose ends are nearly opposite" {
+test "a great circle with an edge whose ends are nearly opposite encloses the north pole" {
   // It's tilted by 45 degrees, so it's as far from the equator as from where it crosses it.
   (gap, tilt) = (each(1, 2, 3, 4, 5, 10, 100, 1000), each(-1, 1))
   corners = [
