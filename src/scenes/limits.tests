@@ -6,7 +6,9 @@ import ./fake_upstream { FakeUpstream }
 import ./service {
   hold_after_start, restart_after, with_default_limit, with_limit, with_server, with_settings,
 }
-import ./viewers { Upset, lane, new_region, refusal_of, time_to_serve, upset_viewers }
+import ./viewers {
+  Upset, lane, new_region, refusal_of, small_harbour, time_to_serve, upset_viewers,
+}
 
 with scenarios, Peers = FakeUpstream {}
 
@@ -134,5 +136,15 @@ test "viewers who hang up before their turn use up none of the limit" {
     wait(20s)
     _ = tasks.map_index(9, x => anonymous().with_timeout(50ms).get("/tiles/5/{x}/1"))
     expect Peers.calls.size == 1 and time_to_serve(2) < 1s
+  })
+}
+
+test "a page that spends the whole limit is refused, but a smaller one comes from its copies" {
+  with_limit(10, 1h, () => {
+    path = "{new_region(small_harbour)}/tiles/6?margin=2"
+    expect anonymous().get(path).status() == 503 and Peers.calls.size == 10
+
+    page = anonymous().get("{path}&limit=10")
+    expect page.status() == 200 and page.int_at("tiles.size") == 10 and Peers.calls.size == 10
   })
 }

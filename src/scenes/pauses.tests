@@ -1,9 +1,14 @@
 // Obeying the pauses that the upstream asks for, and telling viewers when to come back.
 import random
 import tasks
-import server/scenarios { Peers, anonymous, checkpoint, set_peer, set_peer_behavior, wait }
+import time
+import server/scenarios {
+  FakeResponse, Peers, anonymous, checkpoint, set_peer, set_peer_behavior, wait,
+}
 import ./fake_upstream { FakeUpstream }
-import ./service { restart_after, with_default_limit, with_limit, with_server }
+import ./service {
+  hold_after_start, restart_after, with_default_limit, with_limit, with_server, with_settings,
+}
 import ./viewers { Upset, lane, new_region, refusal_of, time_to_serve, upset_viewers }
 
 with scenarios, Peers = FakeUpstream {}
@@ -112,5 +117,58 @@ test "a viewer is refused as soon as a pause is too long for them, wherever they
 
     // The pause comes after three periods. Only the viewer who came late can wait for its end.
     expect replies == [(200, 0), (200, 1), (200, 2), (503, 3), (503, 3), (200, 6)]
+  })
+}
+
+fn ask_for_pause_until(date: Moment) {
+  Peers.only_reply = FakeResponse {
+    status: 429,
+    headers: [("retry-after", time.format_http(date))],
+  }
+}
+
+test "a pause can last until a date, and then outlasts a restart too" {
+  with_default_limit(() => {
+    ask_for_pause_until(Clock.now() + 300s)
+    expect anonymous().get("/tiles/5/0/0").status() == 503
+    expect 290 <= refusal_of("/tiles/5/0/1") <= 300
+
+    restart_after(:crash)
+    expect 290 <= refusal_of("/tiles/5/0/1") <= 300
+    expect anonymous().get("/healthz").status() == 200 and Peers.calls.size == 1
+  })
+}
+
+test "a pause until a date that has passed lasts a second" {
+  with_default_limit(() => {
+    ask_for_pause_until(Clock.now() - 300s)
+    refused = anonymous().get("/tiles/5/0/0")
+    expect refused.status() == 503 and refused.header("retry-after") == "1"
+
+    Peers.only_reply = none
+    began = Clock.monotonic()
+    expect anonymous().get("/tiles/5/0/1").status() == 200
+    expect 900ms < Clock.monotonic() - began < 1100ms
+  })
+}
+
+// The fake always sends a whole reply, so this scene plays the upstream itself.
+test "a pause whose body never comes begins when its call's 10 seconds are up, and runs in full" {
+  with_settings(["UPSTREAM_URL=http://127.0.0.1:9000"], () => {
+    for call in ["first call", "second call"] { scenarios.listen_at(call, 9000) }
+    wait(hold_after_start)
+
+    head = "HTTP/1.1 429 Too Many Requests\r\nretry-after: 600\r\ncontent-length: 4\r\n\r\n"
+    _ = tasks.all(
+      () => scenarios.write("first call", head, 1s),
+      () => {
+        began = Clock.monotonic()
+        expect anonymous().get("/tiles/5/0/0").status() == 503
+        expect 10s <= Clock.monotonic() - began < 10.1s
+      },
+    )
+
+    expect refusal_of("/tiles/5/0/1") == 600
+    expect scenarios.write("second call", "", 1s).map(reply => reply.end) == [:refused]
   })
 }

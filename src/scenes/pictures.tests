@@ -3,7 +3,7 @@ import codec
 import gzip
 import server/scenarios { FakeResponse, Peers, anonymous, set_peer, set_peer_behavior, wait }
 import ./fake_upstream { FakeUpstream, picture_of }
-import ./service { with_server }
+import ./service { with_default_limit, with_server }
 import ./viewers { lane, new_region, small_harbour, statuses_of }
 
 with scenarios, Peers = FakeUpstream {}
@@ -167,5 +167,26 @@ test "a copy is served while the upstream is down" {
     set_peer("upstream", :down)
     expect anonymous().get("/tiles/3/7/2").bytes() == picture_of("3/7/2")
     expect anonymous().get("/tiles/3/2/7").status() == 503
+  })
+}
+
+test "a 204 is kept as the news that there's no tile, alone or in a page"
+    with Peers = FakeUpstream { only_reply: FakeResponse { status: 204 } } {
+  with_default_limit(() => {
+    expect anonymous().get("/tiles/6/32/21").status() == 404
+    expect anonymous().get("{new_region(small_harbour)}/tiles/6").json_at("tiles")
+      == `[{"z":6,"x":32,"y":21,"image":null}]`
+    expect Peers.asked_for == ["6/32/21"]
+  })
+}
+
+test "a tile is kept even if the upstream says not to store it" {
+  Peers.only_reply = FakeResponse {
+    headers: [("cache-control", "no-store")],
+    binary_body: picture_of("sea"),
+  }
+
+  with_default_limit(() => {
+    expect statuses_of(["6/32/21", "6/32/21"]) == [200, 200] and Peers.calls.size == 1
   })
 }

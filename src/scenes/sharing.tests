@@ -4,7 +4,7 @@ import random
 import tasks
 import server/scenarios { Peers, anonymous, set_peer, wait }
 import ./fake_upstream { FakeUpstream, picture_of }
-import ./service { hold_after_start, with_limit, with_server }
+import ./service { hold_after_start, with_default_limit, with_limit, with_server }
 import ./viewers { get_after, lane, new_region, patient, round_the_harbour, small_harbour }
 
 with scenarios, Peers = FakeUpstream {}
@@ -145,5 +145,20 @@ test "viewers who share a call share its failure too, even if the first of them 
     )
 
     expect statuses == [503, 503, 503] and Peers.calls.size == 1
+  })
+}
+
+test "a viewer takes over a tile's fetch from one who hangs up before its call is sent"
+    with Peers = FakeUpstream { pauses: [3s] } {
+  with_default_limit(() => {
+    expect anonymous().get("/tiles/5/0/0").status() == 503
+    (_, tile) = tasks.all(
+      () => anonymous().with_timeout(1s).get("/tiles/5/0/1"),
+      () => get_after(500ms, "/tiles/5/0/1"),
+    )
+
+    expect tile.status() == 200 and tile.bytes() == picture_of("5/0/1")
+    expect 3s <= Clock.now() - Peers.calls[0] < 3.1s
+    expect Peers.asked_for == ["5/0/0", "5/0/1"]
   })
 }
