@@ -2,7 +2,7 @@
 import codec
 import server/scenarios { Peers, anonymous, checkpoint }
 import ./fake_upstream { FakeUpstream, picture_of }
-import ./service { restart_after, with_limit, with_server }
+import ./service { restart_after, with_default_limit, with_limit, with_server }
 import ./viewers { follow_pages, lane, new_region, post_region, world }
 
 with scenarios, Peers = FakeUpstream {}
@@ -125,12 +125,17 @@ fn rows_at_zoom_2(rows: [Int]) -> List<Text> {
   [0, 1, 2, 3].flat_map(x => rows.map(y => "{x}/{y}"))
 }
 
+// Tries the ring from each of its corners, and both ways round.
+fn each_way_round(corners: [Str]) -> Text {
+  (first, step) = (each(0..corners.size), each(1, corners.size - 1))
+  ring = List.filled_by(corners.size, at => corners[(first + at * step) % corners.size])
+  "[{ring.join(", ")}]"
+}
+
 test "a ring that halves the globe is its northern half, from any corner and either way round" {
-  corners: [Str] = ["[0, 10]", "[90, 20]", "[180, -10]", "[-90, -20]"]
-  (first, step) = (each(0..4), each(1, 3))
-  ring = List.filled_by(4, at => corners[(first + at * step) % 4]).join(", ")
+  ring = each_way_round(["[0, 10]", "[90, 20]", "[180, -10]", "[-90, -20]"])
   with_server(() => {
-    path = new_region("[{ring}]")
+    path = new_region(ring)
     region = anonymous().get(path)
     expect region.int_at("pieces.size") == 2
     expect region.json_at("pieces.0.geographic.bbox") == "[-180,-22.0200017,0,90]"
@@ -144,6 +149,19 @@ test "a ring that's a little south of halving the globe is its southern side" {
   with_server(() => {
     path = new_region(ring)
     expect follow_pages("{path}/cover/2", 1000) == rows_at_zoom_2([1, 2, 3])
+  })
+}
+
+test "a ring through both poles is the side that's narrower there, however it's drawn" {
+  ring = each_way_round([
+    "[-100, -90]", "[0, -90]", "[100, -90]", "[100, 0]", "[100, 90]", "[0, 90]", "[-100, 90]",
+    "[-100, 0]",
+  ])
+
+  pacific = [6, 7, 0, 1].flat_map(x => List.filled_by(8, y => "{x}/{y}"))
+  with_default_limit(() => {
+    path = "{new_region(ring)}/cover/3"
+    for fit in ["box", "shape"] { expect follow_pages(path, 1000, fit) == pacific }
   })
 }
 

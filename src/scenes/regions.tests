@@ -4,8 +4,8 @@ import tasks
 import server/scenarios { Peers, Reply, anonymous, stored_rows, wait }
 import ../views
 import ./fake_upstream { FakeUpstream }
-import ./service { restart_after, with_server }
-import ./viewers { lane, new_region, post_region, region_json }
+import ./service { restart_after, with_default_limit, with_server }
+import ./viewers { follow_pages, lane, new_region, post_region, region_json }
 
 with scenarios, Peers = FakeUpstream {}
 
@@ -89,6 +89,7 @@ test "a polygon that can't be read is refused, and isn't saved" {
     expect post_region("[[0, 0], [180, 0], [90, 45]]").contains("opposite_corners")
     expect post_region(`[[0, 0], ["NaN", 1], [2, 0]]`).status() == 400
     expect post_region("[[0, 0], [1], [2, 0]]").status() == 400
+    expect post_region("[[4, 51.9, 0], [4.2, 51.9, 0], [4.1, 52, 0]]").status() == 400
     expect post_region("[{"[0, 0], [1, 1], ".repeat(5000)}[2, 0]]").contains("too_many_corners")
     expect stored_rows("regions").is_empty()
   })
@@ -166,6 +167,23 @@ test "regions are listed in pages, oldest first" {
   })
 }
 
+fn names_on(page: Reply) -> List<Text> {
+  List.filled_by(page.int_at("regions.size"), at => page.text_at("regions.{at}.name"))
+}
+
+test "a list goes on past regions that were deleted, and starts again if it can't read `from`" {
+  with_default_limit(() => {
+    ids = ["a", "b", "c", "d"].map(name => post_named(name).text_at("id"))
+    first = anonymous().get("/regions?limit=2")
+    expect names_on(first) == ["a", "b"]
+
+    for id in ids[1..3] { expect anonymous().delete("/regions/{id}").status() == 204 }
+    last = anonymous().get("/regions?limit=2&from={first.text_at("next")}")
+    expect names_on(last) == ["d"] and last.json_at("next") == "null"
+    expect names_on(anonymous().get("/regions?from=zzz")) == ["a", "d"]
+  })
+}
+
 test "when two viewers delete a region at once, only one of them does" {
   with_server(() => {
     path = new_region(lane)
@@ -198,5 +216,17 @@ test "a region is shown in pieces, with boxes in degrees and in metres" {
     expect projected.bbox.map(side => side.round())
       == [15_584_729.0, 4_163_881.0, 20_037_508.0, 6_186_385.0]
     expect projected.corners[2] == (projected.bbox[0], projected.bbox[1])
+  })
+}
+
+test "a region that's drawn past the seam is shown with its longitudes wrapped" {
+  with_default_limit(() => {
+    path = new_region("[[170, 0], [190, 0], [190, 10], [170, 10], [170, 0]]")
+    region = anonymous().get(path)
+    expect region.json_at("polygon") == "[[170,0],[-170,0],[-170,10],[170,10]]"
+    expect region.int_at("pieces.size") == 2
+    expect region.json_at("pieces.0.geographic.bbox") == "[-180,0,-170,10.1510818]"
+    expect region.json_at("pieces.1.geographic.bbox") == "[170,0,180,10.1510818]"
+    expect follow_pages("{path}/cover/3", 1000) == ["7/3", "0/3"]
   })
 }
