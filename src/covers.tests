@@ -2,35 +2,30 @@ import random
 import ./exact { Arc }
 import ./globe { Point }
 import ./model {
-  column_at, edges_of, random_point, random_ring, random_scale, random_small_ring, ring, row_at,
+  column_at, edges_of, random_point, random_ring, random_scale, random_small_ring, row_at,
 }
+import ./sample_covers { cover_of, places_by_pages, places_of }
 import ./touching { Ground }
-
-fn cover_of(positions: [(F64, F64)], zoom: Zoom, fit: Fit = :box) -> Cover {
-  Cover.of(Polygon.of(ring(positions)), zoom, fit)
-}
-
-fn Cover.all(self) -> List<(Int, Int)> { @page(none, 10_000).tiles.map(tile => (tile.x, tile.y)) }
 
 test "a lane across the seam is covered at both ends of the map, and not between" {
   lane = [(140.0, 10.0), (-140.0, 10.0), (-140.0, 11.0), (140.0, 11.0)]
-  expect cover_of(lane, 3).all() == [(7, 3), (0, 3)]
+  expect places_of(cover_of(lane, 3)) == [(7, 3), (0, 3)]
 }
 
 test "a bulge takes tiles in a row that no corner is in" {
   // Row 3 ends at 40.98 degrees north.
-  expect cover_of([(1.0, 40.0), (44.0, 40.0), (20.0, 30.0)], 3).all() == [(4, 2), (4, 3)]
+  expect places_of(cover_of([(1.0, 40.0), (44.0, 40.0), (20.0, 30.0)], 3)) == [(4, 2), (4, 3)]
 }
 
 test "a lane that goes more than once round the world has each tile once" {
   spiral = [(0.0, 1.0), (150.0, 2.0), (-60.0, 3.0), (90.0, 4.0), (-60.0, 4.0), (150.0, 3.0)]
-  expect cover_of(spiral, 2).all() == [(2, 1), (3, 1), (0, 1), (1, 1)]
+  expect places_of(cover_of(spiral, 2)) == [(2, 1), (3, 1), (0, 1), (1, 1)]
 }
 
 test "the rows between two pieces in one column are left out" {
   fork = [(170.0, 1.0), (-179.0, 1.0), (175.0, 30.0), (-179.0, 60.0), (170.0, 60.0)]
-  expect cover_of(fork, 3).all() == [(7, 2), (7, 3), (0, 2), (0, 3)]
-  expect cover_of(fork, 4).all().filter(tile => tile.0 == 0) == [(0, 4), (0, 7)]
+  expect places_of(cover_of(fork, 3)) == [(7, 2), (7, 3), (0, 2), (0, 3)]
+  expect places_of(cover_of(fork, 4)).filter(tile => tile.0 == 0) == [(0, 4), (0, 7)]
 }
 
 test "a tile that only the last millimetres before the seam are on is in the cover" {
@@ -39,47 +34,48 @@ test "a tile that only the last millimetres before the seam are on is in the cov
   sliver = [(179.9999998, 0.0), (-179.9999992, side * 0.0000017), (-179.9999992, 0.0)]
   rows = if side > 0.0 { [(1 << 29) - 2, (1 << 29) - 1] } else { [1 << 29, (1 << 29) + 1] }
   last_column = (1 << 30) - 1
-  expect cover_of(sliver, 30, each(Fit.all)).all().filter(tile => tile.0 == last_column)
+  expect places_of(cover_of(sliver, 30, each(Fit.all))).filter(tile => tile.0 == last_column)
     == rows.map(row => (last_column, row))
 }
 
 test "an edge that meets the seam on the equator doesn't take the row beyond it" {
   lat = each(0.0000001, 5.0, 37.0)
   bow_tie = [(170.0, lat), (-170.0, -lat), (-170.0, 0.0), (170.0, 0.0)]
-  expect cover_of(bow_tie, 1).all() == [(1, 0), (0, 1)]
+  expect places_of(cover_of(bow_tie, 1)) == [(1, 0), (0, 1)]
 }
 
 test "a spike along a cut is in the cover, even at the region's eastern end" {
   mast = [(175.0, 1.0), (-175.0, 1.0), (180.0, 4.0), (180.0, 50.0), (180.0, 4.0)]
-  expect cover_of(mast, 3, each(Fit.all)).all() == [(7, 3), (0, 2), (0, 3)]
+  expect places_of(cover_of(mast, 3, each(Fit.all))) == [(7, 3), (0, 2), (0, 3)]
 
   at_the_end = [(170.0, 1.0), (-90.0, 2.0), (0.0, 1.0), (0.0, -9.0), (0.0, 1.0), (-90.0, 1.0)]
-  expect cover_of(at_the_end, 2, each(Fit.all)).all() == [(3, 1), (0, 1), (1, 1), (2, 1), (2, 2)]
+  expect places_of(cover_of(at_the_end, 2, each(Fit.all)))
+    == [(3, 1), (0, 1), (1, 1), (2, 1), (2, 2)]
 }
 
 test "a corner on a pole is covered between its edges' meridians, whatever its own longitude" {
-  expect cover_of([(-50.0, 89.9), (20.0, 90.0), (-40.0, 89.8)], 3).all() == [(2, 0), (3, 0)]
+  expect places_of(cover_of([(-50.0, 89.9), (20.0, 90.0), (-40.0, 89.8)], 3)) == [(2, 0), (3, 0)]
 }
 
 test "a shape follows an edge's bulge" {
   band = [(-60.0, 60.0), (60.0, 60.0), (60.0, 61.0), (-60.0, 61.0)]
-  expect cover_of(band, 4).all().size == 18
-  expect cover_of(band, 4, :shape).all()
+  expect places_of(cover_of(band, 4)).size == 18
+  expect places_of(cover_of(band, 4, :shape))
     == [(5, 3), (5, 4), (6, 3), (7, 2), (7, 3), (8, 2), (8, 3), (9, 3), (10, 3), (10, 4)]
 }
 
 test "a shape round a pole holds that pole" {
   cap = [(10.0, 65.0), (130.0, 65.0), (-110.0, 65.0)]
-  box = cover_of(cap, 3).all()
-  shape = cover_of(cap, 3, :shape).all()
+  box = places_of(cover_of(cap, 3))
+  shape = places_of(cover_of(cap, 3, :shape))
   expect box.size == 24 and shape.size == 19
   expect shape == box.filter(((x, y)) => y <= 1 or (y == 2 and x is 1 | 4 | 6))
 }
 
 test "what's beyond the map's top is on its top row, at the longitudes where it lies" {
   arm = [(10.0, 70.0), (20.0, 70.0), (20.0, 87.0), (100.0, 87.0), (100.0, 88.0), (10.0, 88.0)]
-  expect cover_of(arm, 3).all().size == 6
-  expect cover_of(arm, 3, :shape).all() == [(4, 0), (4, 1), (5, 0), (6, 0)]
+  expect places_of(cover_of(arm, 3)).size == 6
+  expect places_of(cover_of(arm, 3, :shape)) == [(4, 0), (4, 1), (5, 0), (6, 0)]
 }
 
 test "ground that's wound round twice is inside, but once each way cancels" {
@@ -91,21 +87,21 @@ test "ground that's wound round twice is inside, but once each way cancels" {
     (-50.0, -50.0),
   ]
   loops.extend([(-30.0, -30.0), (30.0, -30.0), (30.0, 30.0), (-30.0, 30.0), (-30.0, -30.0)])
-  box = cover_of(loops, 4).all()
+  box = places_of(cover_of(loops, 4))
   expect box.size == 48 and box.all(((x, y)) => 5 <= x <= 10 and 4 <= y <= 11)
 
-  twice = cover_of(loops, 4, :shape).all()
+  twice = places_of(cover_of(loops, 4, :shape))
   expect twice.size == 44 and twice == box.filter(((x, y)) => not (x is 5 | 10 and y is 4 | 11))
 
   loops.swap(6, 8)
-  canceled = cover_of(loops, 4, :shape).all()
+  canceled = places_of(cover_of(loops, 4, :shape))
   expect canceled.size == 40
     and canceled == twice.filter(((x, y)) => not (x is 7 | 8 and y is 7 | 8))
 }
 
 test "a shape whose edges are on tiles' borders takes no tile that its box doesn't" {
   octant = [(0.0, 0.0), (90.0, 0.0), (0.0, 90.0)]
-  expect cover_of(octant, 2, :shape).all() == [(2, 0), (2, 1)]
+  expect places_of(cover_of(octant, 2, :shape)) == [(2, 0), (2, 1)]
 }
 
 test "a page of the deepest zoom costs no more than its own tiles" {
@@ -120,12 +116,7 @@ test "pages of any size hold each tile of the cover once" (seed: u64) {
   polygon = Polygon.of(random_ring(edit rng)) catch _ { return }
   fit = each(Fit.all)
   (cover, ground) = (Cover.of(polygon, zoom, fit), Ground(polygon))
-
-  var page = cover.page(none, 1), tiles = copy page.tiles
-  while page.next is some(from) {
-    page = cover.page(from, 1 + rng.below(9))
-    tiles.extend(page.tiles)
-  }
+  listed = places_by_pages(cover, edit rng, largest_page: 9)
 
   for x in 0..1 << zoom {
     for y in 0..1 << zoom {
@@ -135,12 +126,13 @@ test "pages of any size hold each tile of the cover once" (seed: u64) {
         :shape => ground.touches(tile) else (cover.is_under_box(x, y) and cover.has(tile))
       }
 
-      expect tiles.count(other => other == tile) == Int(is_listed) and cover.has(tile) == is_listed
+      expect listed.count(place => place == (x, y)) == Int(is_listed)
+        and cover.has(tile) == is_listed
     }
   }
 
-  expect Set.of(tiles.map(tile => tile.x)).size == cover.columns.count
-  expect cover.count() == tiles.size
+  expect Set.of(listed.map(place => place.0)).size == cover.columns.count
+  expect cover.count() == listed.size
 }
 
 test "a count is as many as are listed, when a cover has hundreds of columns" (seed: u64) {

@@ -1,15 +1,6 @@
 import random
-import ./model { random_ring, random_small_ring, ring }
-
-type Place = (Int, Int)
-
-fn cover_with_margin(positions: [(F64, F64)], zoom: Zoom, fit: Fit, margin: Margin) -> Cover {
-  Cover.of(Polygon.of(ring(positions)), zoom, fit).with_margin(margin)
-}
-
-fn places_of(cover: Cover) -> List<Place> {
-  cover.page(none, 1 << 20).tiles.map(tile => (tile.x, tile.y))
-}
+import ./model { random_ring, random_small_ring }
+import ./sample_covers { Place, cover_of, places_by_pages, places_of }
 
 fn rectangle(columns: [Int], top: Int, bottom: Int) -> List<Place> {
   columns.flat_map(x => List.filled_by(bottom - top + 1, down => (x, top + down)))
@@ -23,15 +14,15 @@ const harbour: List<(F64, F64)> = [(4.0, 51.9), (4.2, 51.9), (4.1, 52.0)]
 
 test "a margin goes all round a tile, with its diagonal neighbours" {
   margin = each(0, 1, 8)
-  cover = cover_with_margin(harbour, 6, each(Fit.all), margin)
+  cover = cover_of(harbour, 6, each(Fit.all), margin)
   expect cover.columns.count == 2 * margin + 1
   expect places_of(cover) == rectangle(from_to(32 - margin, 32 + margin), 21 - margin, 21 + margin)
 }
 
 test "a margin follows its fit round a bulge" {
   band = [(-60.0, 60.0), (60.0, 60.0), (60.0, 61.0), (-60.0, 61.0)]
-  expect places_of(cover_with_margin(band, 4, :box, 1)) == rectangle(from_to(4, 11), 1, 5)
-  expect places_of(cover_with_margin(band, 4, :shape, 1))
+  expect places_of(cover_of(band, 4, :box, 1)) == rectangle(from_to(4, 11), 1, 5)
+  expect places_of(cover_of(band, 4, :shape, 1))
     == rectangle([4, 5], 2, 5)
       + rectangle([6], 1, 5)
       + rectangle([7, 8], 1, 4)
@@ -44,7 +35,7 @@ test "a margin narrows a gap in a shape, and then closes it" {
   inner = [(-30.0, -30.0), (-30.0, 30.0), (30.0, 30.0), (30.0, -30.0), (-30.0, -30.0)]
   middle = rectangle(from_to(12, 19), 12, 19)
   (margin, size, gap_size) = each((0, 120, 20), (1, 192, 4), (2, 260, 0))
-  places = places_of(cover_with_margin(outer[..] + inner[..], 5, :shape, margin))
+  places = places_of(cover_of(outer[..] + inner[..], 5, :shape, margin))
   gap = middle.filter(place => not places.has(place))
   expect places.size == size and gap.size == gap_size
   if margin == 1 { expect gap == rectangle([15, 16], 15, 16) }
@@ -53,22 +44,22 @@ test "a margin narrows a gap in a shape, and then closes it" {
 test "a margin goes on across the seam, and stops at the map's top and bottom" {
   fit = each(Fit.all)
   north_west = [(-179.0, 84.0), (-178.0, 84.0), (-178.0, 84.5)]
-  expect places_of(cover_with_margin(north_west, 4, fit, 2)) == rectangle([14, 15, 0, 1, 2], 0, 2)
+  expect places_of(cover_of(north_west, 4, fit, 2)) == rectangle([14, 15, 0, 1, 2], 0, 2)
 
   south_east = north_west.map(((lon, lat)) => (-lon, -lat))
-  expect places_of(cover_with_margin(south_east, 4, fit, 1)) == rectangle([14, 15, 0], 14, 15)
+  expect places_of(cover_of(south_east, 4, fit, 1)) == rectangle([14, 15, 0], 14, 15)
 }
 
 test "a margin that's wider than the world gives each tile once" {
   fit = each(Fit.all)
-  expect places_of(cover_with_margin(harbour, 0, fit, 8)) == [(0, 0)]
-  expect places_of(cover_with_margin(harbour, 2, fit, 2)) == rectangle([0, 1, 2, 3], 0, 3)
-  expect places_of(cover_with_margin(harbour, 2, fit, 8)) == rectangle([3, 0, 1, 2], 0, 3)
+  expect places_of(cover_of(harbour, 0, fit, 8)) == [(0, 0)]
+  expect places_of(cover_of(harbour, 2, fit, 2)) == rectangle([0, 1, 2, 3], 0, 3)
+  expect places_of(cover_of(harbour, 2, fit, 8)) == rectangle([3, 0, 1, 2], 0, 3)
 }
 
 test "a cover that has every column starts where it did" {
   cap = [(10.0, 65.0), (130.0, 65.0), (-110.0, 65.0)]
-  expect places_of(cover_with_margin(cap, 3, :box, 1)) == rectangle(from_to(0, 7), 0, 3)
+  expect places_of(cover_of(cap, 3, :box, 1)) == rectangle(from_to(0, 7), 0, 3)
 }
 
 // A plain model, which pans from each tile in turn.
@@ -91,13 +82,7 @@ fn check_margin(edit rng: random.Rng, fitted: Cover) {
   (chosen, cover) = (places_of(fitted), fitted.with_margin(margin))
   expected = passed_over(chosen, zoom, margin)
 
-  var page = cover.page(none, 1), listed = page.tiles.map(tile => (tile.x, tile.y))
-  while page.next is some(from) {
-    expect cover.has(from)
-    page = cover.page(from, 1 + rng.below(200))
-    listed.extend(page.tiles.map(tile => (tile.x, tile.y)))
-  }
-
+  listed = places_by_pages(cover, edit rng, largest_page: 200)
   expect Set.of(listed) == expected and listed.size == expected.size
   expect cover.count() == expected.size
   expect cover.columns.count == Set.of(listed.map(place => place.0)).size
