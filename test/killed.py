@@ -2,15 +2,10 @@
 """The calls of all cores are still counted after the process is killed."""
 import concurrent.futures
 
-from support.harness import call, picture, service
+from support.harness import call, recording_tiles, service
 
 LIMIT = 10
 calls = []
-
-
-def tile_at(path):
-    calls.append(path)
-    return picture(path)
 
 
 def status_of(x):
@@ -20,7 +15,7 @@ def status_of(x):
 served = []
 for _ in range(3):
     settings = {"UPSTREAM_LIMIT": str(LIMIT), "UPSTREAM_PERIOD": "720h", "STET_CORES": "4"}
-    with service(tile_at, **settings) as program:
+    with service(recording_tiles(calls), **settings) as program:
         with concurrent.futures.ThreadPoolExecutor(8) as viewers:
             statuses = list(viewers.map(status_of, range(8)))
         program.kill()

@@ -5,15 +5,10 @@ import http.client
 import os
 import time
 
-from support.harness import call, picture, service
+from support.harness import call, picture, recording_tiles, service
 
 VIEWERS = 21
 calls = []
-
-
-def tile_at(path):
-    calls.append(path)
-    return picture(path)
 
 
 def fetch(x):
@@ -29,7 +24,7 @@ def delete_from(address):
     return status
 
 
-with service(tile_at, UPSTREAM_LIMIT="600", UPSTREAM_PERIOD="1m", STET_CORES="4"):
+with service(recording_tiles(calls), UPSTREAM_LIMIT="600", UPSTREAM_PERIOD="1m", STET_CORES="4"):
     with concurrent.futures.ThreadPoolExecutor(VIEWERS) as viewers:
         # Calls are a tenth of a second apart. A slow machine can only make that longer.
         began = time.monotonic()

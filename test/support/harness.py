@@ -14,6 +14,16 @@ def picture(path):
     return b"\x89PNG\r\n\x1a\n" + path.encode()
 
 
+def recording_tiles(calls):
+    """Returns a `tile_at` that has every tile, and adds each path that it's asked for to `calls`."""
+
+    def tile_at(path):
+        calls.append(path)
+        return picture(path)
+
+    return tile_at
+
+
 def call(path, body=None):
     """Returns the status and the body of the service's response."""
     data = None if body is None else json.dumps(body).encode()
