@@ -223,7 +223,7 @@ fn Ledger.begin(edit self) -> Bool {
   id = @booked.take() else return false
   @open[id] = @now() + min(@time_left(id), longest_call)
 
-  // The margin is for a call that takes a moment longer to leave than the next one does.
+  // The slack is for a call that takes a moment longer to leave than the next one does.
   @next_call_at = @now() + @spacing + @spacing / 50
   @warn_the_line()
   true

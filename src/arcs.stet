@@ -13,7 +13,7 @@ pub fn latitude_range(from: Point, to: Point) -> (Latitude, Latitude) {
   with_bulge(from, to, (south, north), northward(from, to), northward(to, from))
 }
 
-// `lat` is rounded to the nearest tick. `range` is like `latitude_range`, but only for the stretch
+// `lat` is rounded to the nearest tick. `range` is like `latitude_range`, but only for the part
 // that leads up to the crossing.
 pub data Crossing { lat: Latitude, range: (Latitude, Latitude) }
 
@@ -38,7 +38,7 @@ pub fn crossing(from: Point, to: Point, lon: Int) -> Crossing {
   }
 }
 
-// Widens the range of a stretch of the arc, given how far it heads north from each of its ends. It
+// Widens the range of a part of the arc, given how far it heads north from each of its ends. It
 // turns back only if it heads toward the same pole from both.
 fn with_bulge(
   from: Point,

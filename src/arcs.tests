@@ -64,7 +64,7 @@ test "the range holds where rounding is hardest" (seed: u64) {
   }
 }
 
-test "a stretch has the arc's bulge only if it reaches the turning point" {
+test "a part of an arc has its bulge only if it reaches the turning point" {
   side = each(1, -1)
   (from, to) = (at(-45.0, F64(side) * 45.0), at(45.0, F64(side) * 45.0))
 
@@ -105,7 +105,7 @@ test "an arc's circle holds it, however close or nearly opposite its ends are" (
     circle = circle_through(from, to)
     axis = model.Vector { x: circle.cos_part, y: circle.sin_part, z: -1.0 }
 
-    // That's a hundredth of the margin that a shape is given.
+    // That's a hundredth of the slack that a shape is given.
     expect Arc(from, to).walk(8).all(place => place.dot(axis).abs() < 1e-14 * axis.dot(axis).sqrt())
   }
 }

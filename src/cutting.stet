@@ -1,6 +1,6 @@
 // Cuts a polygon into pieces that don't cross the seam, and are at most half a turn wide.
 //
-// A polygon that needs cutting is clipped to each hemisphere in turn. The stretches of its outline
+// A polygon that needs cutting is clipped to each hemisphere in turn. The parts of its outline
 // that lie inside are called runs, and they're joined into rings along the hemisphere's borders.
 import ./arcs
 import ./globe { Latitude, Longitude, Point, full_turn, half_turn, is_same_meridian, wrapped }
@@ -182,14 +182,14 @@ fn in_border_order(spots: [Spot]) -> List<Int> {
 
 // A spike with no width that lies along a cut is in neither hemisphere, so it's a piece of its own.
 fn spikes(outline: Outline, pieces: [Piece], lon: Longitude) -> List<Piece> {
-  kept = stretches_along(lon, pieces.flat_map(piece => polygons.sides(piece.corners)))
-  stretches_along(lon, outline.edges.map(edge => (edge.from, edge.to)))
+  kept = ranges_along(lon, pieces.flat_map(piece => polygons.sides(piece.corners)))
+  ranges_along(lon, outline.edges.map(edge => (edge.from, edge.to)))
     .filter(((south, north)) => not kept.any(other => other.0 <= south and north <= other.1))
     .map(((south, north)) => Piece([Point { lon, lat: south }, Point { lon, lat: north }]))
 }
 
 // Returns the ranges of latitude in which these edges run along a meridian, joining any that meet.
-fn stretches_along(lon: Longitude, edges: [(Point, Point)]) -> List<(Latitude, Latitude)> {
+fn ranges_along(lon: Longitude, edges: [(Point, Point)]) -> List<(Latitude, Latitude)> {
   var ranges = List<(Latitude, Latitude)>()
   for (from, to) in edges {
     if from.lat != to.lat and wrapped(from.lon) == lon and wrapped(to.lon) == lon {
@@ -197,14 +197,14 @@ fn stretches_along(lon: Longitude, edges: [(Point, Point)]) -> List<(Latitude, L
     }
   }
 
-  var stretches = List<(Latitude, Latitude)>()
+  var joined = List<(Latitude, Latitude)>()
   for (south, north) in ranges.sorted() {
-    if edit stretches.last() is some(last) and south <= last.1 {
+    if edit joined.last() is some(last) and south <= last.1 {
       last.1 = max(last.1, north)
     } else {
-      stretches.push((south, north))
+      joined.push((south, north))
     }
   }
 
-  stretches
+  joined
 }

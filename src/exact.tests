@@ -55,13 +55,13 @@ pub fn Arc.walk(self, steps: Int) -> List<Vector> {
 pub fn Arc.is_on_left(self, place: Vector) -> Bool { @start.cross(@heading).dot(place) > 0.0 }
 
 // Returns the ends of the arc's parts that are in the hemispheres around all of these directions,
-// or within `margin` of them. No part turns back from a pole.
-pub fn Arc.parts_facing(self, directions: [Vector], margin: F64) -> List<(Vector, Vector)> {
+// or within `slack` of them. No part turns back from a pole.
+pub fn Arc.parts_facing(self, directions: [Vector], slack: F64) -> List<(Vector, Vector)> {
   highest = @heading.z.atan2(@start.z)
   var breaks: List<F64> = [highest, highest + pi]
   for direction in directions {
     (u, v) = (@start.dot(direction), @heading.dot(direction))
-    (nearest, reach) = (v.atan2(u), (-margin / u.hypot(v)).acos())
+    (nearest, reach) = (v.atan2(u), (-slack / u.hypot(v)).acos())
     breaks.extend([nearest - reach, nearest + reach])
   }
 
@@ -69,7 +69,7 @@ pub fn Arc.parts_facing(self, directions: [Vector], margin: F64) -> List<(Vector
   angles = (within + [0.0, @length]).sorted_by(angle => angle)
   List
     .filled_by(angles.size - 1, at => (angles[at], angles[at + 1]))
-    .filter(((a, b)) => directions.all(direction => @at((a + b) / 2.0).dot(direction) >= -margin))
+    .filter(((a, b)) => directions.all(direction => @at((a + b) / 2.0).dot(direction) >= -slack))
     .map(((a, b)) => (@at(a), @at(b)))
 }
 

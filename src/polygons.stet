@@ -36,7 +36,7 @@ pub fn sides(ring: [Point]) -> List<(Point, Point)> {
 }
 
 // `sweep` is how far east the edge goes, and is negative if it goes west. That's under half a turn,
-// except along a pole, which the map stretches into a line.
+// except along a pole, which the map draws as a line.
 pub type Edge { pub readonly from: Point, pub readonly to: Point, pub readonly sweep: Int }
   claim is_same_meridian(@from.lon + @sweep, @to.lon)
 
@@ -51,7 +51,7 @@ spec fn is_chain(edges: [Edge]) -> Bool {
 }
 
 pub fn Polygon.outline(self) -> Outline {
-  var edges = sides(stretched_at_poles(@corners))
+  var edges = sides(split_at_poles(@corners))
     .map(((from, to)) => { Edge { from, to, sweep: wrapped(to.lon - from.lon) } })
 
   net_sweep = edges.sum(edge => edge.sweep)
@@ -96,7 +96,7 @@ proof fn chain_sweeps_to_its_end(edges: [Edge]) {
 
 // Replaces each visit to a pole with two points on it, on the meridians by which the ring arrives
 // and leaves. An arc between opposite meridians visits the nearer pole.
-fn stretched_at_poles(corners: [Point]) -> List<Point> {
+fn split_at_poles(corners: [Point]) -> List<Point> {
   var path = List<Point>()
   for (from, to) in sides(corners) {
     path.push(if from.is_pole() { Point { lon: to.lon, lat: from.lat } } else { from })

@@ -61,15 +61,15 @@ fn read_polygon(positions: [Position]) -> Polygon {
 type PageSize = Int where 1 <= it <= 200
 data Wanted is http.Query { from: Text = "", limit: PageSize = 50 }
 
-data Listing { regions: List<Summary>, next: Text? }
-Listing is Json { writes_null = true }
+data RegionPage { regions: List<Summary>, next: Text? }
+RegionPage is Json { writes_null = true }
 
-fn list(_: Anyone, request: Request, wanted: Wanted) -> Listing {
+fn list(_: Anyone, request: Request, wanted: Wanted) -> RegionPage {
   database.read(request, state => {
     page = state.regions.all()
       .page(wanted.from, wanted.limit, (id, region) => { some(Summary { id, name: region.name }) })
 
-    Listing { regions: page.items, next: page.next }
+    RegionPage { regions: page.items, next: page.next }
   })
 }
 

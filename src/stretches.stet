@@ -41,7 +41,7 @@ pub type Stretch {
   east: End,
   winding: Int,  // how many times the outline runs east along it, less those that it runs west
   circle: Circle,
-  circle_margin: F64,
+  circle_slack: F64,
   lowest: F64,
   highest: F64,
 }
@@ -55,14 +55,14 @@ fn Stretch.new(west: End, east: End, winding: Int, circle: Circle = arcs.equator
     east,
     winding,
     circle,
-    circle_margin: margin_at(circle.cos_part.hypot(circle.sin_part)),
-    lowest: lowest - margin_at(lowest),
-    highest: highest + margin_at(highest),
+    circle_slack: slack_at(circle.cos_part.hypot(circle.sin_part)),
+    lowest: lowest - slack_at(lowest),
+    highest: highest + slack_at(highest),
   }
 }
 
 // Returns how much a tangent has to change to move a circle that rises this high by `float_error`.
-fn margin_at(tangent: F64) -> F64 { float_error * tangent.hypot(1.0) }
+fn slack_at(tangent: F64) -> F64 { float_error * tangent.hypot(1.0) }
 
 // Whether any point of it is between these longitudes, or on one of them.
 pub fn Stretch.meets(self, west: Int, east: Int) -> Bool { @west.lon <= east and west <= @east.lon }
@@ -76,10 +76,10 @@ pub fn Stretch.pass_between(self, west: Meridian, east: Meridian) -> Pass? {
   entering = if west.lon <= @west.lon { @west.tangent } else { tangent_at(@circle, west) }
   leaving = if east.lon >= @east.lon { @east.tangent } else { tangent_at(@circle, east) }
 
-  // On a steep circle the margin is a long way, and could run past the stretch's ends.
+  // On a steep circle the slack is a long way, and could run past the stretch's ends.
   Pass {
-    lowest: (min(entering, leaving) - @circle_margin).clamp(@lowest, @highest),
-    highest: (max(entering, leaving) + @circle_margin).clamp(@lowest, @highest),
+    lowest: (min(entering, leaving) - @circle_slack).clamp(@lowest, @highest),
+    highest: (max(entering, leaving) + @circle_slack).clamp(@lowest, @highest),
     winding: if @west.lon <= west.lon < @east.lon { @winding } else { 0 },
   }
 }

@@ -142,12 +142,12 @@ fn page_of_cover(
   claim if succeeds and fit is :box {
     any regions.find(_, asked) returned region {
       asked == id
-        and is_listing(result, Cover.of(region.polygon, zoom, fit).with_margin(margin), from, limit)
+        and is_page_of(result, Cover.of(region.polygon, zoom, fit).with_margin(margin), from, limit)
     }
   }
 
   // A proof can't follow a result back out of `compute`, so for a shape it ends at what's listed.
-  claim before listing(cover, start, size) {
+  claim before page_of(cover, start, size) {
     any regions.find(_, asked) returned region {
       asked == id
         and identical(cover, Cover.of(region.polygon, zoom, fit).with_margin(margin))
@@ -158,17 +158,17 @@ fn page_of_cover(
 
   polygon = regions.find(request, id).polygon
   match fit {
-    :box => listing(Cover.of(polygon, zoom, fit).with_margin(margin), from, limit)
+    :box => page_of(Cover.of(polygon, zoom, fit).with_margin(margin), from, limit)
 
     // This can take long enough to hold up other viewers.
     :shape =>
-      request.compute(() => listing(Cover.of(polygon, zoom, fit).with_margin(margin), from, limit))
+      request.compute(() => page_of(Cover.of(polygon, zoom, fit).with_margin(margin), from, limit))
   }
 }
 
-fn listing(cover: Cover, from: Text?, limit: Size) -> TilePage<Tile> {
+fn page_of(cover: Cover, from: Text?, limit: Size) -> TilePage<Tile> {
   claim succeeds == (from is not some(cursor) or read_cursor(cover, cursor) is not none)
-  claim if succeeds { is_listing(result, cover, from, limit) }
+  claim if succeeds { is_page_of(result, cover, from, limit) }
 
   var start: Tile? = none
   if from is some(cursor) {
@@ -180,7 +180,7 @@ fn listing(cover: Cover, from: Text?, limit: Size) -> TilePage<Tile> {
   TilePage { columns: cover.columns.count, tiles: page.tiles, next: page.next.map(cursor_of) }
 }
 
-spec fn is_listing(reply: TilePage<Tile>, cover: Cover, from: Text?, limit: Size) -> Bool {
+spec fn is_page_of(reply: TilePage<Tile>, cover: Cover, from: Text?, limit: Size) -> Bool {
   start = if from is some(cursor) { read_cursor(cover, cursor) } else { none }
   page = cover.page(start, limit)
   reply.tiles == page.tiles

@@ -41,16 +41,16 @@ fn toward(lon: F64, lat: F64 = 0.0) -> Vector {
   Vector { x: lat.cos() * lon.cos(), y: lat.cos() * lon.sin(), z: lat.sin() }
 }
 
-// The tile is grown by `margin` on each side, and a top or bottom one goes on to the pole.
-fn Ground.has_edge_on(self, tile: Tile, margin: F64) -> Bool {
-  north = if tile.y == 0 { pi } else { lat_of(tile, 0.0) + margin }
-  south = if tile.y + 1 == 1 << tile.z { -pi } else { lat_of(tile, 1.0) - margin }
+// The tile is grown by `slack` on each side, and a top or bottom one goes on to the pole.
+fn Ground.has_edge_on(self, tile: Tile, slack: F64) -> Bool {
+  north = if tile.y == 0 { pi } else { lat_of(tile, 0.0) + slack }
+  south = if tile.y + 1 == 1 << tile.z { -pi } else { lat_of(tile, 1.0) - slack }
   column = [lon_of(tile, 0.0) + pi / 2.0, lon_of(tile, 0.5), lon_of(tile, 1.0) - pi / 2.0].map(
     lon => toward(lon)
   )
 
   @edges.any(((_, arc)) => {
-    arc.parts_facing(column, margin).any(((from, to)) => {
+    arc.parts_facing(column, slack).any(((from, to)) => {
       min(from.lat(), to.lat()).to_radians() <= north
         and south <= max(from.lat(), to.lat()).to_radians()
     })

@@ -16,10 +16,10 @@ pub data RegionView is Json {
   pieces: List<PieceView>,
 }
 
-pub data PieceView { geographic: Shape, projected: Shape }
+pub data PieceView { geographic: Figure, projected: Figure }
 
-// `bbox` is west, south, east and north.
-pub data Shape is Json { corners: List<Position>, bbox: [F64; 4] }
+// A piece in degrees or in metres. `bbox` is west, south, east and north.
+pub data Figure is Json { corners: List<Position>, bbox: [F64; 4] }
 
 pub fn RegionView.of(id: Str, region: Region) -> RegionView {
   RegionView {
@@ -28,17 +28,17 @@ pub fn RegionView.of(id: Str, region: Region) -> RegionView {
     polygon: region.polygon.corners.map(in_degrees),
     pieces: cutting.cut(region.polygon).map(piece => {
       PieceView {
-        geographic: shape_of(piece, in_degrees),
-        projected: shape_of(piece, mercator.project),
+        geographic: figure_of(piece, in_degrees),
+        projected: figure_of(piece, mercator.project),
       }
     }),
   }
 }
 
-fn shape_of(piece: Piece, position_of: fn(Point) -> Position) -> Shape {
+fn figure_of(piece: Piece, position_of: fn(Point) -> Position) -> Figure {
   (west, south) = position_of(Point { lon: piece.bounds.west, lat: piece.bounds.south })
   (east, north) = position_of(Point { lon: piece.bounds.east, lat: piece.bounds.north })
-  Shape { corners: piece.corners.map(position_of), bbox: [west, south, east, north] }
+  Figure { corners: piece.corners.map(position_of), bbox: [west, south, east, north] }
 }
 
 fn in_degrees(point: Point) -> Position { (to_degrees(point.lon), to_degrees(point.lat)) }

@@ -10,8 +10,8 @@ import ./viewers { follow_pages, lane, new_region, post_region, region_json }
 with scenarios, Peers = FakeUpstream {}
 
 fn listed_ids() -> List<Text> {
-  listing = anonymous().get("/regions")
-  List.filled_by(listing.int_at("regions.size"), at => listing.text_at("regions.{at}.id"))
+  page = anonymous().get("/regions")
+  List.filled_by(page.int_at("regions.size"), at => page.text_at("regions.{at}.id"))
 }
 
 test "a saved region outlasts a power failure" {
@@ -212,7 +212,7 @@ test "a region is shown in pieces, with boxes in degrees and in metres" {
     expect region.json_at("pieces.1.geographic.corners")
       == "[[180,48.4758368],[140,36],[140,35],[180,47.4338151]]"
 
-    projected = json.decode<views.Shape>(region.json_at("pieces.1.projected"))
+    projected = json.decode<views.Figure>(region.json_at("pieces.1.projected"))
     expect projected.bbox.map(side => side.round())
       == [15_584_729.0, 4_163_881.0, 20_037_508.0, 6_186_385.0]
     expect projected.corners[2] == (projected.bbox[0], projected.bbox[1])
