@@ -13,6 +13,7 @@ import ./sharing
 pub const max_tile_bytes = 1 << 20
 const longest_period = 24h * 365
 const longest_spacing = 100ms
+const default_pause = 1s        // for a 429 that doesn't say how long
 const most_calls = 0x7fff_ffff  // that a WindowLimit can count
 
 // `limit` is what the upstream allows, and `spacing` is the least time between two calls.
@@ -64,25 +65,25 @@ fn spacing_for(calls: Int, period: Duration) -> Duration {
 
 fn TileServer.fetch(self, tile: Tile) -> Image? fails error.Error | OutOfTime {
   // Each call waits for its own turn. A redirect or a resend by the client wouldn't.
-  claim before web.Client.send(_, _, request) {
-    request.max_redirects == 0 and request.effect is :once
+  claim before web.Client.send(_, _, outgoing) {
+    outgoing.max_redirects == 0 and outgoing.effect is :once
   }
 
   claim never uses Http except [web.Client.send]
   claim never uses web.Client.send except [TileServer.send]
 
   // Without `truncate_body`, a 429 whose body breaks off would lose its Retry-After.
-  call = web.Request { max_body: max_tile_bytes, truncate_body: true, decompress: true }
+  request = web.Request { max_body: max_tile_bytes, truncate_body: true, decompress: true }
 
   // The upstream may close an idle connection just as it's reused. The client would then send a GET
   // again without waiting for a turn, so it's told not to, and the second try is made here.
-  once = web.Request { ..copy call, effect: :once }
+  once = web.Request { ..copy request, effect: :once }
   path: Url = "/{tile.z}/{tile.x}/{tile.y}.png"
   var sent = @send(path, once)
   if sent is :lost(:no_response) { sent = @send(path, once) }
 
   if sent.status() is some(204 | 404) { return none }
-  picture_in(sent.require_success(call))
+  picture_in(sent.require_success(request))
 }
 
 fn TileServer.send(self, path: Url, request: web.Request) -> web.SendResult
@@ -122,7 +123,7 @@ fn pause_asked_by(sent: web.SendResult) -> Duration? {
     0s
   }
 
-  if asked > 0s { asked } else if sent.status() == 429 { 1s } else { none }
+  if asked > 0s { asked } else if sent.status() == 429 { default_pause } else { none }
 }
 
 // What this returns is kept for an hour, so it fails for anything but a whole picture.
@@ -149,17 +150,25 @@ pub fn TileCache.new(server: TileServer) -> TileCache { TileCache { server } }
 // Returns none if the upstream says that it has no such tile.
 pub fn TileCache.image(self, tile: Tile) -> Image? fails error.Error {
   sharing.share(tile, () => {
-    if copy_of(tile) is some(image) { return image }
-    keep(tile, @server.fetch(tile))
+    match copy_of(tile) {
+      :picture(image) => image
+      :no_such_tile => none
+      :not_kept => keep(tile, @server.fetch(tile))
+    }
   }) catch OutOfTime(_) {
     fail error.unavailable("the upstream can't be called in time")
   }
 }
 
+// The upstream's word that it has no such tile is kept, just as a picture is.
+type Kept = picture(Image) | no_such_tile | not_kept
+
 // The cache can only be read by offering to fill it. It also fails for a task that's canceled, but
 // the allowance gives that one no call.
-fn copy_of(tile: Tile) -> Image?? {
-  some(copy_or(tile, () => fail error.not_found())) catch _ { none }
+fn copy_of(tile: Tile) -> Kept {
+  found = copy_or(tile, () => fail error.not_found()) catch _ { return :not_kept }
+  image = found else return :no_such_tile
+  :picture(image)
 }
 
 // The cache would drop a canceled task's answer, but this one is whole, and it cost a call.
