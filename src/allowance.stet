@@ -6,10 +6,18 @@ import error
 import rate_limit { WindowLimit }
 import semaphore { Semaphore }
 import tasks
+import ./gaps { Gap }
+import ./steady_clock { SteadyClock }
 import ./tally { Tally }
 
 const longest_call = 10s
 const longest_save = 10s
+
+// How long a booked call is given to leave, once it's saved and the gap has ended.
+const time_to_send = 100ms
+
+// How often a failed save is tried again, and the machine's clock is checked for a jump.
+const recheck_interval = 1s
 
 pub locked port Allowance = Ledger {
   line_up,
@@ -40,43 +48,32 @@ pub data Saved {
 // been tried for, and the latest that's on disk.
 pub data Saves { made: Int = 1, tried: Int = 0, saved: Int = 0 }
 
-// Its times are by `now`, and not by the machine's clock.
+// Its times are by `clock`, and not by the machine's clock.
 pub type Ledger {
   limit: WindowLimit,
-  spacing: Duration,
   line: Semaphore,
-  started_at: Moment,
-  started: MonotonicTime,
+  clock: SteadyClock,
   open: Map<Int, Moment> = Map(),  // each call's deadline, by its id
   booked: Int? = none,             // the open call that hasn't been sent yet
   ended: Tally,
   next_id: Int = 0,
-  next_call_at: Moment,
+  gap: Gap,
   paused_until: Moment,
   progress: Saves = Saves {},
-  save_time: Duration = 0s,     // how long the latest save took
-  clock_offset: Duration = 0s,  // how far ahead the machine's clock was, when it last jumped
+  save_time: Duration = 0s,  // how long the latest save took
 }
 
 pub fn Ledger.new(limit: WindowLimit, spacing: Duration, saved: Saved) -> Ledger {
-  // Only the machine's clock can say how long we were down. If it went back, no time has passed.
-  started_at = saved.saved_at + max(Clock.now() - saved.machine_time, 0s)
+  clock = SteadyClock.resume(saved.saved_at, saved.machine_time)
   Ledger {
     limit,
-    spacing,
     line: Semaphore.new(1),
-    started_at,
-    started: Clock.monotonic(),
+    clock,
     ended: saved.calls,
+    gap: Gap.after_start(clock.started_at, spacing, limit.per),
     paused_until: saved.paused_until,
-
-    // This keeps the gap after the last process's last call, even if it saved no count.
-    next_call_at: started_at + min(limit.per, 1s),
   }
 }
-
-// This runs steadily, even if the machine's clock is changed.
-fn Ledger.now(self) -> Moment { @started_at + (Clock.monotonic() - @started) }
 
 const changed = tasks.Notify.new()
 
@@ -168,7 +165,7 @@ pub fn keep_saved(save: fn(Saved) fails error.Error) {
 }
 
 fn wait_for_change() {
-  _ = changed.wait_until(1s, () => Allowance.saves().tried < Allowance.saves().made)
+  _ = changed.wait_until(recheck_interval, () => Allowance.saves().tried < Allowance.saves().made)
 }
 
 fn save_changes(save: fn(Saved) fails error.Error) {
@@ -191,17 +188,17 @@ fn Ledger.line_up(edit self, request: semaphore.Request) -> semaphore.Response {
 // Returns 0s if the limit has room and there's no pause. While calls are open, any other result is
 // only the soonest that there could be room.
 pub fn Ledger.time_until_room(self) -> Duration {
-  now = @now()
+  now = @clock.now()
   var calls = copy @ended
   calls.add(@open.size - if @booked is none { 0 } else { 1 }, now, @limit.per)
   max(calls.time_until_room(@limit, now), @paused_until - now)
 }
 
-fn Ledger.time_until_gap_ends(self) -> Duration { max(@next_call_at - @now(), 0s) }
+fn Ledger.time_until_gap_ends(self) -> Duration { @gap.time_left(@clock.now()) }
 
 fn Ledger.time_left(self, id: Int) -> Duration {
   deadline = @open.get(id) else return 0s
-  deadline - @now()
+  deadline - @clock.now()
 }
 
 // Only the first in line books a call, so nobody can take its room before it's sent.
@@ -210,7 +207,7 @@ fn Ledger.book(edit self) -> Call? {
   @next_id +%= 1
 
   // The deadline allows for the call's own save, and for one that's already under way.
-  sent_by = max(@now() + @save_time * 2, @next_call_at) + 100ms
+  sent_by = max(@clock.now() + @save_time * 2, @gap.ends_at) + time_to_send
   @open[@next_id] = sent_by + longest_call
   @booked = @next_id
   @note_change()
@@ -221,17 +218,15 @@ fn Ledger.book(edit self) -> Call? {
 fn Ledger.begin(edit self) -> Bool {
   if @time_until_room() > 0s or @time_until_gap_ends() > 0s { return false }
   id = @booked.take() else return false
-  @open[id] = @now() + min(@time_left(id), longest_call)
-
-  // The slack is for a call that takes a moment longer to leave than the next one does.
-  @next_call_at = @now() + @spacing + @spacing / 50
+  @open[id] = @clock.now() + min(@time_left(id), longest_call)
+  @gap.begin(@clock.now())
   @warn_the_line()
   true
 }
 
 fn Ledger.end(edit self, id: Int, ending: Ending) {
   deadline = @open.swap_remove(id) else return
-  now = @now()
+  now = @clock.now()
   @ended.forget_through(now - @limit.per)
   if @booked == id {
     @booked = none
@@ -249,7 +244,7 @@ fn Ledger.end(edit self, id: Int, ending: Ending) {
 
 // It never shortens an earlier pause.
 pub fn Ledger.pause(edit self, time: Duration) {
-  @paused_until = max(@paused_until, @now() + time)
+  @paused_until = max(@paused_until, @clock.now() + time)
   @note_change()
   @warn_the_line()
 }
@@ -265,10 +260,7 @@ fn Ledger.note_change(edit self) {
 
 // If the machine's clock jumps, that's saved, or the next start would take it for time spent down.
 fn Ledger.check_clock(edit self) {
-  offset = Clock.now() - @now()
-  if (offset - @clock_offset).abs() < 100ms { return }
-  @clock_offset = offset
-  @note_change()
+  if @clock.notice_jump() { @note_change() }
 }
 
 // A call that's booked after this can't be sent without another save.
@@ -281,7 +273,13 @@ fn Ledger.saves(self) -> Saves { @progress }
 fn Ledger.to_save(self) -> (Int, Saved) {
   var calls = copy @ended
   for _, deadline in @open { calls.add(1, deadline, @limit.per) }
-  record = Saved { calls, paused_until: @paused_until, saved_at: @now(), machine_time: Clock.now() }
+  record = Saved {
+    calls,
+    paused_until: @paused_until,
+    saved_at: @clock.now(),
+    machine_time: Clock.now(),
+  }
+
   (@progress.made, record)
 }
 
