@@ -6,6 +6,7 @@ import error
 import rate_limit { WindowLimit }
 import semaphore { Semaphore }
 import tasks
+import ./call_counts { CallCount, Ending }
 import ./gaps { Gap }
 import ./steady_clock { SteadyClock }
 import ./tally { Tally }
@@ -50,13 +51,9 @@ pub data Saves { made: Int = 1, tried: Int = 0, saved: Int = 0 }
 
 // Its times are by `clock`, and not by the machine's clock.
 pub type Ledger {
-  limit: WindowLimit,
   line: Semaphore,
   clock: SteadyClock,
-  open: Map<Int, Moment> = Map(),  // each call's deadline, by its id
-  booked: Int? = none,             // the open call that hasn't been sent yet
-  ended: Tally,
-  next_id: Int = 0,
+  calls: CallCount,
   gap: Gap,
   paused_until: Moment,
   progress: Saves = Saves {},
@@ -66,10 +63,9 @@ pub type Ledger {
 pub fn Ledger.new(limit: WindowLimit, spacing: Duration, saved: Saved) -> Ledger {
   clock = SteadyClock.resume(saved.saved_at, saved.machine_time)
   Ledger {
-    limit,
     line: Semaphore.new(1),
     clock,
-    ended: saved.calls,
+    calls: CallCount(limit, saved.calls),
     gap: Gap.after_start(clock.started_at, spacing, limit.per),
     paused_until: saved.paused_until,
   }
@@ -79,9 +75,6 @@ const changed = tasks.Notify.new()
 
 // The whole line waits on this one, since it can be too long to wake at each change.
 const room_lost = tasks.Notify.new()
-
-// A call that's `:cut_off` may still be on its way, so it's taken to end at its deadline.
-pub type Ending = never_left | over | cut_off
 
 // A call that's being counted. It has to be given up once it has no time left.
 pub unique type Call { id: Int } cleanup Allowance.end(id, :cut_off)
@@ -189,55 +182,35 @@ fn Ledger.line_up(edit self, request: semaphore.Request) -> semaphore.Response {
 // only the soonest that there could be room.
 pub fn Ledger.time_until_room(self) -> Duration {
   now = @clock.now()
-  var calls = copy @ended
-  calls.add(@open.size - if @booked is none { 0 } else { 1 }, now, @limit.per)
-  max(calls.time_until_room(@limit, now), @paused_until - now)
+  max(@calls.time_until_room(now), @paused_until - now)
 }
 
 fn Ledger.time_until_gap_ends(self) -> Duration { @gap.time_left(@clock.now()) }
 
-fn Ledger.time_left(self, id: Int) -> Duration {
-  deadline = @open.get(id) else return 0s
-  deadline - @clock.now()
-}
+fn Ledger.time_left(self, id: Int) -> Duration { @calls.time_left(id, @clock.now()) }
 
 // Only the first in line books a call, so nobody can take its room before it's sent.
 fn Ledger.book(edit self) -> Call? {
   if @time_until_room() > 0s { return none }
-  @next_id +%= 1
 
   // The deadline allows for the call's own save, and for one that's already under way.
   sent_by = max(@clock.now() + @save_time * 2, @gap.ends_at) + time_to_send
-  @open[@next_id] = sent_by + longest_call
-  @booked = @next_id
+  id = @calls.book(deadline: sent_by + longest_call)
   @note_change()
-  Call { id: @next_id }
+  Call { id }
 }
 
 // Returns whether the booked call may be sent now.
 fn Ledger.begin(edit self) -> Bool {
   if @time_until_room() > 0s or @time_until_gap_ends() > 0s { return false }
-  id = @booked.take() else return false
-  @open[id] = @clock.now() + min(@time_left(id), longest_call)
+  if not @calls.send_booked(@clock.now(), longest_call) { return false }
   @gap.begin(@clock.now())
   @warn_the_line()
   true
 }
 
 fn Ledger.end(edit self, id: Int, ending: Ending) {
-  deadline = @open.swap_remove(id) else return
-  now = @clock.now()
-  @ended.forget_through(now - @limit.per)
-  if @booked == id {
-    @booked = none
-  } else {
-    match ending {
-      :never_left => {}
-      :over => @ended.add(1, now, @limit.per)
-      :cut_off => @ended.add(1, max(now, deadline), @limit.per)
-    }
-  }
-
+  if not @calls.end(id, ending, @clock.now()) { return }
   @note_change()
   @warn_the_line()
 }
@@ -264,15 +237,15 @@ fn Ledger.check_clock(edit self) {
 }
 
 // A call that's booked after this can't be sent without another save.
-fn Ledger.is_settled(self) -> Bool { @open.is_empty() and @progress.tried == @progress.made }
+fn Ledger.is_settled(self) -> Bool {
+  not @calls.has_open_calls() and @progress.tried == @progress.made
+}
 
 fn Ledger.saves(self) -> Saves { @progress }
 
-// Returns the latest change's number, and the record that has it. If the process dies, that cuts
-// off its open calls, so they're saved as ending at their deadlines.
+// Returns the latest change's number, and the record that has it.
 fn Ledger.to_save(self) -> (Int, Saved) {
-  var calls = copy @ended
-  for _, deadline in @open { calls.add(1, deadline, @limit.per) }
+  calls = @calls.to_save()
   record = Saved {
     calls,
     paused_until: @paused_until,

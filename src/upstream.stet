@@ -6,6 +6,7 @@ import tasks
 import web
 import server/cached
 import ./allowance { Allowance, OutOfTime }
+import ./call_counts { Ending }
 import ./grid { Tile }
 import ./pictures { Image }
 import ./sharing
@@ -109,7 +110,7 @@ fn TileServer.send(self, path: Url, request: web.Request) -> web.SendResult
   sent
 }
 
-table ending_of(sent: web.SendResult) -> allowance.Ending {
+table ending_of(sent: web.SendResult) -> Ending {
   :not_sent(_)               => :never_left
   :timed_out or :canceled(_) => :cut_off
   else                       => :over
