@@ -8,17 +8,14 @@ import semaphore { Semaphore }
 import tasks
 import ./call_counts { CallCount, Ending }
 import ./gaps { Gap }
+import ./saves { Saves, wait_for_save }
 import ./steady_clock { SteadyClock }
 import ./tally { Tally }
 
 const longest_call = 10s
-const longest_save = 10s
 
 // How long a booked call is given to leave, once it's saved and the gap has ended.
 const time_to_send = 100ms
-
-// How often a failed save is tried again, and the machine's clock is checked for a jump.
-const recheck_interval = 1s
 
 pub locked port Allowance = Ledger {
   line_up,
@@ -29,11 +26,9 @@ pub locked port Allowance = Ledger {
   begin,
   end,
   pause,
-  check_clock,
-  is_settled,
-  saves,
-  to_save,
-  note_save,
+  latest_change,
+  to_save_after,
+  is_settled_at,
 }
 
 // What outlasts the process. Its times are by the ledger's clock, which read `saved_at` when the
@@ -45,10 +40,6 @@ pub data Saved {
   machine_time: Moment = Moment.epoch(),
 }
 
-// The ledger's changes are numbered. These are the latest that was made, the latest that a save has
-// been tried for, and the latest that's on disk.
-pub data Saves { made: Int = 1, tried: Int = 0, saved: Int = 0 }
-
 // Its times are by `clock`, and not by the machine's clock.
 pub type Ledger {
   line: Semaphore,
@@ -56,8 +47,7 @@ pub type Ledger {
   calls: CallCount,
   gap: Gap,
   paused_until: Moment,
-  progress: Saves = Saves {},
-  save_time: Duration = 0s,  // how long the latest save took
+  changes: Int = 1,  // They're numbered, and the first is the start.
 }
 
 pub fn Ledger.new(limit: WindowLimit, spacing: Duration, saved: Saved) -> Ledger {
@@ -71,7 +61,8 @@ pub fn Ledger.new(limit: WindowLimit, spacing: Duration, saved: Saved) -> Ledger
   }
 }
 
-const changed = tasks.Notify.new()
+// `saves.keep_saved` waits on this for something to save, and the first in line waits for room.
+pub const ledger_changed = tasks.Notify.new()
 
 // The whole line waits on this one, since it can be too long to wake at each change.
 const room_lost = tasks.Notify.new()
@@ -110,9 +101,12 @@ fn take_turn() -> Call fails error.Error | tasks.CancelReason {
 
   loop {
     // Room comes sooner than that if an open call turns out never to have left.
-    _ = changed.wait_until(Allowance.time_until_room(), () => Allowance.time_until_room() == 0s)
+    _ = ledger_changed.wait_until(
+      Allowance.time_until_room(),
+      () => Allowance.time_until_room() == 0s,
+    )
     if tasks.cancel_reason() is some(reason) { fail reason }
-    call = Allowance.book() else continue
+    call = Allowance.book(Saves.progress().took) else continue
 
     is_saved = wait_for_save()
     if tasks.cancel_reason() is some(reason) { fail reason }
@@ -131,49 +125,6 @@ fn take_turn() -> Call fails error.Error | tasks.CancelReason {
   }
 }
 
-// Returns whether all of the changes so far are on disk.
-fn wait_for_save() -> Bool {
-  change = Allowance.saves().made
-  _ = changed.wait_until(longest_save, () => Allowance.saves().tried >= change)
-  Allowance.saves().saved >= change
-}
-
-// Saves the ledger at the start and whenever it changes, and tries a failed save again each second.
-// No call can be made unless this is running.
-pub fn keep_saved(save: fn(Saved) fails error.Error) {
-  while not tasks.is_canceled() {
-    save_changes(save)
-    wait_for_change()
-  }
-
-  // A stop cancels this while calls may still be open, and their replies can ask for pauses.
-  tasks.uncanceled(
-    forever,
-    () => loop {
-      save_changes(save)
-      if Allowance.is_settled() { return }
-      wait_for_change()
-    },
-  )
-}
-
-fn wait_for_change() {
-  _ = changed.wait_until(recheck_interval, () => Allowance.saves().tried < Allowance.saves().made)
-}
-
-fn save_changes(save: fn(Saved) fails error.Error) {
-  Allowance.check_clock()
-  if Allowance.saves().saved == Allowance.saves().made { return }
-
-  (change, record) = Allowance.to_save()
-  began = Clock.monotonic()
-  as_cleanup(() => save(record)) catch _ {
-    return Allowance.note_save(change, took: none)  // The store has logged why.
-  }
-
-  Allowance.note_save(change, took: Clock.monotonic() - began)
-}
-
 fn Ledger.line_up(edit self, request: semaphore.Request) -> semaphore.Response {
   @line.handle(request)
 }
@@ -190,11 +141,11 @@ fn Ledger.time_until_gap_ends(self) -> Duration { @gap.time_left(@clock.now()) }
 fn Ledger.time_left(self, id: Int) -> Duration { @calls.time_left(id, @clock.now()) }
 
 // Only the first in line books a call, so nobody can take its room before it's sent.
-fn Ledger.book(edit self) -> Call? {
+fn Ledger.book(edit self, save_time: Duration) -> Call? {
   if @time_until_room() > 0s { return none }
 
   // The deadline allows for the call's own save, and for one that's already under way.
-  sent_by = max(@clock.now() + @save_time * 2, @gap.ends_at) + time_to_send
+  sent_by = max(@clock.now() + save_time * 2, @gap.ends_at) + time_to_send
   id = @calls.book(deadline: sent_by + longest_call)
   @note_change()
   Call { id }
@@ -227,42 +178,31 @@ fn Ledger.warn_the_line(self) {
 }
 
 fn Ledger.note_change(edit self) {
-  @progress.made += 1
-  changed.wake_all()
+  @changes += 1
+  ledger_changed.wake_all()
 }
 
-// If the machine's clock jumps, that's saved, or the next start would take it for time spent down.
-fn Ledger.check_clock(edit self) {
+pub fn Ledger.latest_change(self) -> Int { @changes }
+
+// Returns the latest change's number and the record that has it, or none if that's `saved_change`.
+pub fn Ledger.to_save_after(edit self, saved_change: Int) -> (Int, Saved)? {
+  // If the machine's clock jumps, that's saved, or the next start would take it for time spent
+  // down.
   if @clock.notice_jump() { @note_change() }
-}
+  if @changes == saved_change { return none }
 
-// A call that's booked after this can't be sent without another save.
-fn Ledger.is_settled(self) -> Bool {
-  not @calls.has_open_calls() and @progress.tried == @progress.made
-}
-
-fn Ledger.saves(self) -> Saves { @progress }
-
-// Returns the latest change's number, and the record that has it.
-fn Ledger.to_save(self) -> (Int, Saved) {
-  calls = @calls.to_save()
   record = Saved {
-    calls,
+    calls: @calls.to_save(),
     paused_until: @paused_until,
     saved_at: @clock.now(),
     machine_time: Clock.now(),
   }
 
-  (@progress.made, record)
+  (@changes, record)
 }
 
-// `took` is none if the save failed.
-fn Ledger.note_save(edit self, change: Int, took: Duration?) {
-  @progress.tried = change
-  if took is some(time) {
-    @progress.saved = change
-    @save_time = time
-  }
-
-  changed.wake_all()
+// Whether no call is open, and nothing has changed since `change`. A call that's booked after this
+// can't be sent without another save.
+pub fn Ledger.is_settled_at(self, change: Int) -> Bool {
+  not @calls.has_open_calls() and @changes == change
 }

@@ -1,8 +1,9 @@
 import sim
+import ./saves { keep_saved }
 
 const limit = WindowLimit { n: 2, per: 1m }
 
-with Allowance = Ledger(limit, 0s, Saved {})
+with Allowance = Ledger(limit, 0s, Saved {}), Saves = saves.Progress {}
 
 // Runs `f` once the hold after the start is over, with a disk on which every save works.
 fn while_saving(f: fn() fails error.Error | OutOfTime) {

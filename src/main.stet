@@ -11,6 +11,7 @@ import server/http
 import server/saved_state
 import ./allowance { Allowance, Ledger }
 import ./regions
+import ./saves { Saves }
 import ./state { database }
 import ./tiles
 import ./upstream { TileCache, TileServer }
@@ -22,7 +23,7 @@ claim never uses TileServer.fetch except [TileCache.image]
 fn add_routes(edit router: http.Router<()>) {
   regions.add_routes(edit router)
   tiles.add_routes(edit router)
-  router.background(() => allowance.keep_saved(state.save_allowance))
+  router.background(() => saves.keep_saved(state.save_allowance))
   router.health("/healthz", () => true)
 }
 
@@ -44,7 +45,7 @@ fn main() {
   with saved_state.Store = database.open() {
     ledger = Ledger(tile_server.limit, tile_server.spacing, database.state().allowance)
     tile_cache = TileCache(tile_server)
-    with Allowance = take ledger {
+    with Allowance = take ledger, Saves = saves.Progress {} {
       cores.each(config.core_count(port), _ => {
         with settings.Given = settings.give(copy tile_cache), Http = client.new_pool() {
           http.serve(

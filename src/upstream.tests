@@ -6,6 +6,7 @@ import tasks
 import tls
 import server/fakes
 import ./allowance { Allowance, Ledger, Saved }
+import ./saves { Saves }
 
 with Network = fake_net.new_fake_network(fake_net.no_faults),
   Net, Dns = fake_net.FakeNet {},
@@ -14,14 +15,16 @@ with Network = fake_net.new_fake_network(fake_net.no_faults),
 // Returns the request that the upstream got, the outcome of the fetch, and the pause that follows.
 fn fetch_given(reply: [u8]) -> (Text, Text, Duration) {
   server = TileServer(web.site("http://127.0.0.1:8000/osm"), WindowLimit { n: 1000, per: 1s })
-  with Http = client.new_pool(), Allowance = Ledger(server.limit, server.spacing, Saved {}) {
+  with Http = client.new_pool(),
+      Allowance = Ledger(server.limit, server.spacing, Saved {}),
+      Saves = saves.Progress {} {
     (request, outcome) = tasks.all(
       () => fakes.serve_once(8000, reply),
       () => {
         _ = tasks.sleep(10ms)  // so that the fake is listening
         found = tasks.cancel_when(
           () => server.fetch(Tile { z: 3, x: 7, y: 2 }),
-          () => allowance.keep_saved(_ => {}),
+          () => saves.keep_saved(_ => {}),
         ) catch error.Error(e) {
           return "error {e.status}"
         }
