@@ -1,14 +1,12 @@
-// Keeps to the upstream's limit, however long a call takes to reach it, and to its pauses.
+// The ledger, which says when the upstream's limit and its pauses allow a call. turns.stet waits
+// for that, and saves.stet keeps the ledger on disk.
 //
 // The upstream counts a call when it arrives, which may be at any time until its reply comes. So
 // here a call is saved before it's sent, and counts until a whole period after it has ended.
-import error
 import rate_limit { WindowLimit }
-import semaphore { Semaphore }
 import tasks
 import ./call_counts { CallCount, Ending }
 import ./gaps { Gap }
-import ./saves { Saves, wait_for_save }
 import ./steady_clock { SteadyClock }
 import ./tally { Tally }
 
@@ -18,14 +16,15 @@ const longest_call = 10s
 const time_to_send = 100ms
 
 pub locked port Allowance = Ledger {
-  line_up,
+  // For making calls.
   time_until_room,
-  time_until_gap_ends,
-  time_left,
   book,
   begin,
+  time_left,
   end,
   pause,
+
+  // For saving.
   latest_change,
   to_save_after,
   is_settled_at,
@@ -42,7 +41,6 @@ pub data Saved {
 
 // Its times are by `clock`, and not by the machine's clock.
 pub type Ledger {
-  line: Semaphore,
   clock: SteadyClock,
   calls: CallCount,
   gap: Gap,
@@ -53,7 +51,6 @@ pub type Ledger {
 pub fn Ledger.new(limit: WindowLimit, spacing: Duration, saved: Saved) -> Ledger {
   clock = SteadyClock.resume(saved.saved_at, saved.machine_time)
   Ledger {
-    line: Semaphore.new(1),
     clock,
     calls: CallCount(limit, saved.calls),
     gap: Gap.after_start(clock.started_at, spacing, limit.per),
@@ -65,69 +62,12 @@ pub fn Ledger.new(limit: WindowLimit, spacing: Duration, saved: Saved) -> Ledger
 pub const ledger_changed = tasks.Notify.new()
 
 // The whole line waits on this one, since it can be too long to wake at each change.
-const room_lost = tasks.Notify.new()
+pub const room_lost = tasks.Notify.new()
 
 // A call that's being counted. It has to be given up once it has no time left.
-pub unique type Call { id: Int } cleanup Allowance.end(id, :cut_off)
+pub unique type Call { pub readonly id: Int } cleanup Allowance.end(id, :cut_off)
 
 pub fn Call.time_left(self) -> Duration { Allowance.time_left(@id) }
-
-// It waits for the save, so that a restart just after the viewer's reply finds the call ended.
-pub fn Call.end(take self, ending: Ending) {
-  Allowance.end(@id, ending)
-  _ = tasks.uncanceled(forever, wait_for_save)
-}
-
-// The caller has been canceled, or can't wait long enough. Another caller may still get room.
-pub data OutOfTime {}
-
-// Returns a call that's counted on disk for its whole 10 seconds, and should be sent at once.
-// Callers are served in the order that they came. Wherever one is in line, it fails as soon as it's
-// clear that there will be no room before its deadline.
-pub fn wait_for_room() -> Call fails error.Error | OutOfTime {
-  tasks.cancel_when(
-    () => semaphore.with_permit_from(request => Allowance.line_up(request), take_turn),
-    () => {
-      _ = room_lost.wait_until(() => Allowance.time_until_room() > tasks.deadline_left())
-    },
-  ) catch tasks.CancelReason(_) {
-    fail OutOfTime {}
-  }
-}
-
-fn take_turn() -> Call fails error.Error | tasks.CancelReason {
-  claim if succeeds { last Allowance.begin() returned true }
-  claim if succeeds { last wait_for_save() returned true }
-
-  loop {
-    // Room comes sooner than that if an open call turns out never to have left.
-    _ = ledger_changed.wait_until(
-      Allowance.time_until_room(),
-      () => Allowance.time_until_room() == 0s,
-    )
-    if tasks.cancel_reason() is some(reason) { fail reason }
-    call = Allowance.book(Saves.progress().took) else continue
-
-    is_saved = wait_for_save()
-    if tasks.cancel_reason() is some(reason) { fail reason }
-    if not is_saved {
-      fail error.unavailable("the count of the upstream's calls can't be saved")
-    }
-
-    // The gap is waited out last, so that a slow save can't shorten the next one. The call is
-    // booked again if a pause has begun meanwhile, or if it would now outlast the deadline that was
-    // saved.
-    while Allowance.time_until_room() == 0s and call.time_left() >= longest_call {
-      if tasks.cancel_reason() is some(reason) { fail reason }
-      if Allowance.begin() { return call }
-      _ = tasks.sleep(Allowance.time_until_gap_ends())
-    }
-  }
-}
-
-fn Ledger.line_up(edit self, request: semaphore.Request) -> semaphore.Response {
-  @line.handle(request)
-}
 
 // Returns 0s if the limit has room and there's no pause. While calls are open, any other result is
 // only the soonest that there could be room.
@@ -136,12 +76,8 @@ pub fn Ledger.time_until_room(self) -> Duration {
   max(@calls.time_until_room(now), @paused_until - now)
 }
 
-fn Ledger.time_until_gap_ends(self) -> Duration { @gap.time_left(@clock.now()) }
-
-fn Ledger.time_left(self, id: Int) -> Duration { @calls.time_left(id, @clock.now()) }
-
 // Only the first in line books a call, so nobody can take its room before it's sent.
-fn Ledger.book(edit self, save_time: Duration) -> Call? {
+pub fn Ledger.book(edit self, save_time: Duration) -> Call? {
   if @time_until_room() > 0s { return none }
 
   // The deadline allows for the call's own save, and for one that's already under way.
@@ -151,16 +87,25 @@ fn Ledger.book(edit self, save_time: Duration) -> Call? {
   Call { id }
 }
 
-// Returns whether the booked call may be sent now.
-fn Ledger.begin(edit self) -> Bool {
-  if @time_until_room() > 0s or @time_until_gap_ends() > 0s { return false }
-  if not @calls.send_booked(@clock.now(), longest_call) { return false }
+// What to do with a booked call.
+pub type Clearance = send | wait(Duration) | book_again
+
+// The call has to be booked again if a pause has begun, or if it would now outlast the deadline
+// that was saved.
+pub fn Ledger.begin(edit self, id: Int) -> Clearance {
+  if @time_until_room() > 0s or @time_left(id) < longest_call { return :book_again }
+  gap_left = @gap.time_left(@clock.now())
+  if gap_left > 0s { return :wait(gap_left) }
+
+  @calls.mark_sent(id, @clock.now(), longest_call)
   @gap.begin(@clock.now())
   @warn_the_line()
-  true
+  :send
 }
 
-fn Ledger.end(edit self, id: Int, ending: Ending) {
+fn Ledger.time_left(self, id: Int) -> Duration { @calls.time_left(id, @clock.now()) }
+
+pub fn Ledger.end(edit self, id: Int, ending: Ending) {
   if not @calls.end(id, ending, @clock.now()) { return }
   @note_change()
   @warn_the_line()

@@ -37,11 +37,10 @@ pub fn CallCount.book(edit self, deadline: Moment) -> Int {
   @next_id
 }
 
-// Returns false if no call is booked. A deadline is never put off, since it may have been saved.
-pub fn CallCount.send_booked(edit self, now: Moment, time_allowed: Duration) -> Bool {
-  id = @booked.take() else return false
+// The call's deadline is never put off, since it may have been saved.
+pub fn CallCount.mark_sent(edit self, id: Int, now: Moment, time_allowed: Duration) {
+  @booked = none
   @open[id] = now + min(@time_left(id, now), time_allowed)
-  true
 }
 
 // Returns false if the call had already ended.

@@ -14,6 +14,7 @@ import ./regions
 import ./saves { Saves }
 import ./state { database }
 import ./tiles
+import ./turns { Line }
 import ./upstream { TileCache, TileServer }
 
 // Whatever route is added, it reaches the upstream only through the cache and then the rate limit.
@@ -45,7 +46,7 @@ fn main() {
   with saved_state.Store = database.open() {
     ledger = Ledger(tile_server.limit, tile_server.spacing, database.state().allowance)
     tile_cache = TileCache(tile_server)
-    with Allowance = take ledger, Saves = saves.Progress {} {
+    with Allowance = take ledger, Saves = saves.Progress {}, Line = turns.new_line() {
       cores.each(config.core_count(port), _ => {
         with settings.Given = settings.give(copy tile_cache), Http = client.new_pool() {
           http.serve(

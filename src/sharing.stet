@@ -4,9 +4,9 @@
 // and gives everyone that viewer's refusal if they ran out of time.
 import error
 import tasks { Notify }
-import ./allowance { OutOfTime }
 import ./grid { Tile }
 import ./pictures { Image }
+import ./turns { OutOfTime }
 
 pub locked port Sharing = Waiters { join, leave, is_ready, outcome_for, hand_out }
 default Sharing = Waiters {}

@@ -5,11 +5,12 @@ import settings
 import tasks
 import web
 import server/cached
-import ./allowance { Allowance, OutOfTime }
+import ./allowance { Allowance }
 import ./call_counts { Ending }
 import ./grid { Tile }
 import ./pictures { Image }
 import ./sharing
+import ./turns { OutOfTime }
 
 pub const max_tile_bytes = 1 << 20
 const longest_period = 24h * 365
@@ -89,10 +90,10 @@ fn TileServer.fetch(self, tile: Tile) -> Image? fails error.Error | OutOfTime {
 
 fn TileServer.send(self, path: Url, request: web.Request) -> web.SendResult
     fails error.Error | OutOfTime {
-  claim before web.Client.send(_, _, _) { allowance.wait_for_room returned _ }
+  claim before web.Client.send(_, _, _) { turns.wait_for_room returned _ }
   claim web.Client.send.calls.size <= 1
 
-  call = allowance.wait_for_room()
+  call = turns.wait_for_room()
 
   // Only its own timeout ends the call, whatever becomes of its viewer. Its reply shows that it has
   // arrived, and may ask for a pause.
@@ -100,7 +101,7 @@ fn TileServer.send(self, path: Url, request: web.Request) -> web.SendResult
   sent = tasks.uncanceled(forever, () => @api.send(path, timed))
   asked = pause_asked_by(sent)
   if asked is some(pause) { Allowance.pause(pause) }
-  call.end(ending_of(sent))
+  turns.end_call(call, ending_of(sent))
 
   // The client's own error would tell the viewer to wait a day at most.
   if asked is some(pause) {

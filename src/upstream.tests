@@ -7,6 +7,7 @@ import tls
 import server/fakes
 import ./allowance { Allowance, Ledger, Saved }
 import ./saves { Saves }
+import ./turns { Line }
 
 with Network = fake_net.new_fake_network(fake_net.no_faults),
   Net, Dns = fake_net.FakeNet {},
@@ -17,7 +18,8 @@ fn fetch_given(reply: [u8]) -> (Text, Text, Duration) {
   server = TileServer(web.site("http://127.0.0.1:8000/osm"), WindowLimit { n: 1000, per: 1s })
   with Http = client.new_pool(),
       Allowance = Ledger(server.limit, server.spacing, Saved {}),
-      Saves = saves.Progress {} {
+      Saves = saves.Progress {},
+      Line = turns.new_line() {
     (request, outcome) = tasks.all(
       () => fakes.serve_once(8000, reply),
       () => {

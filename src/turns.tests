@@ -1,9 +1,12 @@
+import rate_limit { WindowLimit }
 import sim
+import ./allowance { Ledger, Saved }
 import ./saves { keep_saved }
+import ./tally { Tally }
 
 const limit = WindowLimit { n: 2, per: 1m }
 
-with Allowance = Ledger(limit, 0s, Saved {}), Saves = saves.Progress {}
+with Allowance = Ledger(limit, 0s, Saved {}), Saves = saves.Progress {}, Line = new_line()
 
 // Runs `f` once the hold after the start is over, with a disk on which every save works.
 fn while_saving(f: fn() fails error.Error | OutOfTime) {
@@ -14,12 +17,12 @@ fn while_saving(f: fn() fails error.Error | OutOfTime) {
 fn call_for(time: Duration) {
   call = wait_for_room()
   _ = tasks.sleep(time)
-  call.end(:over)
+  end_call(call, :over)
 }
 
 fn expect_room_after(time: Duration) {
   began = Clock.monotonic()
-  wait_for_room().end(:never_left)
+  end_call(wait_for_room(), :never_left)
   expect time <= Clock.monotonic() - began < time + 10ms
 }
 
@@ -48,7 +51,7 @@ test "a call that never left makes room at once" {
     call_for(1s)
     call = wait_for_room()
     _ = tasks.sleep(1s)
-    call.end(:never_left)
+    end_call(call, :never_left)
     expect_room_after(0s)
   })
 }
