@@ -7,6 +7,7 @@ import server/http { Anyone, Request, Response }
 import server/verbs { Verbs }
 import ./allowance { Allowance }
 import ./covers { Cover, Fit }
+import ./cursors { cursor_of, read_cursor }
 import ./grid { Margin, Tile, Zoom }
 import ./pictures { Image }
 import ./polygons { Polygon }
@@ -186,38 +187,4 @@ spec fn is_page_of(reply: TilePage<Tile>, cover: Cover, from: Text?, limit: Size
   reply.tiles == page.tiles
     and reply.next == page.next.map(cursor_of)
     and reply.columns == cover.columns.count
-}
-
-fn cursor_of(tile: Tile) -> Text { "{tile.z}-{tile.x}-{tile.y}" }
-
-fn tile_named(cursor: Str) -> Tile? {
-  [z, x, y] = cursor.split('-').list() else return none
-  Tile.at(try z.to_int(), try x.to_int(), try y.to_int())
-}
-
-fn read_cursor(cover: Cover, cursor: Str) -> Tile? {
-  tile = try tile_named(cursor)
-  if cover.has(tile) { tile } else { none }
-}
-
-pub proof fn a_cursor_reads_back(cover: Cover, tile: Tile) {
-  require cover.includes(tile)
-  claim tile_named(cursor_of(tile)) == tile
-
-  // Finding a shape's rows isn't proved to return.
-  claim if read_cursor(cover, cursor_of(tile)) returns found { found == tile }
-}
-
-pub proof fn a_box_cursor_reads_back(cover: Cover, tile: Tile) {
-  require cover.is_box() and cover.includes(tile)
-  claim read_box_cursor(cover, cursor_of(tile)) == tile
-}
-
-// Only the proof above calls this. It shows that `read_cursor` always returns for a box cover.
-fn read_box_cursor(cover: Cover, cursor: Str) -> Tile? {
-  proved require cover.is_box()
-  claim never panics
-  claim terminates
-
-  read_cursor(cover, cursor)
 }
