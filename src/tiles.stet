@@ -1,18 +1,16 @@
 // The routes for tiles.
 import error
+import format { Flat }
 import json { Json }
 import settings
 import tasks
 import server/http { Anyone, Request, Response }
 import server/verbs { Verbs }
 import ./allowance { Allowance }
-import ./covers { Cover, Fit }
-import ./cursors { cursor_of, read_cursor }
-import ./grid { Margin, Tile, Zoom }
+import ./cover_replies { CoverOptions, Paging, TileCount, TilePage, count_of, page_of_region }
+import ./grid { Tile, Zoom }
 import ./pictures { Image }
-import ./polygons { Polygon }
 import ./regions
-import ./shapes
 import ./upstream { TileCache }
 
 pub fn add_routes(edit router: http.Router<()>) {
@@ -47,66 +45,37 @@ fn show_tile(_: Anyone, z: Int, x: Int, y: Int) -> Response {
 
 fn image_of(tile: Tile) -> Image? { settings.Given<TileCache>.get().image(tile) }
 
+// These are read as one record, so that all of their fields are checked together and in this order.
+data PageQuery<P> { options: Flat<CoverOptions>, paging: Flat<P> }
+PageQuery<P: http.Query> is http.Query
+
 type ListSize = Int where 1 <= it <= 1000
-
-data WantedList is http.Query {
-  fit: Fit = :box,
-  margin: Margin = 0,
-  from: Text? = none,
-  limit: ListSize = 1000,
-}
-
-// `columns` counts those of the whole cover, and `next` is the `from` of the following page.
-data TilePage<T> { columns: Int, tiles: List<T>, next: Text? }
-TilePage<T: Json> is Json { writes_null = true }
+data ListPaging is http.Query { from: Text? = none, limit: ListSize = 1000 }
 
 fn list_cover(
   _: Anyone,
   request: Request,
   id: Str,
   zoom: Zoom,
-  wanted: WantedList,
+  query: PageQuery<ListPaging>,
 ) -> TilePage<Tile> {
-  page_of_cover(request, id, zoom, wanted.fit, wanted.margin, wanted.from, wanted.limit)
+  ListPaging { from, limit } = query.paging.value
+  page_of_region(request, id, zoom, query.options.value, Paging { from, limit })
 }
 
-data WantedCount is http.Query { fit: Fit = :box, margin: Margin = 0 }
-data TileCount is Json { columns: Int, tiles: Int }
-
-fn count_cover(_: Anyone, request: Request, id: Str, zoom: Zoom, wanted: WantedCount) -> TileCount {
+fn count_cover(
+  _: Anyone,
+  request: Request,
+  id: Str,
+  zoom: Zoom,
+  options: CoverOptions,
+) -> TileCount {
   polygon = regions.find(request, id).polygon
-  request.compute(() => count_of(polygon, zoom, wanted.fit, wanted.margin))
-}
-
-fn count_of(polygon: Polygon, zoom: Zoom, fit: Fit, margin: Margin) -> TileCount {
-  claim if succeeds {
-    result.tiles == Cover.of(polygon, zoom, fit).with_margin(margin).size()
-      and result.columns == Cover.of(polygon, zoom, fit).with_margin(margin).columns.count
-  }
-
-  claim if fit is :box { succeeds }
-
-  fitted = Cover.of(polygon, zoom, fit)
-  if fit is :shape and shapes.is_too_much_to_count(polygon.outline().travel(), fitted.columns) {
-    fail error.new(
-      422,
-      "this shape is too much work to count, so try a lower zoom",
-      code: "too_much_to_count",
-    )
-  }
-
-  cover = fitted.with_margin(margin)
-  TileCount { columns: cover.columns.count, tiles: cover.count() }
+  request.compute(() => count_of(polygon, zoom, options))
 }
 
 type BatchSize = Int where 1 <= it <= 32
-
-data WantedBatch is http.Query {
-  fit: Fit = :box,
-  margin: Margin = 0,
-  from: Text? = none,
-  limit: BatchSize = 16,
-}
+data BatchPaging is http.Query { from: Text? = none, limit: BatchSize = 16 }
 
 // `image` is null if the upstream has no such tile.
 data FetchedTile { z: Int, x: Int, y: Int, image: Image? }
@@ -119,9 +88,10 @@ fn fetch_cover(
   request: Request,
   id: Str,
   zoom: Zoom,
-  wanted: WantedBatch,
+  query: PageQuery<BatchPaging>,
 ) -> TilePage<FetchedTile> {
-  page = page_of_cover(request, id, zoom, wanted.fit, wanted.margin, wanted.from, wanted.limit)
+  BatchPaging { from, limit } = query.paging.value
+  page = page_of_region(request, id, zoom, query.options.value, Paging { from, limit })
 
   // A page takes only a few places in the line for the upstream, so other viewers get their turns.
   tiles = tasks.map(page.tiles, max_tasks: 4, tile => {
@@ -129,62 +99,4 @@ fn fetch_cover(
   })
 
   TilePage { columns: page.columns, tiles, next: page.next }
-}
-
-fn page_of_cover(
-  request: Request,
-  id: Str,
-  zoom: Zoom,
-  fit: Fit,
-  margin: Margin,
-  from: Text?,
-  limit: Size,
-) -> TilePage<Tile> {
-  claim if succeeds and fit is :box {
-    any regions.find(_, asked) returned region {
-      asked == id
-        and is_page_of(result, Cover.of(region.polygon, zoom, fit).with_margin(margin), from, limit)
-    }
-  }
-
-  // A proof can't follow a result back out of `compute`, so for a shape it ends at what's listed.
-  claim before page_of(cover, start, size) {
-    any regions.find(_, asked) returned region {
-      asked == id
-        and identical(cover, Cover.of(region.polygon, zoom, fit).with_margin(margin))
-        and start == from
-        and size == limit
-    }
-  }
-
-  polygon = regions.find(request, id).polygon
-  match fit {
-    :box => page_of(Cover.of(polygon, zoom, fit).with_margin(margin), from, limit)
-
-    // This can take long enough to hold up other viewers.
-    :shape =>
-      request.compute(() => page_of(Cover.of(polygon, zoom, fit).with_margin(margin), from, limit))
-  }
-}
-
-fn page_of(cover: Cover, from: Text?, limit: Size) -> TilePage<Tile> {
-  claim succeeds == (from is not some(cursor) or read_cursor(cover, cursor) is not none)
-  claim if succeeds { is_page_of(result, cover, from, limit) }
-
-  var start: Tile? = none
-  if from is some(cursor) {
-    start = read_cursor(cover, cursor)
-      else fail error.bad_request("`from` isn't one of these tiles", code: "bad_cursor")
-  }
-
-  page = cover.page(start, limit)
-  TilePage { columns: cover.columns.count, tiles: page.tiles, next: page.next.map(cursor_of) }
-}
-
-spec fn is_page_of(reply: TilePage<Tile>, cover: Cover, from: Text?, limit: Size) -> Bool {
-  start = if from is some(cursor) { read_cursor(cover, cursor) } else { none }
-  page = cover.page(start, limit)
-  reply.tiles == page.tiles
-    and reply.next == page.next.map(cursor_of)
-    and reply.columns == cover.columns.count
 }

@@ -57,6 +57,21 @@ test "a margin is a whole number from 0 to 8, and nothing else" {
   })
 }
 
+test "a query with several bad fields is told of a bad escape first, and then of its fit or margin" {
+  route = each("cover", "tiles")
+  with_server(() => {
+    path = "{new_region(small_harbour)}/{route}/6?limit=0"
+    for (more, field) in [
+      ("", "limit"),
+      ("&margin=9", "margin"),
+      ("&margin=9&fit=tight", "fit"),
+      ("&margin=9&fit=tight&from=%ff", "from"),
+    ] {
+      expect anonymous().get("{path}{more}").text_at("field") == field
+    }
+  })
+}
+
 test "a count includes the margin, and is as many tiles as paging gives" {
   atlantic_lane = "[[-74, 40], [-6, 49], [-6, 49.5], [-74, 40.5]]"
   (fit, margin, columns, tiles) = each(
