@@ -29,6 +29,15 @@ pub fn Span.meets(self, other: Span) -> Bool {
 
 pub fn Span.size(self) -> Int { @last - @first + 1 }
 
+// Returns its two halves, or none if it has no more than `most` columns or rows.
+pub fn Span.halves_if_over(self, most: Int) -> (Span, Span)? {
+  require most >= 1
+
+  if @size() <= most { return none }
+  middle = @first + @size() / 2
+  (Span { first: @first, last: middle - 1 }, Span { first: middle, last: @last })
+}
+
 // How many tiles to spare there are on every side.
 pub type Margin = Int where 0 <= it <= 8
 

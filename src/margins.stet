@@ -136,10 +136,8 @@ fn Cover.count_with_margin_in(self, columns: Span) -> Int {
   claim result == @size_of_columns(columns.first, columns.last + 1)
   decreases columns.last - columns.first
 
-  if columns.size() > columns_at_once {
-    middle = columns.first + columns.size() / 2
-    return @count_with_margin_in(Span { first: columns.first, last: middle - 1 })
-      + @count_with_margin_in(Span { first: middle, last: columns.last })
+  if columns.halves_if_over(columns_at_once) is some((west, east)) {
+    return @count_with_margin_in(west) + @count_with_margin_in(east)
   }
 
   chosen = @rows_chosen_in_each(columns.grown(@margin))

@@ -75,22 +75,23 @@ fn filled(take strokes: List<Stroke>) -> Rows {
   rows
 }
 
+// Halving a span of columns saves looking through every stretch for each one. That stops paying
+// once there are this few.
+const few_columns = 32
+
 // Returns how many tiles the polygon touches, of those in these columns and rows.
 pub fn Shape.count_among(self, columns: Span, rows: Rows) -> Int {
   proved require 0 <= columns.first and columns.last < 1 << @zoom and rows.are_within(1 << @zoom)
   claim result == range_list(columns.first, columns.last + 1).sum(x => @touched_among(x, rows))
   decreases columns.last - columns.first
 
-  // Halving the columns saves looking through every stretch for each one.
   near = @near(columns)
   prove every x in columns.first..columns.last + 1 {
     near.touched_among(x, rows) == @touched_among(x, rows)
   }
 
-  if columns.size() > 32 {
-    middle = columns.first + columns.size() / 2
-    return near.count_among(Span { first: columns.first, last: middle - 1 }, rows)
-      + near.count_among(Span { first: middle, last: columns.last }, rows)
+  if columns.halves_if_over(few_columns) is some((west, east)) {
+    return near.count_among(west, rows) + near.count_among(east, rows)
   }
 
   var total = 0
@@ -125,13 +126,11 @@ pub fn Shape.rows_in_each(self, columns: Span) -> List<Rows> {
   decreases columns.last - columns.first
 
   near = @near(columns)
-  if columns.size() <= 32 {
-    return List.filled_by(columns.size(), at => near.rows_in(columns.first + at))
+  if columns.halves_if_over(few_columns) is some((west, east)) {
+    return near.rows_in_each(west) + near.rows_in_each(east)
   }
 
-  middle = columns.first + columns.size() / 2
-  near.rows_in_each(Span { first: columns.first, last: middle - 1 })
-    + near.rows_in_each(Span { first: middle, last: columns.last })
+  List.filled_by(columns.size(), at => near.rows_in(columns.first + at))
 }
 
 // Returns a shape that has the same rows in these columns, and no stretch that misses them.
