@@ -14,8 +14,8 @@ import ./shapes { Shape }
 pub type Fit = box | shape
 
 // Its tiles are in order by column from the west, and then by row from the north. There can be far
-// too many to list, so each is found from the one before. A box cover has no `shape`, and its
-// margin is part of its blocks. A shape's `margin` is added to each column as that's found.
+// too many to list, so each is found from the one before. `blocks` and `shape` say what the fit
+// chose, and a box cover has no `shape`. With either fit, `margin` is added as tiles are asked for.
 pub type Cover {
   pub readonly columns: Columns,
   blocks: List<Block>,
@@ -23,7 +23,8 @@ pub type Cover {
   margin: Margin = 0,
 }
   claim every block in @blocks { block.is_within(@columns) }
-  claim if @shape is some(shape) { shape.zoom == @columns.zoom } else { @margin == 0 }
+  claim every block in @blocks { block.has_margin_within(@columns, @margin) }
+  claim if @shape is some(shape) { shape.zoom == @columns.zoom }
 
 // The tiles under one piece's box. Blocks can overlap, and are kept in order of their first rows.
 data Block { columns: Span, rows: Span }
@@ -100,9 +101,10 @@ pub spec fn Cover.is_box(self) -> Bool { @shape is none }
 pub fn Cover.has(self, tile: Tile) -> Bool {
   claim result == @includes(tile)
 
+  proof a_box_holds_what_is_in_reach(self)
   tile.z == @columns.zoom
     and @columns.position_of(tile.x) is not none
-    and if @shape is none { @is_under_box(tile.x, tile.y) } else { @rows_in(tile.x).has(tile.y) }
+    and if @shape is none { @is_near_box(tile.x, tile.y) } else { @rows_in(tile.x).has(tile.y) }
 }
 
 pub spec fn Cover.includes(self, tile: Tile) -> Bool {
@@ -147,6 +149,8 @@ fn Cover.rows_in(self, x: Int) -> Rows {
   proved require @columns.position_of(x) is not none
   claim every y: Int { result.has(y) == @holds(x, y) }
 
+  proof a_box_holds_what_is_in_reach(self)
+  if @shape is none { return @rows_near_boxes(x) }
   if @margin == 0 { @rows_chosen_in(x) } else { @rows_with_margin_in(x) }
 }
 
@@ -296,13 +300,13 @@ spec fn Cover.is_from(self, tile: Tile, position: Int, row: Int) -> Bool {
 pub fn Cover.count(self) -> Int {
   claim result == @size()
 
-  if @margin > 0 { return @count_with_margin() }
+  if @shape is not none and @margin > 0 { return @count_with_margin() }
 
   var total = 0, x = 0
   while x < grid.tiles_across(@columns.zoom) {
     invariant 0 <= x <= 1 << @columns.zoom and total == @size_of_columns(0, x)
 
-    band = @band_from(x)
+    band = @band_from(x, @margin)
     total += @count_in(band)
     x = band.last + 1
   }
@@ -320,22 +324,23 @@ spec fn Cover.size_of_column(self, x: Int) -> Int {
   range_list(0, 1 << @columns.zoom).count(y => @holds(x, y))
 }
 
-spec fn Cover.is_band(self, band: Span) -> Bool {
+spec fn Cover.is_band(self, band: Span, margin: Int) -> Bool {
   0 <= band.first and band.last < 1 << @columns.zoom and every block in @blocks {
-    every x in band.first..band.last + 1 { block.columns.has(x) == block.columns.has(band.first) }
+    every x in band.first..band.last + 1 {
+      block.is_near_column(@columns.zoom, x, margin)
+        == block.is_near_column(@columns.zoom, band.first, margin)
+    }
   }
 }
 
 fn Cover.count_in(self, band: Span) -> Int {
-  proved require @is_band(band) and @margin == 0
+  proved require @is_band(band, @margin) and (@is_box() or @margin == 0)
   claim result == @size_of_columns(band.first, band.last + 1)
 
-  rows = @rows_under_boxes(band.first)
+  rows = @rows_near_boxes(band.first)
+  proof a_band_has_the_same_rows_throughout(self, band, rows)
   spec xs = range_list(band.first, band.last + 1)
   spec ys = range_list(0, 1 << @columns.zoom)
-  prove every x in xs {
-    every y: Int { @is_under_box(x, y) == rows.has(y) }
-  }
 
   if @shape is some(shape) and not rows.spans.is_empty() {
     prove every x in xs { @size_of_column(x) == shape.touched_among(x, rows) } by {
@@ -347,20 +352,35 @@ fn Cover.count_in(self, band: Span) -> Int {
 
   each_column = rows.count()
   proof size_counts_each_row_once(rows, 1 << @columns.zoom)
+  prove every x in xs { @size_of_column(x) == each_column } by {
+    count_same(ys, y => @holds(x, y), y => rows.has(y))
+  }
+
   proof sum_bounds(xs, x => @size_of_column(x), each_column, each_column)
   band.size() * each_column
 }
 
-// Returns the columns from this one on that are under just the same boxes.
-fn Cover.band_from(self, x: Int) -> Span {
+// Returns the columns from this one on that are within `margin` of just the same boxes.
+fn Cover.band_from(self, x: Int, margin: Margin) -> Span {
   proved require 0 <= x < 1 << @columns.zoom
-  claim result.first == x and @is_band(result)
+  claim result.first == x and @is_band(result, margin)
 
-  var last = grid.tiles_across(@columns.zoom) - 1
-  for block in @blocks {
-    if block.columns.first > x { last = min(last, block.columns.first - 1) }
-    if block.columns.last >= x { last = min(last, block.columns.last) }
+  // The few columns whose margins cross the seam are each a band of their own.
+  (west, east, last_column) = (x - margin, x + margin, grid.tiles_across(@columns.zoom) - 1)
+  if west < 0 or east > last_column { return Span { first: x, last: x } }
+
+  // A band ends when its margin's eastern side is about to meet a box, or its western to leave one.
+  var last_east = last_column, last_west = last_column
+  for at, block in @blocks {
+    invariant east <= last_east <= last_column and west <= last_west
+    invariant every done in @blocks[..at] {
+      (done.columns.first <= east or last_east < done.columns.first)
+        and (done.columns.last < west or last_west <= done.columns.last)
+    }
+
+    if block.columns.first > east { last_east = min(last_east, block.columns.first - 1) }
+    if block.columns.last >= west { last_west = min(last_west, block.columns.last) }
   }
 
-  Span { first: x, last }
+  Span { first: x, last: min(last_east - margin, last_west + margin) }
 }

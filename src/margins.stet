@@ -28,58 +28,61 @@ pub fn Cover.with_margin(take self, margin: Margin) -> Cover {
 
   if margin == 0 { return self }
   proof nearness_stays_in_the_columns(self, margin)
-  columns = @columns.with_margin(margin)
-  if @shape is not none { return Cover { ..self, columns, margin } }
-
-  blocks = @blocks_with_margin(margin)
-  prove every block in blocks { block.is_within(columns) } by {
-    prove every x in block.columns.first..block.columns.last + 1 {
-      @chose_near(x, block.rows.first, margin)
-    }
-  }
-
-  Cover { columns, blocks }
+  Cover { ..self, columns: @columns.with_margin(margin), margin }
 }
 
-fn Cover.blocks_with_margin(self, margin: Margin) -> List<Block> {
-  proved require @is_box()
-  claim every block in result { block.is_on_map(@columns.zoom) }
-  claim every x in 0..1 << @columns.zoom {
-    every y in 0..1 << @columns.zoom {
-      result.any(block => block.columns.has(x) and block.rows.has(y)) == @chose_near(x, y, margin)
-    }
-  }
-
-  var blocks = List<Block>()
-  for at, own in @blocks {
-    invariant every x in 0..1 << @columns.zoom {
-      every y in 0..1 << @columns.zoom {
-        blocks.any(block => block.columns.has(x) and block.rows.has(y))
-          == any block in @blocks[..at] { block.is_near(@columns.zoom, x, y, margin) }
-      }
-    }
-
-    blocks.append(own.with_margin(@columns.zoom, margin))
-  }
-
-  proof near_a_block_is_near_a_tile(self, margin)
-  blocks.sort_by_int(block => block.rows.first)
-  blocks
+spec fn Block.is_near_column(self, zoom: Zoom, x: Int, margin: Int) -> Bool {
+  (first, last) = (@columns.first - margin, @columns.last + margin)
+  first <= x <= last or first <= x - (1 << zoom) or x + (1 << zoom) <= last
 }
 
-// Returns two blocks if the margin crosses the seam.
-fn Block.with_margin(self, zoom: Zoom, margin: Margin) -> List<Block> {
-  proved require @is_on_map(zoom)
-  claim every block in result { block.is_on_map(zoom) }
-  claim every x in 0..1 << zoom {
-    every y in 0..1 << zoom {
-      result.any(block => block.columns.has(x) and block.rows.has(y))
-        == @is_near(zoom, x, y, margin)
+spec fn Block.has_margin_within(self, columns: Columns, margin: Int) -> Bool {
+  every x in 0..1 << columns.zoom {
+    if @is_near_column(columns.zoom, x, margin) { columns.position_of(x) is not none }
+  }
+}
+
+// Whether one of its columns is at most `margin` from this one, across the seam or not.
+fn Block.reaches(self, zoom: Zoom, x: Int, margin: Margin) -> Bool {
+  proved require @is_on_map(zoom) and 0 <= x < 1 << zoom
+  claim result == @is_near_column(zoom, x, margin)
+
+  (west, east, across) = (x - margin, x + margin, grid.tiles_across(zoom))
+  if @columns.first <= east and west <= @columns.last { return true }
+
+  // Most columns are far from the seam, and testing that first keeps a count quick.
+  (east >= across and @columns.first <= east - across)
+    or (west < 0 and west + across <= @columns.last)
+}
+
+spec fn Cover.in_reach_of_box(self, x: Int, y: Int) -> Bool {
+  0 <= y < 1 << @columns.zoom
+    and any block in @blocks { block.is_near(@columns.zoom, x, y, @margin) }
+}
+
+fn Cover.is_near_box(self, x: Int, y: Int) -> Bool {
+  proved require 0 <= x < 1 << @columns.zoom and 0 <= y < 1 << @columns.zoom
+  claim result == @in_reach_of_box(x, y)
+
+  @blocks.any(
+    block => block.reaches(@columns.zoom, x, @margin) and block.rows.grown(@margin).has(y)
+  )
+}
+
+// A box's margin is a larger box, so this needn't look at the neighbouring columns.
+fn Cover.rows_near_boxes(self, x: Int) -> Rows {
+  proved require 0 <= x < 1 << @columns.zoom
+  claim every y: Int { result.has(y) == @in_reach_of_box(x, y) }
+
+  if @margin == 0 { return @rows_under_boxes(x) }
+  var rows = Rows()
+  for block in @blocks {
+    if block.reaches(@columns.zoom, x, @margin) {
+      rows.add(grid.rows_with_margin(@columns.zoom, block.rows, @margin))
     }
   }
 
-  rows = grid.rows_with_margin(zoom, @rows, margin)
-  Columns.covering(zoom, @columns.grown(margin)).spans().map(columns => Block { columns, rows })
+  rows
 }
 
 spec fn Cover.chose_near(self, x: Int, y: Int, margin: Int) -> Bool {
@@ -111,6 +114,7 @@ fn Cover.rows_with_margin_in(self, x: Int) -> Rows {
   Rows.around(chosen, @columns.zoom, @margin)
 }
 
+// This visits every column, so a box cover, which can have a billion, is counted by bands instead.
 fn Cover.count_with_margin(self) -> Int {
   proved require @margin > 0
   claim result == @size()
@@ -184,10 +188,13 @@ fn Cover.rows_chosen_on_map(self, columns: Span) -> List<Rows> {
     every y: Int { rows.has(y) == @chose(columns.first + at, y) }
   }
 
-  shape = @shape else panic("a box's margin is part of its blocks")
+  shape =
+    @shape else return List.filled_by(columns.size(), at => @rows_under_boxes(columns.first + at))
+
   var chosen = shape.rows_in_each(columns), x = columns.first
   while x <= columns.last {
-    (band, under_boxes) = (@band_from(x), @rows_under_boxes(x))
+    (band, under_boxes) = (@band_from(x, margin: 0), @rows_under_boxes(x))
+    proof a_band_is_under_the_same_boxes(self, band)
     for at in x - columns.first..min(band.last, columns.last) - columns.first + 1 {
       invariant @is_cut_to_boxes(shape, columns.first, chosen, at)
 

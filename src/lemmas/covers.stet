@@ -48,3 +48,29 @@ proof fn rows_agree(cover: Cover, tiles: [Tile], x: Int, to: Int) {
       == tiles.count(tile => tile.x == x and tile.y < to - 1) + tiles.count_of(last)
   }
 }
+
+proof fn a_band_has_the_same_rows_throughout(cover: Cover, band: Span, rows: Rows) {
+  require cover.is_band(band, cover.margin) and (cover.is_box() or cover.margin == 0)
+  require every y: Int { rows.has(y) == cover.in_reach_of_box(band.first, y) }
+
+  claim rows.are_within(1 << cover.columns.zoom)
+  claim every x in band.first..band.last + 1 {
+    every y: Int {
+      cover.holds(x, y) == (rows.has(y) and (cover.shape is not some(shape) or shape.touches(x, y)))
+    }
+  }
+
+  a_box_holds_what_is_in_reach(cover)
+  prove every x in band.first..band.last + 1 {
+    every y: Int { cover.in_reach_of_box(x, y) == rows.has(y) }
+  }
+}
+
+proof fn a_band_is_under_the_same_boxes(cover: Cover, band: Span) {
+  require cover.is_band(band, 0)
+  claim every x in band.first..band.last + 1 {
+    every y: Int {
+      cover.is_under_box(x, y) == cover.is_under_box(band.first, y)
+    }
+  }
+}

@@ -105,8 +105,7 @@ proof fn other_columns_are_empty(cover: Cover, from: Int, to: Int) {
 }
 
 spec fn Block.is_near(self, zoom: Zoom, x: Int, y: Int, margin: Int) -> Bool {
-  @rows.first - margin <= y <= @rows.last + margin
-    and any column in @columns.first..@columns.last + 1 { columns_apart(zoom, column, x) <= margin }
+  @rows.first - margin <= y <= @rows.last + margin and @is_near_column(zoom, x, margin)
 }
 
 proof fn near_a_block_is_near_a_tile(cover: Cover, margin: Margin) {
@@ -122,6 +121,15 @@ proof fn near_a_block_is_near_a_tile(cover: Cover, margin: Margin) {
   }
 
   prove every block in cover.blocks {
+    every x in 0..1 << zoom {
+      block.is_near_column(zoom, x, margin)
+        == any column in block.columns.first..block.columns.last + 1 {
+          columns_apart(zoom, column, x) <= margin
+        }
+    }
+  }
+
+  prove every block in cover.blocks {
     every column in block.columns.first..block.columns.last + 1 {
       every y in block.rows.first - margin..block.rows.last + margin + 1 {
         any row in y - margin..y + margin + 1 { cover.chose(column, row) }
@@ -130,4 +138,14 @@ proof fn near_a_block_is_near_a_tile(cover: Cover, margin: Margin) {
   } by {
     prove cover.chose(column, min(max(y, block.rows.first), block.rows.last))
   }
+}
+
+proof fn a_box_holds_what_is_in_reach(cover: Cover) {
+  claim every x in 0..1 << cover.columns.zoom {
+    every y: Int {
+      if cover.is_box() { cover.holds(x, y) == cover.in_reach_of_box(x, y) }
+    }
+  }
+
+  if cover.is_box() { near_a_block_is_near_a_tile(cover, cover.margin) }
 }
