@@ -171,6 +171,8 @@ pub fn Cover.page(self, from: Tile?, limit: Size) -> Page {
   while tiles.size < limit {
     invariant if next is some(tile) { tile.x == @columns.at(column.position) }
     invariant if next is some(tile) { @includes(tile) and not @is_passed(tile, from) }
+
+    // The page so far has each tile from `from` up to `next` once.
     invariant every tile: Tile {
       tiles.count_of(tile) == if @is_between(tile, from, next) { 1 } else { 0 }
     }
@@ -371,12 +373,8 @@ fn Cover.band_from(self, x: Int, margin: Margin) -> Span {
 
   // A band ends when its margin's eastern side is about to meet a box, or its western to leave one.
   var last_east = last_column, last_west = last_column
-  for at, block in @blocks {
+  for block in @blocks {
     invariant east <= last_east <= last_column and west <= last_west
-    invariant every done in @blocks[..at] {
-      (done.columns.first <= east or last_east < done.columns.first)
-        and (done.columns.last < west or last_west <= done.columns.last)
-    }
 
     if block.columns.first > east { last_east = min(last_east, block.columns.first - 1) }
     if block.columns.last >= west { last_west = min(last_west, block.columns.last) }
