@@ -7,13 +7,14 @@ README.md explains the words that are used here.
    degrees of longitude, or crosses the 180th meridian.
 2. A piece's box contains every point of the piece, even where an edge bulges toward a pole.
 3. The columns for a span are all on the map, and none comes twice. There are as many as the span
-   has, or 2^z if it's wider than the world. Across the seam they're at both ends, with none between.
+   has, or 2^z if it's wider than the world. Across the seam they're at both ends, with none
+   between.
 4. With either fit, every point of my region is on one of the tiles that I'm given.
 5. `fit=shape` never chooses a tile that's more than 10 centimetres on the ground from my region. A
    top or bottom tile is taken to reach the pole.
-6. With `margin=N`, I can pan N tiles across and N tiles up or down from any tile that the fit chose,
-   and I'm given every tile that I pass over. I'm given no others, and my request spends no upstream
-   call on any other.
+6. With `margin=N`, I can pan N tiles across and N tiles up or down from any tile that the fit
+   chose, and I'm given every tile that I pass over. I'm given no others, and my request spends no
+   upstream call on any other.
 7. Paging through a cover gives me no tile twice, and exactly as many as its count says. A saved
    region never changes, so its tiles don't depend on the page, its limit or a restart.
 8. A region that I was told is saved is still there after a crash, and one that I was told is
@@ -59,9 +60,11 @@ README.md explains the words that are used here.
 ### Covers
 - Whatever is beyond the map's top or bottom is projected onto that edge, and covered by the row of
   tiles there, at the longitudes where it lies. A ring that passes through a pole touches that row
-  from the meridian that it arrives by to the one that it leaves by, so no cover has an empty column.
+  from the meridian that it arrives by to the one that it leaves by, so no cover has an empty
+  column.
 - A box that ends exactly on a tile's border doesn't take the tile beyond. Of the tiles that the
-  boxes take, a shape has each one that the region meets at all, even with a spike that has no width.
+  boxes take, a shape has each one that the region meets at all, even with a spike that has no
+  width.
 - A margin moves a cover's start N columns west, or as many as the fit left free if that's fewer.
 - A `fit` or a `margin` that's empty gets 400, like any other that isn't allowed.
 - A page of `/cover`, a count or its refusal comes within two seconds, for any region, zoom and
